@@ -1,0 +1,87 @@
+// A method is a way to measure out an order. Each of its moves is one that a person can make with
+// no more to go by than whether the beam is level.
+import ./spices { Blend, Spice }
+import ./weights { Brass, Side, Weights }
+
+// No method asks a pan to hold more spice than this, in carats.
+pub const pan_limit = 800
+
+// `pour` adds a spice until the beam is level, and `halve` shares a pan's heap with the other pan
+// until it is. `sell` tips a pan into the jar, and `put_back` tips it into the sack.
+pub type Move =
+  | place(Brass, Side)
+  | lift(Brass)
+  | pour(Spice, Side)
+  | halve(Side)
+  | sell(Side)
+  | put_back(Side)
+
+data Portion { spice: Spice, carats: Int }
+
+// The scales on paper, where nothing spills.
+type Bench { weights: Weights, heaps: [Portion?; 2] = [none, none], jar: Blend = Blend {} }
+
+// What a method leaves in the jar, or none if one of its moves can't be made.
+pub fn rehearse(provided: [Brass], method: [Move]) -> Blend? {
+  var bench = Bench { weights: Weights.new(provided) }
+  for move in method {
+    if not bench.make(move) { return none }
+  }
+
+  bench.jar
+}
+
+fn Bench.make(edit self, move: Move) -> Bool {
+  match move {
+    :place(brass, side) => {
+      if @weights.spot(brass) != :rack { return false }
+      @weights.move(brass, :pan(side))
+    }
+    :lift(brass) => {
+      if @weights.spot(brass) is not :pan(_) { return false }
+      @weights.move(brass, :rack)
+    }
+    :pour(spice, side) => return @pour(spice, side)
+    :halve(side) => return @halve(side)
+    :sell(side) => {
+      heap = @tip(side) else return false
+      @jar.add(heap.spice, heap.carats)
+    }
+    :put_back(side) => return @tip(side) is not none
+  }
+
+  true
+}
+
+fn Bench.load(self, side: Side) -> Int { @weights.load(side) + (@heaps[Int(side)]?.carats else 0) }
+
+// The pan has to be free of other spice, and a whole number of grains has to level the beam.
+fn Bench.pour(edit self, spice: Spice, side: Side) -> Bool {
+  claim if result { @load(:left) == @load(:right) }
+
+  carats = @load(side.other) - @load(side)
+  if @heaps[Int(side)] is not none or not (0 < carats <= pan_limit) { return false }
+  if carats % spice.carats != 0 { return false }
+  @heaps[Int(side)] = Portion { spice, carats }
+  true
+}
+
+// The heap has to be all that's on the scales, and no grain can be split.
+fn Bench.halve(edit self, side: Side) -> Bool {
+  claim if result {
+    @load(:left) == @load(:right) and 2 * @load(side) == old @load(side)
+  }
+
+  Portion { spice, carats } = copy @heaps[Int(side)] else return false
+  if @weights.load(side) != 0 or @weights.load(side.other) != 0 { return false }
+  if @heaps[Int(side.other)] is not none or carats % (2 * spice.carats) != 0 { return false }
+  half = Portion { spice, carats: carats / 2 }
+  @heaps = [half, half]
+  true
+}
+
+// A pan can't be tipped with brass in it.
+fn Bench.tip(edit self, side: Side) -> Portion? {
+  if @weights.load(side) != 0 { return none }
+  @heaps[Int(side)].take()
+}
