@@ -20,11 +20,36 @@ pub data Habits {
   drag: F32,
 }
 
-pub table habits(spice: Spice) -> Habits {
-  :peppercorn => Habits { span: 3, thickness: 7, reach: 9, rest: 0.3, slip: 0.42, bounce: 0.34, drag: 1.2 }
-  :mustard    => Habits { span: 1, thickness: 5, reach: 7, rest: 0.4, slip: 0.55, bounce: 0.25, drag: 2.5 }
-  :cardamom   => Habits { span: 4, thickness: 10, reach: 7, rest: 0.5, slip: 0.7, bounce: 0.16, drag: 4 }
-  :chili      => Habits { span: 2, thickness: 4.5, reach: 6, rest: 0.7, slip: 1.0, bounce: 0.06, drag: 5 }
-  :star_anise => Habits { span: 6, thickness: 15, reach: 6, rest: 0.7, slip: 1.3, bounce: 0.12, drag: 6 }
-  :turmeric   => Habits { span: 1, thickness: 4, reach: 3, rest: 1.05, slip: 4.5, bounce: 0, drag: 7 }
+fn Habits.new(
+  span: Int,
+  thickness: F32,
+  reach: Int,
+  rest: F32,
+  slip: F32,
+  bounce: F32,
+  drag: F32,
+) -> Habits {
+  Habits { span, thickness, reach, rest, slip, bounce, drag }
 }
+
+// Round seeds come first, then spiky pieces, and then the damp powder.
+pub table habits(spice: Spice) -> Habits {
+  :peppercorn => Habits(3, 7, 9, 0.3, 0.42, 0.34, 1.2)
+  :mustard    => Habits(1, 5, 7, 0.4, 0.55, 0.25, 2.5)
+  :cardamom   => Habits(4, 10, 7, 0.5, 0.7, 0.16, 4)
+  :chili      => Habits(2, 4.5, 6, 0.7, 1.0, 0.06, 5)
+  :star_anise => Habits(6, 15, 6, 0.7, 1.3, 0.12, 6)
+  :turmeric   => Habits(1, 4, 3, 1.05, 4.5, 0, 7)
+}
+
+// How well a grain holds on a bed of another spice, compared with on its own kind. The bed mostly
+// decides: small grains lodge between large ones, and large ones skate over small ones.
+pub fn footing(spice: Spice, bed: Spice) -> F32 {
+  if spice == bed { return 1 }
+  (own, other) = (habits(spice), habits(bed))
+  (other.rest / own.rest) * (other.area() / own.area()).pow(0.1)
+}
+
+pub fn Habits.area(self) -> F32 { F32(@span) * column_width * @thickness }
+
+pub fn Habits.is_round(self) -> Bool { @slip < 0.6 }

@@ -2,15 +2,17 @@
 // several. It can't move until all that's on top of it has, which is how pieces lock together.
 //
 // x is measured from the middle of the vessel, and heights run upward.
-import shading { Vec2, vec2 }
 import ../rules/spices { Spice }
-import ./habits { column_width, habits }
+import ./habits { column_width, footing, habits }
+
+// A wall is as good as a sheer climb.
+const wall_gradient: F32 = -1000
 
 // One grain as it's seen. `id` is its number in the ledger, and `turn` is its angle.
 pub data Piece { id: Int, spice: Spice, turn: F32 }
 
 // `first` is the leftmost column that the grain covers, and `base` is the height of its underside.
-pub data Lying { piece: Piece, first: Int, x: F32, base: F32 }
+pub data Lying { piece: Piece, first: Int, x: F32, base: F32, footing: F32 }
 
 // `below` is what the column's height goes back to when the grain is lifted.
 data Layer { grain: Lying, below: F32 }
@@ -54,40 +56,71 @@ pub fn Pile.surface(self, x: F32, spice: Spice) -> F32 {
   @level(@column_at(x, span), span)
 }
 
-// The direction of the surface ahead of a grain, as a unit vector whose y runs down. `heading` is 1
-// for the right and -1 for the left. A wall counts as a sheer climb.
-pub fn Pile.way_ahead(self, spice: Spice, first: Int, base: F32, heading: F32) -> Vec2 {
+// How steeply the surface falls away from a grain. `heading` is 1 for the right and -1 for the
+// left.
+pub fn Pile.gradient(self, spice: Spice, first: Int, base: F32, heading: F32) -> F32 {
   habit = habits(spice)
   is_at_edge = if heading > 0 { first + habit.span == @tops.size } else { first == 0 }
-  if is_at_edge and @has_walls { return vec2(0, -1) }
+  if is_at_edge and @has_walls { return wall_gradient }
 
   ahead = @level(if heading > 0 { first + habit.span } else { first - habit.reach }, habit.reach)
-  distance = F32(habit.span + habit.reach) * column_width / 2
-  vec2(heading * distance, base - ahead).normalize_or_zero()
+  (base - ahead) / (F32(habit.span + habit.reach) * column_width / 2)
 }
 
-// The grain beds in level, so the pile grows by just the grain's own area.
+// How a grain would lie if it stopped at x.
+pub fn Pile.place(self, piece: Piece, x: F32) -> Lying {
+  span = habits(piece.spice).span
+  first = @column_at(x, span)
+  Lying { piece, first, x, base: @level(first, span), footing: @footing_at(x, piece.spice) }
+}
+
+// The pile rises most under the grain's middle, and by its thickness on average.
 pub fn Pile.lay(edit self, piece: Piece, x: F32) {
-  habit = habits(piece.spice)
-  first = @column_at(x, habit.span)
-  grain = Lying { piece, first, x, base: @level(first, habit.span) }
-  for column in first..first + habit.span {
+  (grain, habit) = (@nestle(piece, x), habits(piece.spice))
+  for position in 0..habit.span {
+    column = grain.first + position
     @stacks[column].push(Layer { grain, below: @tops[column] })
-    @tops[column] = grain.base + habit.thickness
+    @tops[column] += habit.thickness * bulge(position, habit.span)
   }
 }
 
-// The top grain of a column, unless another one lies on some part of it.
+// A grain that stops beside a hollow drops into it, unless it's sticky enough to hang on.
+fn Pile.nestle(self, piece: Piece, x: F32) -> Lying {
+  here = @place(piece, x)
+  (left, right) = (@place(piece, x - column_width), @place(piece, x + column_width))
+  lower = if left.base < right.base { left } else { right }
+  if here.base - lower.base > habits(piece.spice).slip * column_width { lower } else { here }
+}
+
+// An arch over `span` columns, whose heights have a mean of 1.
+fn bulge(position: Int, span: Int) -> F32 {
+  F32(6 * (position + 1) * (span - position)) / F32((span + 1) * (span + 2))
+}
+
+// How well a grain would hold on whatever is uppermost at x.
+pub fn Pile.footing_at(self, x: F32, spice: Spice) -> F32 {
+  bed = @top_grain(@column_at(x)) else return 1
+  footing(spice, bed.piece.spice)
+}
+
+pub fn Pile.top_grain(self, column: Int) -> Lying? { @stacks[column].last()?.grain }
+
+// One of the grains that lie on some part of this one.
+pub fn Pile.cover_of(self, grain: Lying) -> Lying? {
+  for column in grain.first..grain.first + habits(grain.piece.spice).span {
+    if @top_grain(column) is some(top) and top.piece.id != grain.piece.id { return top }
+  }
+
+  none
+}
+
+// The top grain of a column, unless another one pins it.
 pub fn Pile.free_grain(self, column: Int) -> Lying? {
-  grain = (try @stacks[column].last()).grain
-  for covered in grain.first..grain.first + habits(grain.piece.spice).span {
-    if @stacks[covered].last()?.grain.piece.id != grain.piece.id { return none }
-  }
-
-  grain
+  grain = try @top_grain(column)
+  if @cover_of(grain) is none { grain } else { none }
 }
 
-// The grain has to be one that free_grain has just found.
+// The grain has to be free.
 pub fn Pile.lift(edit self, grain: Lying) {
   for column in grain.first..grain.first + habits(grain.piece.spice).span {
     layer = @stacks[column].pop() else panic("a lifted grain wasn't in the pile")
