@@ -164,3 +164,15 @@ pub fn Heap.take_near(edit self, x: F32, height: F32) -> Rolling? {
 
   if nearest is some(grain) { @lift(grain) } else { @rolling.pop() }
 }
+
+pub fn Heap.take_all(edit self) -> List<Rolling> {
+  var all = copy @rolling
+  @pile.each_grain(grain => all.push(Rolling { piece: grain.piece, x: grain.x, base: grain.base, speed: 0 }))
+  self = Heap.new(copy @pile.floor, has_walls: @pile.has_walls)
+  all
+}
+
+// The sum of each grain's weight times its distance right of the middle.
+pub fn Heap.moment(self) -> Int {
+  @pile.moment + @rolling.sum(grain => grain.piece.moment_at(grain.x))
+}

@@ -2,6 +2,7 @@
 // several. It can't move until all that's on top of it has, which is how pieces lock together.
 //
 // x is measured from the middle of the vessel, and heights run upward.
+import shading { Vec2, vec2 }
 import ../rules/spices { Spice }
 import ./habits { column_width, footing, habits }
 
@@ -10,6 +11,15 @@ const wall_gradient: F32 = -1000
 
 // One grain as it's seen. `id` is its number in the ledger, and `turn` is its angle.
 pub data Piece { id: Int, spice: Spice, turn: F32 }
+
+// The grain's middle when its underside is at this height. Here y runs down, as a Pose expects.
+pub fn Piece.center_at(self, x: F32, base: F32) -> Vec2 {
+  vec2(x, -base - habits(@spice).thickness / 2)
+}
+
+pub fn Piece.moment_at(self, x: F32) -> Int {
+  @spice.carats * x.round().to_int_clamped(-9999, 9999)
+}
 
 // `first` is the leftmost column that the grain covers, and `base` is the height of its underside.
 pub data Lying { piece: Piece, first: Int, x: F32, base: F32, footing: F32 }
@@ -22,6 +32,7 @@ pub type Pile {
   pub readonly tops: List<F32>,
   stacks: List<List<Layer>>,
   pub readonly has_walls: Bool,
+  pub readonly moment: Int = 0,
 }
 
 pub fn Pile.new(floor: [F32], has_walls: Bool) -> Pile {
@@ -77,6 +88,7 @@ pub fn Pile.place(self, piece: Piece, x: F32) -> Lying {
 // The pile rises most under the grain's middle, and by its thickness on average.
 pub fn Pile.lay(edit self, piece: Piece, x: F32) {
   (grain, habit) = (@nestle(piece, x), habits(piece.spice))
+  @moment += piece.moment_at(grain.x)
   for position in 0..habit.span {
     column = grain.first + position
     @stacks[column].push(Layer { grain, below: @tops[column] })
@@ -122,6 +134,7 @@ pub fn Pile.free_grain(self, column: Int) -> Lying? {
 
 // The grain has to be free.
 pub fn Pile.lift(edit self, grain: Lying) {
+  @moment -= grain.piece.moment_at(grain.x)
   for column in grain.first..grain.first + habits(grain.piece.spice).span {
     layer = @stacks[column].pop() else panic("a lifted grain wasn't in the pile")
     @tops[column] = layer.below

@@ -30,5 +30,5 @@ test "any pile can be taken apart grain by grain, down to the bare floor" (
   }
 
   expect lifted.sorted() == List.filled_by(drops.size, id => id)
-  expect pile.tops == pile.floor
+  expect pile.tops == pile.floor and pile.moment == 0
 }

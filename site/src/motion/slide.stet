@@ -1,6 +1,6 @@
 // The grains that are moving over a pile, taken together as one layer.
 import random { Rng }
-import shading { abs }
+import shading { Vec2, abs }
 import ../rules/spices { Spice, spice_count }
 import ./habits { column_width, gravity, habits }
 import ./pile { Piece, Pile }
@@ -12,6 +12,9 @@ const stripe_depth: F32 = 11
 
 // `speed` is along the surface, and is positive to the right. `climb` is the speed of a hop.
 pub data Rolling { piece: Piece, x: F32, base: F32, speed: F32, climb: F32 = 0 }
+
+// The grain's middle, in its vessel's frame.
+pub fn Rolling.center(self) -> Vec2 { @piece.center_at(@x, @base) }
 
 // A grain falls until it meets the surface, and skips off it again if it's quick.
 pub fn Rolling.hop(edit self, ground: F32, seconds: F32, edit rng: Rng) {

@@ -1,0 +1,52 @@
+// A grain in the air.
+import random { Rng }
+import shading { Vec2, abs, vec2 }
+import ../layout
+import ./habits { gravity }
+import ./pile { Piece }
+import ./sacks { Sack, mouth_y, sack_radius }
+import ./vessels { Vessel, jar_height, jar_stand }
+
+// A grain that's `homeward` has been tossed back to its sack, and nothing catches it on the way.
+// One that's `in_jar` has gone in at the jar's mouth, and not just past the glass.
+pub type Course = loose | in_jar | homeward
+
+pub data Flying { piece: Piece, at: Vec2, velocity: Vec2, course: Course = :loose }
+
+pub fn Flying.fall(edit self, seconds: F32, jar_has_room: Bool = true) {
+  could_enter = jar_has_room and @at.y <= jar_stand.y - jar_height
+  @at += @velocity * seconds + vec2(0, gravity * seconds * seconds / 2)
+  @velocity.y += gravity * seconds
+  @piece.turn += (@velocity.x * 0.02 + F32(@piece.id % 7 - 3)) * seconds
+
+  is_below_mouth = @at.y > jar_stand.y - jar_height
+  is_over_jar = abs(@at.x - jar_stand.x) < Vessel.jar.half_width + 6
+  if @course == :loose and could_enter and is_below_mouth and is_over_jar { @course = :in_jar }
+  if @course == :in_jar and not is_below_mouth { @course = :loose }
+
+  if @course == :in_jar {
+    @keep_within(jar_stand.x, Vessel.jar.half_width - 3)
+  } else {
+    @keep_within(layout.stage.x / 2, layout.stage.x / 2 - 3)
+  }
+}
+
+fn Flying.keep_within(edit self, middle: F32, half_width: F32) {
+  if abs(@at.x - middle) <= half_width { return }
+  @at.x = @at.x.clamp(middle - half_width, middle + half_width)
+  @velocity.x *= -0.3
+}
+
+pub fn Flying.is_down_among_sacks(self) -> Bool { @at.y >= mouth_y and @velocity.y > 0 }
+
+pub fn Flying.is_over_own_sack(self) -> Bool {
+  abs(@at.x - Sack.pure(@piece.spice).mouth().x) < sack_radius
+}
+
+// Throws the grain in an arc that ends in its own sack.
+pub fn Flying.toss_home(edit self, edit rng: Rng) {
+  goal = Sack.pure(@piece.spice).mouth() + vec2(F32(rng.float()) * 60 - 30, 0)
+  seconds = 0.4 + (goal - @at).length() * 0.0005 + F32(rng.float()) * 0.35
+  @velocity = (goal - @at) / seconds - vec2(0, gravity * seconds / 2)
+  @course = :homeward
+}
