@@ -3,6 +3,8 @@ import browser
 import gpu
 import graphics
 import ./look/scene
+import ./motion/stall { Stall }
+import ./rules/weights { Brass }
 
 var screen: HTMLCanvasElement? = none
 var has_gpu: Bool? = none
@@ -23,11 +25,12 @@ task find_gpu {
 task play {
   run while @has_gpu == true and @screen is some(canvas)
 
+  stall = Stall.new(Brass.all, 1)
   opened = await Window.next_frame()
   loop {
     now = await Window.next_frame()
     graphics.resize_to_display(canvas)
-    scene.draw(canvas, F32((now - opened) / 1000.0))
+    scene.draw(canvas, stall, F32((now - opened) / 1000.0))
   }
 }
 

@@ -27,6 +27,21 @@ test "the stall has sky in its arches, a tiled wall and a lit lantern" {
   expect lantern.0 > 230 and lantern.1 > 180
 }
 
+fn is_brass(color: (Int, Int, Int)) -> Bool {
+  (red, green, blue) = color
+  red > 110 and red > green > red * 2 / 3 and blue < red * 3 / 4
+}
+
+test "the scales, the weights and the jar stand on the counter" {
+  set_time_limit(3m)
+  tab = open_stall()
+  for (x, y) in [(490.0, 177.0), (355.0, 556.0), (825.0, 556.0), (570.0, 660.0), (170.0, 625.0)] {
+    expect is_brass(color_at(tab, x, y))
+  }
+
+  expect color_at(tab, 1104, 500).0 > color_at(tab, 1040 - 64, 630).0 + 20
+}
+
 test "a browser with no GPU is told so" {
   tab = open_tab("/")
   wait(50ms)

@@ -1,6 +1,9 @@
 // The light of the market, which goes from afternoon through night and back.
+import gpu { Buffer }
+import graphics { RenderPass }
 import math { tau }
-import shading { Camera2d, Rgb, Vec2, cos, direction, rgb, sin, smoothstep, vec2 }
+import shading { Camera2d, Quad, Rgb, Vec2, cos, direction, rgb, sin, smoothstep, vec2 }
+import ../motion/pose { Pose }
 import ./paint { Paint }
 
 const day_seconds: F32 = 420
@@ -30,3 +33,25 @@ pub fn Light.falling_on(self, at: Vec2) -> Rgb {
 }
 
 fn glow(offset: Vec2) -> F32 { 1 / (1 + offset.length_squared() / 26_000) }
+
+// Draws one thing under this light. `shape` paints it in its own frame, and is only asked about the
+// rectangle that has this center and half size.
+pub inline fn Light.draw(
+  self,
+  edit pass: RenderPass,
+  pose: Pose,
+  center: Vec2,
+  half_size: Vec2,
+  shape: pure fn(Vec2) -> Paint,
+) {
+  bounds = Quad.rectangle(pose.to_stage(center), half_size * 2, pose.angle)
+  pass.draw_quads(
+    Buffer.of([bounds]),
+    :premultiplied,
+    quad => quad,
+    (pixel, _) => {
+      at = pixel.position_2d()
+      shape(pose.to_local(at)).color * @falling_on(at).opaque()
+    },
+  )
+}

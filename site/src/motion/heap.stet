@@ -167,7 +167,13 @@ pub fn Heap.take_near(edit self, x: F32, height: F32) -> Rolling? {
 
 pub fn Heap.take_all(edit self) -> List<Rolling> {
   var all = copy @rolling
-  @pile.each_grain(grain => all.push(Rolling { piece: grain.piece, x: grain.x, base: grain.base, speed: 0 }))
+  @pile.each_grain(grain => all.push(Rolling {
+    piece: grain.piece,
+    x: grain.x,
+    base: grain.base,
+    speed: 0,
+  }))
+
   self = Heap.new(copy @pile.floor, has_walls: @pile.has_walls)
   all
 }

@@ -18,5 +18,9 @@ pub fn Pose.holding(local: Vec2, at: Vec2, angle: F32) -> Pose {
 
 // Moves some of the way to another pose, turning about one of the vessel's own points.
 pub fn Pose.toward(self, goal: Pose, share: F32, about: Vec2 = Vec2.zero()) -> Pose {
-  Pose.holding(about, @to_stage(about).mix(goal.to_stage(about), share), mix(@angle, goal.angle, share))
+  Pose.holding(
+    about,
+    @to_stage(about).mix(goal.to_stage(about), share),
+    mix(@angle, goal.angle, share),
+  )
 }

@@ -17,7 +17,9 @@ pub table Vessel | place: Place | half_width: F32 | has_walls: Bool {
 
 pub const vessel_count = 5
 
-pub fn pan(side: Side) -> Vessel { if side == :left { :left_pan } else { :right_pan } }
+pub fn pan(side: Side) -> Vessel {
+  if side == :left { :left_pan } else { :right_pan }
+}
 
 pub const counter_middle: Vec2 = vec2(layout.stage.x / 2, layout.counter_y)
 
@@ -30,7 +32,11 @@ pub const scoop_depth: F32 = 46
 pub const scoop_lip: Vec2 = vec2(-80, -scoop_depth)
 
 pub fn scoop_floor(x: F32) -> F32 {
-  if x < 24 { scoop_depth * ((24 - x) / 104).powi(2) } else { scoop_depth * ((x - 24) / 56).powi(4) }
+  if x < 24 {
+    scoop_depth * ((24 - x) / 104).powi(2)
+  } else {
+    scoop_depth * ((x - 24) / 56).powi(4)
+  }
 }
 
 pub fn Vessel.floor(self, x: F32) -> F32 {
@@ -42,7 +48,7 @@ pub fn Vessel.floor(self, x: F32) -> F32 {
 }
 
 pub fn Vessel.empty_heap(self) -> Heap {
-  columns = (self.half_width * 2 / column_width).to_int_clamped(1, 1000)
-  floor = List.filled_by(columns, k => self.floor((F32(k) + 0.5) * column_width - self.half_width))
-  Heap.new(floor, has_walls: self.has_walls)
+  columns = (@half_width * 2 / column_width).to_int_clamped(1, 1000)
+  floor = List.filled_by(columns, k => @floor((F32(k) + 0.5) * column_width - @half_width))
+  Heap.new(floor, has_walls: @has_walls)
 }

@@ -1,0 +1,130 @@
+// Everything on the counter that has weight: the scales, the brass, the scoop, the jar and the
+// grains.
+import shading { Vec2, abs, vec2 }
+import ../layout { counter_y }
+import ../rules/weights { Brass, Side, Spot, Weights }
+import ./balance { Balance, Load, pan_floor, pan_radius }
+import ./grains { Grains, Hold, Landing }
+import ./pose { Pose }
+import ./vessels { counter_middle, jar_stand, pan, scoop_lip, vessel_count }
+
+// `size` is half the width and half the height of a weight's body. It stands at `rack_x` on the
+// counter, or at `pan_x` from the middle of a pan.
+pub data Shape { size: Vec2, rack_x: F32, pan_x: F32 }
+
+pub table shape(brass: Brass) -> Shape {
+  :small  => Shape { size: vec2(21, 17), rack_x: 32, pan_x: 70 }
+  :medium => Shape { size: vec2(28, 24), rack_x: 88, pan_x: -56 }
+  :large  => Shape { size: vec2(35, 31), rack_x: 158, pan_x: 10 }
+}
+
+pub const scoop_rest: Vec2 = vec2(470, 730)
+
+// `held_at` is where a weight in the hand is. Each of the `lags` is how far a weight still has to
+// go to where it's been put. `tipping` is how hard a lifted pan is being shaken.
+pub type Stall {
+  pub balance: Balance = Balance.new(),
+  pub grains: Grains,
+  pub readonly weights: Weights,
+  pub scoop: Hold = Hold { pose: Pose.holding(scoop_lip, scoop_rest, 0), is_open: false },
+  pub jar_at: Vec2 = jar_stand,
+  pub held_at: Vec2 = Vec2.zero(),
+  pub tipping: F32 = 0,
+  lags: [Vec2; 3] = [Vec2.zero(); 3],
+}
+
+pub fn Stall.new(provided: [Brass], seed: Int) -> Stall {
+  grains = Grains.new([Hold { pose: Pose { at: Vec2.zero() } }; vessel_count], seed)
+  var stall = Stall { grains, weights: Weights.new(provided) }
+  _ = stall.step(0)
+  stall
+}
+
+// The true weight in a pan, of spice and brass together.
+pub fn Stall.load(self, side: Side) -> Int { @grains.load(pan(side)) + @weights.load(side) }
+
+// How much a pan lacks, to match the other.
+pub fn Stall.lack(self, side: Side) -> Int { @load(side.other) - @load(side) }
+
+pub fn Stall.step(edit self, seconds: F32) -> List<Landing> {
+  @balance.step([@burden(:left), @burden(:right)], seconds)
+  for edit lag in @lags { lag *= 1 - seconds * 14 }
+
+  landings = @grains.step(@holds(), seconds)
+  for landing in landings {
+    side = Side.all.first_where(side => pan(side) == landing.vessel) else continue
+    @balance.knock(side, @balance.pan_pose(side).to_local(landing.at).x, landing.momentum)
+  }
+
+  landings
+}
+
+fn Stall.burden(self, side: Side) -> Load {
+  in_pan = Brass.all.filter(brass => @weights.spot(brass) == :pan(side))
+  brass_moment = in_pan.sum(brass => brass.carats * shape(brass).pan_x.to_int_clamped(-200, 200))
+  Load { carats: @load(side), moment: @grains.heap(pan(side)).moment() + brass_moment }
+}
+
+// These are in the order of Vessel's cases.
+fn Stall.holds(self) -> [Hold; vessel_count] {
+  counter = Hold { pose: Pose { at: counter_middle } }
+  [counter, Hold { pose: Pose { at: @jar_at } }, @pan_hold(:left), @pan_hold(:right), @scoop]
+}
+
+fn Stall.pan_hold(self, side: Side) -> Hold {
+  is_hanging = @balance.pans[Int(side)].lifted is none
+  Hold {
+    pose: @balance.pan_pose(side),
+    shake: if is_hanging { 0 } else { @tipping },
+    is_open: is_hanging,
+  }
+}
+
+// Puts out the weights for a new order.
+pub fn Stall.provide(edit self, provided: [Brass]) {
+  before = Brass.all.map(brass => @weight_pose(brass).at)
+  @weights = Weights.new(provided)
+  for brass in Brass.all {
+    @lags[Int(brass)] = before[Int(brass)] - @weight_pose(brass).at
+  }
+}
+
+pub fn Stall.move_weight(edit self, brass: Brass, to: Spot) {
+  before = @weight_pose(brass).at
+  @weights.move(brass, to)
+  @lags[Int(brass)] += before - @weight_pose(brass).at
+}
+
+// The middle of a weight's base. One that's put away is far off to the left.
+pub fn Stall.weight_pose(self, brass: Brass) -> Pose {
+  Shape { size, rack_x, pan_x } = shape(brass)
+  pose = match @weights.spot(brass) {
+    :away => Pose { at: vec2(rack_x - 2000, counter_y) }
+    :rack => Pose { at: vec2(rack_x, counter_y) }
+    :hand => Pose { at: @held_at + vec2(0, size.y * 2 + 12) }
+    :pan(side) => {
+      under = @balance.pan_pose(side)
+      Pose {
+        at: under.to_stage(vec2(pan_x, -pan_floor(pan_x) - 1)),
+        angle: under.angle - pan_x * 0.003,
+      }
+    }
+  }
+
+  Pose { ..pose, at: pose.at + @lags[Int(brass)] }
+}
+
+pub fn Stall.weight_at(self, point: Vec2) -> Brass? {
+  Brass.all.first_where(brass => {
+    (local, size) = (@weight_pose(brass).to_local(point), shape(brass).size)
+    abs(local.x) < size.x + 4 and -2 * size.y - 26 < local.y < 4
+  })
+}
+
+// The hanging pan that something would fall into from this point.
+pub fn Stall.pan_under(self, point: Vec2) -> Side? {
+  Side.all.first_where(side => {
+    local = @balance.cradle(side).to_local(point)
+    @balance.pans[Int(side)].lifted is none and abs(local.x) < pan_radius and local.y < 30
+  })
+}
