@@ -2,7 +2,7 @@
 import browser
 import gpu
 import graphics
-import ./look/scene
+import ./look/scene { Scene }
 import ./motion/stall { Stall }
 import ./rules/weights { Brass }
 
@@ -26,6 +26,7 @@ task play {
   run while @has_gpu == true and @screen is some(canvas)
 
   stall = Stall.new(Brass.all, 1)
+  scene = Scene.new()
   opened = await Window.next_frame()
   loop {
     now = await Window.next_frame()

@@ -12,34 +12,56 @@ fn open_stall() -> BrowserTab {
   tab
 }
 
-// The color at a place on the stage.
-fn color_at(tab: BrowserTab, x: F64, y: F64) -> (Int, Int, Int) {
-  color = tab.color_at(css("canvas"), x / 2, y / 2)
-  (color.r, color.g, color.b)
+data Color { red: Int, green: Int, blue: Int }
+
+// The mean color around a place on the stage.
+fn color_at(tab: BrowserTab, x: F64, y: F64) -> Color {
+  samples = [-2.0, 0.0, 2.0].map(nudge => tab.color_at(css("canvas"), x / 2 + nudge, y / 2))
+  Color {
+    red: samples.sum(it => Int(it.r)) / 3,
+    green: samples.sum(it => Int(it.g)) / 3,
+    blue: samples.sum(it => Int(it.b)) / 3,
+  }
 }
 
-test "the stall has sky in its arches, a tiled wall and a lit lantern" {
-  set_time_limit(3m)
+fn Color.is_brass(self) -> Bool {
+  @red > 110 and @red > @green > @red * 2 / 3 and @blue < @red * 3 / 4
+}
+
+fn Color.is_tile(self) -> Bool { @green > @red + 20 and @blue > @red + 20 }
+
+fn Color.is_peppercorn(self) -> Bool {
+  @red < 100 and @green < 85 and @blue < 80 and @blue * 2 > @red
+}
+
+fn Color.is_turmeric(self) -> Bool { @red > 190 and 120 < @green < 190 and @blue < 45 }
+
+fn Color.is_star_anise(self) -> Bool {
+  70 < @red < 200 and @red > @green * 4 / 3 and @green > @blue
+}
+
+fn Color.is_mustard(self) -> Bool { @red > 150 and @green > @red * 4 / 5 and 90 < @blue < @green }
+fn Color.is_chili(self) -> Bool { @red > 130 and @red > 2 * @green and @blue < 45 }
+fn Color.is_cardamom(self) -> Bool { @green > @red and @green > @blue + 30 }
+
+// Compiling the shaders in software is slow, so each test looks at many things.
+test "the stall opens with its scales, weights, jar, scoop and sacks in place" {
+  set_time_limit(4m)
   tab = open_stall()
-  (sky, tile, lantern) = (color_at(tab, 355, 140), color_at(tab, 110, 474), color_at(tab, 120, 215))
-  expect sky.2 > sky.0 + 30
-  expect tile.1 > tile.0 + 30
-  expect lantern.0 > 230 and lantern.1 > 180
-}
+  (sky, lantern) = (color_at(tab, 355, 140), color_at(tab, 120, 215))
+  expect sky.blue > sky.red + 30 and lantern.red > 230 and lantern.green > 180
+  expect color_at(tab, 110, 474).is_tile()
 
-fn is_brass(color: (Int, Int, Int)) -> Bool {
-  (red, green, blue) = color
-  red > 110 and red > green > red * 2 / 3 and blue < red * 3 / 4
-}
-
-test "the scales, the weights and the jar stand on the counter" {
-  set_time_limit(3m)
-  tab = open_stall()
   for (x, y) in [(490.0, 177.0), (355.0, 556.0), (825.0, 556.0), (570.0, 660.0), (170.0, 625.0)] {
-    expect is_brass(color_at(tab, x, y))
+    expect color_at(tab, x, y).is_brass()
   }
 
-  expect color_at(tab, 1104, 500).0 > color_at(tab, 1040 - 64, 630).0 + 20
+  expect color_at(tab, 1104, 500).red > color_at(tab, 1010, 500).red + 20
+  expect not color_at(tab, 820, 645).is_tile()
+
+  expect color_at(tab, 104, 780).is_peppercorn() and color_at(tab, 266, 760).is_turmeric()
+  expect color_at(tab, 428, 770).is_star_anise() and color_at(tab, 590, 780).is_mustard()
+  expect color_at(tab, 752, 770).is_chili() and color_at(tab, 914, 775).is_cardamom()
 }
 
 test "a browser with no GPU is told so" {

@@ -111,6 +111,6 @@ fn counter(at: Vec2) -> Rgb {
   grain =
     noise(vec2(at.x * 0.16 + plank * 9, at.y * 0.008)) * 0.4 + noise(vec2(plank * 3.7, 0)) * 0.3
   seam = smoothstep(0.5, 2.5, abs(modulo(at.x + 48, 96) - 48))
-  rgb(0.085, 0.036, 0.017)
+  rgb(0.13, 0.055, 0.026)
     * ((0.55 + grain) * (0.4 + 0.6 * seam) * (0.3 + 0.7 * smoothstep(22, 75, depth)))
 }

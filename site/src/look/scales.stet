@@ -142,7 +142,7 @@ fn pan_back(at: Vec2, light: Light) -> Paint {
   hammered = 0.85 + noise(at * vec2(0.13, 0.22)) * 0.3
 
   var paint = light.paint()
-  paint.fill(bowl, brass(-at.x / 190 + 0.1) * (hammered * (0.3 + 0.32 * smoothstep(0, -50, at.y))))
+  paint.fill(bowl, brass(-at.x / 190 + 0.1) * (hammered * (0.17 + 0.25 * smoothstep(0, -50, at.y))))
   paint.fill(max(outline(far_rim, 2.5), at.y + pan_depth), brass(-at.x / 260))
   paint
 }

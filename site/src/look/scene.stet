@@ -1,24 +1,32 @@
 // Draws one frame.
 import browser
+import gpu { Buffer }
 import graphics { Frame, RenderPass, Texture }
 import shading { Vec2, black, direction, exp, transparent, vec2 }
 import ../layout
 import ../motion/stall { Stall }
-import ../motion/vessels { pan }
+import ../motion/vessels { Vessel, pan }
 import ../rules/weights { Side }
 import ./backdrop
+import ./grains { Sprite }
 import ./light { Light }
+import ./sacks { Mounds }
 import ./scales
 import ./wares
 
+// What's kept on the GPU from one frame to the next.
+pub type Scene { mounds: Mounds }
+
+pub fn Scene.new() -> Scene { Scene { mounds: Mounds.new() } }
+
 // What stands on the counter is drawn by itself first, so that it can cast a shadow on the wall.
-pub fn draw(canvas: HTMLCanvasElement, stall: Stall, time: F32) {
+pub fn Scene.draw(self, canvas: HTMLCanvasElement, stall: Stall, time: F32) {
   var frame = Frame.new(canvas)
   view = layout.view_for(vec2(F32(frame.width), F32(frame.height)))
   light = Light.new(time, view, view.size.x / F32(frame.width))
   front = frame.render_to_texture(frame.width, frame.height, transparent, (edit pass) => {
     pass.camera = view
-    draw_stall(edit pass, stall, light)
+    @draw_stall(edit pass, stall, light)
   })
 
   frame.render_to_screen(black, (edit pass) => {
@@ -32,16 +40,35 @@ pub fn draw(canvas: HTMLCanvasElement, stall: Stall, time: F32) {
   })
 }
 
-fn draw_stall(edit pass: RenderPass, stall: Stall, light: Light) {
+fn Scene.draw_stall(self, edit pass: RenderPass, stall: Stall, light: Light) {
   scales.draw_frame(edit pass, stall.balance, 0, light)
-  wares.draw_jar_back(edit pass, stall.grains.pose(:jar), light)
-  wares.draw_jar_glass(edit pass, stall.grains.pose(:jar), 0, light)
+  jar = stall.grains.pose(:jar)
+  wares.draw_jar_back(edit pass, jar, light)
+  draw_heap(edit pass, stall, :jar, light)
+  wares.draw_jar_glass(edit pass, jar, 0, light)
+  draw_heap(edit pass, stall, :counter, light)
+
+  @mounds.draw(edit pass, stall.grains.ledger, light)
   for side in Side.all {
     scales.draw_pan_back(edit pass, stall.grains.pose(pan(side)), light)
+    draw_heap(edit pass, stall, pan(side), light)
     scales.draw_pan_wall(edit pass, stall.grains.pose(pan(side)), light)
   }
 
   wares.draw_weights(edit pass, stall, light)
+  flying = stall.grains.flying.map(grain => Sprite.of(grain.piece, grain.at))
+  grains.draw(edit pass, Buffer.of(flying), light)
+  sacks.draw_cloth(edit pass, light)
+
+  wares.draw_scoop_back(edit pass, stall.grains.pose(:scoop), light)
+  draw_heap(edit pass, stall, :scoop, light)
+  wares.draw_scoop_wall(edit pass, stall.grains.pose(:scoop), light)
+}
+
+fn draw_heap(edit pass: RenderPass, stall: Stall, vessel: Vessel, light: Light) {
+  if stall.grains.load(vessel) == 0 { return }
+  sprites = grains.sprites_of(stall.grains.heap(vessel), stall.grains.pose(vessel))
+  grains.draw(edit pass, Buffer.of(sprites), light)
 }
 
 // The samples lie on a spiral, which blurs the shadow evenly.

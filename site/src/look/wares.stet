@@ -1,12 +1,12 @@
 // The things that are handled: the weights, the scoop and the jar.
 import graphics { RenderPass }
-import shading { Vec2, abs, noise, rgb, sin, smoothstep, vec2 }
+import shading { Rgb, Vec2, abs, noise, rgb, sin, smoothstep, vec2 }
 import ../motion/pose { Pose }
 import ../motion/stall { Stall, shape }
-import ../motion/vessels { Vessel, jar_height }
+import ../motion/vessels { Vessel, jar_height, scoop_depth, scoop_floor }
 import ../rules/weights { Brass }
 import ./light { Light }
-import ./paint { Paint, box, brass, bump, outline }
+import ./paint { Paint, box, brass, bump, outline, stroke }
 
 pub fn draw_weights(edit pass: RenderPass, stall: Stall, light: Light) {
   for which in Brass.all {
@@ -36,6 +36,48 @@ fn weight(at: Vec2, size: Vec2, light: Light) -> Paint {
     brass(at.x / size.x * 0.85 - 0.15) * (grooves * 1.1),
   )
   paint
+}
+
+// Like a pan, the scoop is cut open to show what it holds.
+pub fn draw_scoop_back(edit pass: RenderPass, pose: Pose, light: Light) {
+  light.draw(edit pass, pose, vec2(0, -30), vec2(90, 36), at => {
+    rim = at.y + scoop_depth + 12 * smoothstep(-80, 60, at.x)
+    bowl = max(max(at.y + scoop_floor(min(at.x, 80)) - 2, -rim), abs(at.x) - 82)
+    var paint = light.paint()
+    paint.fill(bowl, wood(at) * (0.3 + 0.3 * smoothstep(40, 0, rim) + bump(rim, 1, 2) * 0.6))
+    paint
+  })
+}
+
+pub fn draw_scoop_wall(edit pass: RenderPass, pose: Pose, light: Light) {
+  light.draw(edit pass, pose, vec2(52, -36), vec2(142, 52), at => scoop_wall(at, light))
+}
+
+fn scoop_wall(at: Vec2, light: Light) -> Paint {
+  var paint = light.paint()
+  (root, tip) = (vec2(88, -42), vec2(176, -68))
+  across = (tip - root).normalize_or_zero().cross(at - root) / 10
+  paint.fill(
+    stroke(at, root, tip, 6.5 + bump(at.x, 165, 30) * 4),
+    wood(at) * (0.85 - across * 0.45),
+  )
+  paint.fill(max(stroke(at, root, tip, 9.5), abs(at.x + across * 3 - 99) - 7), brass(across))
+
+  // The distance to a curve is about the height above it, over the length of its slope.
+  x = at.x.clamp(-80, 82)
+  slope = vec2(1, scoop_floor(x + 0.5) - scoop_floor(x - 0.5)).length()
+  depth = (at.y + scoop_floor(at.x.clamp(-80, 100))) / slope
+  thickness = 2.5 + 7 * smoothstep(-85, 30, at.x)
+  ends = max(-82 - at.x, max(at.x - 94, -60 - at.y))
+  paint.fill(
+    max(abs(depth - thickness / 2) - thickness / 2, ends),
+    wood(at) * (1.25 - depth * 0.07),
+  )
+  paint
+}
+
+fn wood(at: Vec2) -> Rgb {
+  rgb(0.56, 0.33, 0.14) * (0.75 + noise(at * vec2(0.03, 0.4)) * 0.45)
 }
 
 pub fn draw_jar_back(edit pass: RenderPass, pose: Pose, light: Light) {

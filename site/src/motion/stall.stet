@@ -18,7 +18,7 @@ pub table shape(brass: Brass) -> Shape {
   :large  => Shape { size: vec2(35, 31), rack_x: 158, pan_x: 10 }
 }
 
-pub const scoop_rest: Vec2 = vec2(470, 730)
+pub const scoop_rest: Vec2 = vec2(720, counter_y - 55)
 
 // `held_at` is where a weight in the hand is. Each of the `lags` is how far a weight still has to
 // go to where it's been put. `tipping` is how hard a lifted pan is being shaken.
