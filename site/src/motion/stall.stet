@@ -6,7 +6,7 @@ import ../rules/weights { Brass, Side, Spot, Weights }
 import ./balance { Balance, Load, pan_floor, pan_radius }
 import ./grains { Grains, Hold, Landing }
 import ./pose { Pose }
-import ./vessels { counter_middle, jar_stand, pan, scoop_lip, vessel_count }
+import ./vessels { Vessel, counter_middle, jar_stand, pan, scoop_lip, vessel_count }
 
 // `size` is half the width and half the height of a weight's body. It stands at `rack_x` on the
 // counter, or at `pan_x` from the middle of a pan.
@@ -45,6 +45,18 @@ pub fn Stall.load(self, side: Side) -> Int { @grains.load(pan(side)) + @weights.
 
 // How much a pan lacks, to match the other.
 pub fn Stall.lack(self, side: Side) -> Int { @load(side.other) - @load(side) }
+
+// The weight that has been let fall and has yet to land.
+pub fn Stall.falling(self) -> Int {
+  @grains.flying.sum(grain => if grain.course == :homeward { 0 } else { grain.piece.spice.carats })
+}
+
+// The top of a vessel's heap, at about this distance across the stage.
+pub fn Stall.surface_at(self, vessel: Vessel, x: F32) -> Vec2 {
+  pose = @grains.pose(vessel)
+  local_x = pose.to_local(vec2(x, pose.at.y - 40)).x
+  pose.to_stage(vec2(local_x, -@grains.heap(vessel).pile.surface(local_x, :star_anise)))
+}
 
 pub fn Stall.step(edit self, seconds: F32) -> List<Landing> {
   @balance.step([@burden(:left), @burden(:right)], seconds)

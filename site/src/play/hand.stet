@@ -1,0 +1,143 @@
+// The hand turns a pointer into work at the stall. What a press does depends on what it's over.
+import shading { Vec2, abs, vec2 }
+import ../motion/balance { pan_floor, pan_radius }
+import ../motion/sacks { Sack, sack_at }
+import ../motion/stall { Stall, scoop_rest }
+import ../motion/vessels { Vessel }
+import ../rules/weights { Brass, Side }
+import ./scoop { Flow, Scoop }
+import ./tipping { Carry }
+
+// A pointer that has moved less than this is taken to be where it was.
+const tremor: F32 = 14
+
+pub data Pointer { at: Vec2, is_pressed: Bool = false }
+
+pub type Act = nothing | fill(Sack) | flow(Flow) | lift_weight(Brass) | lift_pan(Side)
+
+data Press { act: Act, at: Vec2 }
+
+// `last` is the latest press, whether or not it's over.
+pub type Hand {
+  pub readonly pointer: Pointer = Pointer { at: scoop_rest },
+  pub readonly scoop: Scoop = Scoop.new(),
+  pub readonly carry: Carry? = none,
+  last: Press = Press { act: :nothing, at: Vec2.zero() },
+  still_for: F32 = 0,
+}
+
+pub fn Hand.new() -> Hand { Hand {} }
+
+// What the hand is doing if it's pressed, and otherwise what a press would do.
+pub fn Hand.act(self, stall: Stall) -> Act {
+  if @pointer.is_pressed { return @last.act }
+
+  // A heap grows and shrinks under the pointer, and that mustn't turn pouring into taking.
+  is_again = (@pointer.at - @last.at).length() < tremor
+  match @last.act {
+    :flow(:pour) if is_again => if stall.grains.load(:scoop) > 0 { @last.act } else { :nothing }
+    :flow(:gather(vessel)) if is_again and stall.grains.load(vessel) > 0 => @last.act
+    else => act_at(stall, @pointer.at)
+  }
+}
+
+fn act_at(stall: Stall, at: Vec2) -> Act {
+  if stall.weight_at(at) is some(brass) { return :lift_weight(brass) }
+  if Side.all.first_where(side => is_on_pan(stall, side, at)) is some(side) {
+    return :lift_pan(side)
+  }
+
+  if sack_at(at) is some(sack) { return :fill(sack) }
+  if Vessel.all.first_where(vessel => is_on_heap(stall, vessel, at)) is some(vessel) {
+    return :flow(:gather(vessel))
+  }
+
+  if stall.grains.load(:scoop) > 0 { :flow(:pour) } else { :nothing }
+}
+
+fn is_on_pan(stall: Stall, side: Side, at: Vec2) -> Bool {
+  local = stall.balance.pan_pose(side).to_local(at)
+  abs(local.x) < pan_radius + 12 and -2 < local.y + pan_floor(local.x) < 44
+}
+
+fn is_on_heap(stall: Stall, vessel: Vessel, at: Vec2) -> Bool {
+  local = stall.grains.pose(vessel).to_local(at)
+  if vessel == :scoop or abs(local.x) >= vessel.half_width { return false }
+  pile = stall.grains.heap(vessel).pile
+  column = pile.column_at(local.x)
+  has_grains = any near in max(column - 3, 0)..min(column + 4, pile.tops.size) {
+    pile.top_grain(near) is not none
+  }
+
+  has_grains and vessel.floor(local.x) - 10 < -local.y < pile.level(column - 2, 5) + 12
+}
+
+pub fn Hand.point(edit self, edit stall: Stall, pointer: Pointer) {
+  if (pointer.at - @pointer.at).length() > 3 { @still_for = 0 }
+  @pointer.at = pointer.at
+  stall.held_at = pointer.at
+  if pointer.is_pressed and not @pointer.is_pressed { @press(edit stall, @act(stall)) }
+  if @pointer.is_pressed and not pointer.is_pressed { @release(edit stall) }
+  @pointer.is_pressed = pointer.is_pressed
+}
+
+fn Hand.press(edit self, edit stall: Stall, act: Act) {
+  @last = Press { act, at: @pointer.at }
+  match act {
+    :nothing => {}
+    :fill(sack) => @scoop.fill(edit stall, sack)
+    :flow(flow) => @scoop.start(edit stall, flow)
+    :lift_weight(brass) => stall.move_weight(brass, :hand)
+    :lift_pan(side) => if @carry is none { @carry = Carry.begin(edit stall, side, @pointer.at) }
+  }
+}
+
+fn Hand.release(edit self, edit stall: Stall) {
+  @scoop.let_go()
+  match @last.act {
+    :lift_weight(brass) => stall.move_weight(
+      brass,
+      if stall.pan_under(@pointer.at) is some(side) { :pan(side) } else { :rack },
+    )
+    :lift_pan(_) => if edit @carry is some(carry) and carry.is_held { carry.let_go(@pointer.at) }
+    else => {}
+  }
+
+  @last.at = @pointer.at
+}
+
+pub fn Hand.step(edit self, edit stall: Stall, seconds: F32) {
+  @still_for += seconds
+  @pour_after_drag(edit stall)
+  @scoop.step(edit stall, @scoop_place(stall), seconds)
+
+  if edit @carry is some(carry) and not carry.step(edit stall, @pointer.at, seconds) {
+    @carry = none
+  }
+
+  for side in Side.all {
+    if @carry?.side != side { stall.balance.bring_back(side, seconds) }
+  }
+}
+
+// A scoopful can be dragged from its sack in one motion, and pours when it's held still.
+fn Hand.pour_after_drag(edit self, edit stall: Stall) {
+  is_dragging = @pointer.is_pressed and @last.act is :fill(_) and @scoop.is_idle()
+  if is_dragging and @still_for > 0.35 and sack_at(@pointer.at) is none {
+    @press(edit stall, :flow(:pour))
+  }
+}
+
+// The scoop follows the pointer, but keeps out of the way of things that are to be picked up.
+fn Hand.scoop_place(self, stall: Stall) -> Vec2 {
+  if not @scoop.is_idle() { return @pointer.at }
+  match @act(stall) {
+    :lift_weight(_) | :lift_pan(_) => if @pointer.is_pressed {
+      scoop_rest
+    } else {
+      @pointer.at + vec2(60, -110)
+    }
+    :fill(_) => @pointer.at + vec2(0, -50)
+    else => if @carry is none { @pointer.at } else { scoop_rest }
+  }
+}

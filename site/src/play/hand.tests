@@ -1,0 +1,132 @@
+import ../motion/audit { agrees_with_ledger }
+import ../rules/spices { Spice }
+
+type Session { hand: Hand = Hand.new(), stall: Stall = Stall.new(Brass.all, 1) }
+
+const over_right_pan: Vec2 = vec2(835, 420)
+
+fn Session.wait(edit self, seconds: F32) {
+  for _ in 0..(seconds * 60).to_int_clamped(0, 9999) {
+    @hand.step(edit @stall, 1.0 / 60.0)
+    _ = @stall.step(1.0 / 60.0)
+  }
+}
+
+fn Session.point(edit self, at: Vec2, is_pressed: Bool, seconds: F32) {
+  @hand.point(edit @stall, Pointer { at, is_pressed })
+  @wait(seconds)
+}
+
+fn Session.hold(edit self, at: Vec2, seconds: F32) {
+  @point(at, true, seconds)
+  @point(at, false, 1.5)
+}
+
+fn Session.drag(edit self, from: Vec2, to: Vec2) {
+  @point(from, true, 0.1)
+  @point(to, true, 0.1)
+  @point(to, false, 6)
+}
+
+fn Session.fill(edit self, spice: Spice) { @hold(Sack.pure(spice).mouth(), 0) }
+
+fn Session.under(self, side: Side) -> Vec2 { @stall.balance.pan_pose(side).to_stage(vec2(0, 20)) }
+
+fn with_heap(spice: Spice) -> Session {
+  var session = Session {}
+  session.fill(spice)
+  session.hold(over_right_pan, 4)
+  session
+}
+
+test "a tap on a sack fills the scoop, and each tap over a pan drops one grain" {
+  spice = each(Spice.all)
+  var session = Session {}
+  session.fill(spice)
+  expect session.stall.grains.ledger.blend_in(:scoop).of(spice) == 420
+
+  session.hold(over_right_pan, 0)
+  session.hold(over_right_pan, 0.15)
+  expect session.stall.load(:right) == 2 * spice.carats
+}
+
+test "a second sack replaces what's in the scoop" {
+  var session = Session {}
+  session.fill(:turmeric)
+  session.hold(Sack.mixed.mouth(), 1)
+  expect session.stall.grains.ledger.blend_in(:scoop).carats == [0, 0, 0, 282, 138, 0]
+  expect session.stall.grains.ledger.load(:sack) == 24_000 - 420
+}
+
+test "a scoopful that's dragged from its sack pours when it's held still" {
+  var session = Session {}
+  session.point(Sack.pure(:chili).mouth(), true, 0.1)
+  session.hold(over_right_pan, 5)
+  expect session.stall.load(:right) == 420
+}
+
+test "pressing a heap takes from it, and leaves out the scoop's leftovers" {
+  var session = with_heap(:turmeric)
+  session.fill(:chili)
+  session.hold(session.stall.surface_at(:right_pan, 825) + vec2(0, 20), 0.8)
+  taken = session.stall.grains.ledger.blend_in(:scoop)
+  expect taken.of(:chili) == 0 and taken.of(:turmeric) > 20
+  expect taken.of(:turmeric) + session.stall.load(:right) == 420
+}
+
+test "a heap that grows up to the pointer is still poured on" {
+  var session = Session {}
+  session.fill(:turmeric)
+  session.hold(vec2(830, 540), 1.5)
+  before = session.stall.load(:right)
+  session.hold(vec2(830, 540), 0)
+  expect session.stall.load(:right) == before + 1
+}
+
+test "a weight is dragged into a pan, and out again" {
+  var session = Session {}
+  session.drag(vec2(88, 650), vec2(340, 480))
+  expect session.stall.load(:left) == 400
+
+  session.drag(session.stall.weight_pose(:medium).at - vec2(0, 30), vec2(590, 300))
+  expect session.stall.load(:left) == 0 and session.stall.weights.spot(:medium) == :rack
+}
+
+test "a pan that's dragged to the jar tips all its spice in, and none of its brass" {
+  var session = with_heap(each(Spice.all))
+  session.drag(vec2(32, 660), over_right_pan)
+  poured = session.stall.grains.load(:right_pan)
+  session.drag(session.under(:right), vec2(1100, 500))
+  expect session.stall.grains.load(:jar) == poured == 420
+  expect session.stall.balance.has_both_pans() and session.stall.weights.spot(:small) == :rack
+}
+
+test "a pan that's dragged to any sack is put back, and one that's let go elsewhere keeps its heap" {
+  var session = with_heap(:peppercorn)
+  session.drag(session.under(:right), vec2(500, 300))
+  expect session.stall.load(:right) == 420 and session.stall.balance.has_both_pans()
+
+  session.drag(session.under(:right), Sack.mixed.mouth())
+  expect session.stall.grains.ledger.load(:sack) == 24_000
+}
+
+data Gesture { x: u8, y: u8, is_pressed: Bool, ticks: u8 }
+type Gestures = List<Gesture> where it.size <= 12
+
+test "whatever the pointer does, every grain is in the one place that the ledger says" (
+  spice: Spice,
+  gestures: Gestures,
+) {
+  set_time_limit(2m)
+  var session = with_heap(spice)
+  session.hold(Sack.mixed.mouth(), 0)
+  for gesture in gestures {
+    // The multipliers scatter the small numbers that are most often generated over the whole stage.
+    at = vec2(
+      F32((Int(gesture.x) * 397 + 900) % 1600 - 80),
+      F32((Int(gesture.y) * 263 + 620) % 1000 - 50),
+    )
+    session.point(at, gesture.is_pressed, F32(gesture.ticks % 90 + 10) / 60)
+    expect agrees_with_ledger(session.stall.grains)
+  }
+}
