@@ -28,6 +28,8 @@ pub fn Scoop.new() -> Scoop { Scoop {} }
 
 pub fn Scoop.is_idle(self) -> Bool { @work is :idle }
 
+pub fn Scoop.is_filling(self) -> Bool { @work is :filling(_) }
+
 // Any other spice that's in the scoop goes back to its sack first.
 pub fn Scoop.fill(edit self, edit stall: Stall, sack: Sack) {
   held = stall.grains.ledger.blend_in(:scoop)

@@ -1,0 +1,21 @@
+import ../motion/audit { agrees_with_ledger }
+import ../rules/orders { order_count, orders }
+
+// This is the check that a method which works on paper also works with real grains, which roll and
+// bounce, and with no more than a pointer.
+test "the stallkeeper fills every order to the carat" {
+  set_time_limit(3m)
+  (order, seed) = (orders[each(0..order_count)], each(1, 2))
+  var stall = Stall.new(order.provided, seed), hand = Hand.new()
+  var keeper = Keeper.new(order.method, hand.pointer.at), ticks = 0
+  while keeper.current() is not none and ticks < 150 * 60 {
+    hand.point(edit stall, keeper.step(stall, hand, 1.0 / 60.0))
+    hand.step(edit stall, 1.0 / 60.0)
+    _ = stall.step(1.0 / 60.0)
+    ticks += 1
+    if ticks % 120 == 0 { expect agrees_with_ledger(stall.grains) }
+  }
+
+  expect keeper.current() == none
+  expect stall.grains.ledger.blend_in(:jar) == order.wanted()
+}
