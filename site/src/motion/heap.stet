@@ -79,13 +79,15 @@ fn Heap.way_to_slip(self, grain: Lying, grip: F32, pull: Pull, crowding: F32 = 0
   if max(to_left, to_right) <= 0.01 { 0 } else if to_left > to_right { -1 } else { 1 }
 }
 
-// A pinned grain stays where it is, unless it's round enough to roll out from underneath.
+// A pinned grain stays where it is, unless it's round enough to roll out from underneath, or is
+// shaken hard.
 fn Heap.start_slides(edit self, pull: Pull) {
   @still_under = pull
   for column in 0..@pile.tops.size {
     grain = @pile.top_grain(column) else continue
     habit = habits(grain.piece.spice)
-    if habit.is_round() or @pile.cover_of(grain) is none { @loosen(grain, habit.slip, pull) }
+    can_move = habit.is_round() or pull.shake > 0.8 or @pile.cover_of(grain) is none
+    if can_move { @loosen(grain, habit.slip, pull) }
   }
 }
 

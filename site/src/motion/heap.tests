@@ -74,6 +74,16 @@ test "a tilt that sends peppercorns over the edge leaves star anise locked in pl
   expect settle(edit stars, tilt, edit rng).is_empty()
 }
 
+// A star in a hollow once pinned those ahead of it, and a tipped pan never emptied.
+test "tipping and shaking empties any heap" (spice: Spice, stars: u8) {
+  var heap = poured([spice, :star_anise], 200 + Int(stars) * 2), rng = random.new(stars)
+  for _ in 0..2 {
+    _ = settle(edit heap, Pull { down: vec2(0.9, 0.44), shake: 0.95 }, edit rng)
+  }
+
+  expect heap.take_near(0, 0) is none
+}
+
 test "walls keep everything in" {
   var heap = poured([:peppercorn], 400, has_walls: true), rng = random.new(1)
   expect settle(edit heap, Pull { down: vec2(each(F32(-0.7), 0.7), 0.7), shake: 0.5 }, edit rng)

@@ -1,11 +1,11 @@
 import ../motion/audit { agrees_with_ledger }
-import ../rules/orders { order_count, orders }
+import ../rules/orders { OrderNumber, orders }
 
 // This is the check that a method which works on paper also works with real grains, which roll and
 // bounce, and with no more than a pointer.
-test "the stallkeeper fills every order to the carat" {
+test "the stallkeeper fills every order to the carat" (number: OrderNumber, seed: u32) {
   set_time_limit(3m)
-  (order, seed) = (orders[each(0..order_count)], each(1, 2))
+  order = orders[number]
   var stall = Stall.new(order.provided, seed), hand = Hand.new()
   var keeper = Keeper.new(order.method, hand.pointer.at), ticks = 0
   while keeper.current() is not none and ticks < 150 * 60 {

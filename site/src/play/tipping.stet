@@ -16,7 +16,7 @@ const jar_spout: Vec2 = jar_stand - vec2(42, jar_height + 16)
 pub type Carry {
   pub readonly side: Side,
   grip: Vec2,
-  pub readonly spout: Vec2? = none,
+  spout: Vec2? = none,
   tipped_for: F32 = 0,
   pub readonly is_held: Bool = true,
 }
@@ -34,6 +34,8 @@ pub fn Carry.let_go(edit self, at: Vec2) {
   @aim(at)
   @is_held = false
 }
+
+pub fn Carry.is_at_jar(self) -> Bool { @spout == jar_spout }
 
 fn Carry.aim(edit self, at: Vec2) {
   spout = spout_for(at)

@@ -1,0 +1,74 @@
+// The customers come one at a time, each with an order and a jar.
+import shading { smoothstep }
+import ../rules/ledger { Ledger }
+import ../rules/orders { Order, OrderNumber, order_count, orders }
+import ../rules/spices { Blend }
+import ../rules/verdict { Verdict, judge }
+
+const walk_seconds: F32 = 1.5
+
+// `found` is what was truly in the jar.
+pub data Sale { verdict: Verdict, found: Blend, is_paid: Bool }
+
+pub type Phase = arriving | waiting | judged(Sale) | leaving(next: OrderNumber)
+
+// `since` is how long this phase has lasted. `earned` has the best that each order has paid, so
+// filling an easy one again earns nothing more.
+pub type Market {
+  pub readonly number: OrderNumber = 0,
+  pub readonly phase: Phase = :waiting,
+  pub readonly since: F32 = 0,
+  pub readonly earned: [Int; order_count] = [0; order_count],
+  pub readonly last_verdict: Verdict? = none,
+}
+
+pub fn Market.new() -> Market { Market {} }
+
+pub fn Market.order(self) -> read Order { orders[@number] }
+
+fn Market.begin(edit self, phase: Phase) { (@phase, @since) = (phase, 0) }
+
+// A jar that the stallkeeper helped to fill is judged like any other, but earns the player nothing.
+pub fn Market.hand_over(edit self, ledger: Ledger, is_own_work: Bool) {
+  if @phase != :waiting { return }
+  verdict = judge(@order().wanted(), ledger)
+  if is_own_work { @earned[@number] = max(@earned[@number], verdict.coins) }
+  @last_verdict = verdict
+  @begin(:judged(Sale { verdict, found: ledger.blend_in(:jar), is_paid: is_own_work }))
+}
+
+pub fn Market.try_again(edit self) {
+  if @phase is not :judged(_) { return }
+  @last_verdict = none
+  @begin(:waiting)
+}
+
+pub fn Market.call_next(edit self, next: OrderNumber) {
+  if @phase is :waiting | :judged(_) { @begin(:leaving(next)) }
+}
+
+// Returns true at the moment when one customer has gone, and the next has yet to be seen.
+pub fn Market.step(edit self, seconds: F32) -> Bool {
+  @since += seconds
+  if @since < walk_seconds { return false }
+  match copy @phase {
+    :arriving => @begin(:waiting)
+    :leaving(next) => {
+      (@number, @last_verdict) = (next, none)
+      @begin(:arriving)
+      return true
+    }
+    :waiting | :judged(_) => {}
+  }
+
+  false
+}
+
+// How far the customer and the jar are from the counter, from 0 to 1.
+pub fn Market.distance(self) -> F32 {
+  match @phase {
+    :arriving => smoothstep(walk_seconds, -walk_seconds, @since) * 2
+    :leaving(_) => smoothstep(0, 2 * walk_seconds, @since) * 2
+    :waiting | :judged(_) => 0
+  }
+}

@@ -1,0 +1,150 @@
+// The whole world, without its picture: the stall, whoever is working it, and the customer.
+import shading { vec2 }
+import ./motion/grains { Landing }
+import ./motion/stall { Stall, scoop_rest }
+import ./motion/vessels { Vessel, jar_stand }
+import ./play/hand { Hand, Pointer }
+import ./play/keeper { Keeper }
+import ./play/market { Market }
+import ./rules/orders { OrderNumber }
+
+pub const step_seconds: F32 = 1.0 / 60.0
+
+// How long the stallkeeper leaves a verdict to be read.
+const reading_seconds: F32 = 4
+
+// How far to the right the customers come from.
+pub const street_length: F32 = 820
+
+pub type Command =
+  | point(Pointer)
+  | hand_over
+  | start_over
+  | sweep
+  | show_me
+  | take_over
+  | serve(OrderNumber)
+
+// The stallkeeper `is_minding` the stall until the player first steps in, and serves one customer
+// after another. The jar `is_own_work` if she has put nothing in it.
+pub type World {
+  pub readonly stall: Stall,
+  pub readonly hand: Hand = Hand.new(),
+  pub readonly market: Market = Market.new(),
+  pub readonly keeper: Keeper? = none,
+  pub readonly time: F64 = 0,
+  is_minding: Bool = true,
+  is_own_work: Bool = true,
+}
+
+pub fn World.new(seed: Int) -> World {
+  var world = World { stall: Stall.new(Market.new().order().provided, seed) }
+  world.call_keeper()
+  world
+}
+
+pub fn World.can_hand_over(self) -> Bool {
+  @market.phase == :waiting and @stall.grains.load(:jar) > 0 and @hand.carry is none
+}
+
+pub fn World.obey(edit self, command: Command) {
+  // A pointer that only passes over the stall doesn't interrupt her.
+  if command is :point(pointer)
+      and not pointer.is_pressed
+      and (@keeper is not none or @is_minding) {
+    return
+  }
+
+  @dismiss_keeper()
+
+  match command {
+    :point(pointer) => if @market.phase == :waiting { @hand.point(edit @stall, pointer) }
+    :hand_over => @hand_over()
+    :start_over => @start_over()
+    :sweep => @stall.grains.sweep(:counter)
+    :show_me => {
+      @start_over()
+      @call_keeper()
+    }
+    :take_over => {}
+    :serve(number) => @serve(number)
+  }
+}
+
+fn World.call_keeper(edit self) {
+  if @market.phase == :waiting {
+    @keeper = Keeper.new(@market.order().method, @hand.pointer.at)
+  }
+}
+
+fn World.dismiss_keeper(edit self) {
+  @is_minding = false
+  if @keeper.take() is not none { @hand.point(edit @stall, Pointer { at: @hand.pointer.at }) }
+}
+
+// Whatever is still falling is too late for the jar.
+fn World.hand_over(edit self) {
+  if not @can_hand_over() { return }
+  @put_down_tools()
+  @market.hand_over(@stall.grains.ledger, @is_own_work)
+}
+
+fn World.start_over(edit self) {
+  @market.try_again()
+  if @market.phase != :waiting { return }
+  @clear_scales()
+  @stall.grains.sweep(:jar)
+  @is_own_work = true
+}
+
+// A customer only carries away spice that they've accepted.
+fn World.serve(edit self, number: OrderNumber) {
+  if @market.phase is not :waiting | :judged(_) { return }
+  @clear_scales()
+  if @market.last_verdict is none | some(:refused) { @stall.grains.sweep(:jar) }
+  @market.call_next(number)
+}
+
+fn World.put_down_tools(edit self) {
+  @hand.point(edit @stall, Pointer { at: scoop_rest })
+  @hand = Hand.new()
+  @stall.grains.recall()
+  @stall.grains.sweep(:scoop)
+}
+
+fn World.clear_scales(edit self) {
+  @put_down_tools()
+  for vessel in [Vessel.left_pan, Vessel.right_pan, Vessel.counter] { @stall.grains.sweep(vessel) }
+  @stall.provide(@market.order().provided)
+}
+
+// Moves the world on by one step, and returns the grains that landed in it.
+pub fn World.step(edit self) -> List<Landing> {
+  @time += step_seconds
+  if @market.step(step_seconds) {
+    @stall.grains.restock_from(:jar)
+    @stall.provide(@market.order().provided)
+    @is_own_work = true
+  }
+
+  @stall.jar_at = jar_stand + vec2(@market.distance() * street_length, 0)
+  @step_keeper()
+  @hand.step(edit @stall, step_seconds)
+  @stall.step(step_seconds)
+}
+
+fn World.step_keeper(edit self) {
+  if edit @keeper is some(keeper) {
+    if @hand.carry?.is_at_jar() == true { @is_own_work = false }
+    @hand.point(edit @stall, keeper.step(@stall, @hand, step_seconds))
+    if keeper.current() is none {
+      @keeper = none
+      @hand_over()
+    }
+  } else if @is_minding {
+    @call_keeper()
+    if @market.phase is :judged(_) and @market.since > reading_seconds {
+      @serve(orders.next(@market.number))
+    }
+  }
+}

@@ -1,0 +1,131 @@
+import ./motion/audit { agrees_with_ledger }
+import ./motion/sacks { Sack }
+import ./rules/spices { Spice }
+
+fn run(edit world: World, seconds: Int) {
+  for _ in 0..seconds * 60 { _ = world.step() }
+}
+
+fn hold(edit world: World, at: shading.Vec2, seconds: Int) {
+  world.obey(:point(Pointer { at, is_pressed: true }))
+  run(edit world, seconds)
+  world.obey(:point(Pointer { at }))
+  run(edit world, 1)
+}
+
+// A scoopful is 420, which is just near enough to 400.
+fn scoop_into_jar(edit world: World, spices: [Spice]) {
+  for spice in spices {
+    hold(edit world, Sack.pure(spice).mouth(), 1)
+    hold(edit world, vec2(1110, 380), 4)
+  }
+}
+
+fn run_until_judged(edit world: World) {
+  for _ in 0..120 {
+    if world.market.phase is not :judged(_) { run(edit world, 1) }
+  }
+}
+
+test "left alone, the stallkeeper serves every customer exactly, and begins again" {
+  set_time_limit(3m)
+  var world = World.new(3)
+  for number in 0..=10 {
+    run_until_judged(edit world)
+    expect world.market.number == number % 10 and world.market.last_verdict == :exact
+    expect agrees_with_ledger(world.stall.grains)
+
+    run(edit world, 7)
+    expect world.stall.grains.load(:jar) == 0
+  }
+
+  expect world.market.earned.sum() == 0
+}
+
+test "a press takes over from the stallkeeper, and a passing pointer doesn't" {
+  var world = World.new(1)
+  world.obey(:point(Pointer { at: vec2(600, 100) }))
+  expect world.keeper is not none
+
+  hold(edit world, vec2(600, 100), 30)
+  expect world.keeper is none and world.stall.grains.ledger.load(:sack) == 24_000
+}
+
+test "a jar is judged by what's in it, though it never went near the scales" {
+  var world = World.new(1)
+  scoop_into_jar(edit world, [:peppercorn, :turmeric])
+  world.obey(:hand_over)
+  expect world.market.last_verdict == :refused and world.market.earned.sum() == 0
+
+  world.obey(:start_over)
+  run(edit world, 2)
+  expect world.stall.grains.load(:jar) == 0
+  scoop_into_jar(edit world, [:peppercorn, :turmeric, :star_anise])
+  world.obey(:hand_over)
+  expect world.market.phase is :judged(sale) and sale.found.carats == [420, 420, 420, 0, 0, 0]
+  expect world.market.last_verdict == :fair and world.market.earned.sum() == 2
+}
+
+test "an empty jar can't be handed over" {
+  var world = World.new(1)
+  world.obey(:hand_over)
+  expect world.market.phase == :waiting
+}
+
+test "the next customer has the weights for their own order" {
+  var world = World.new(1)
+  world.obey(:serve(3))
+  run(edit world, 4)
+  expect world.market.number == 3 and world.market.phase == :waiting
+  expect world.stall.weight_at(vec2(158, 650)) == :large
+    and world.stall.weight_at(vec2(88, 650)) is none
+}
+
+type Turn = wait(u8) | press(u8, u8) | hand_over | start_over | sweep | show_me | serve(OrderNumber)
+type Turns = List<Turn> where it.size <= 8
+
+test "whenever the player breaks in, no grain is lost, and the stallkeeper can still fill the order" (
+  turns: Turns,
+) {
+  set_time_limit(3m)
+  var world = World.new(1)
+  run(edit world, 6)
+  for turn in turns {
+    match turn {
+      :wait(seconds) => run(edit world, seconds % 12)
+      :press(x, y) => {
+        at = vec2(F32((Int(x) * 397 + 825) % 1440), F32((Int(y) * 263 + 570) % 900))
+        world.obey(:point(Pointer { at, is_pressed: true }))
+      }
+      :hand_over => world.obey(:hand_over)
+      :start_over => world.obey(:start_over)
+      :sweep => world.obey(:sweep)
+      :show_me => world.obey(:show_me)
+      :serve(number) => world.obey(:serve(number))
+    }
+
+    for _ in 0..20 { _ = world.step() }
+    expect agrees_with_ledger(world.stall.grains)
+  }
+
+  // She can't be asked while a customer is still walking up.
+  world.obey(:take_over)
+  run(edit world, 4)
+  world.obey(:show_me)
+  run_until_judged(edit world)
+  expect world.market.last_verdict == :exact
+}
+
+test "a second showing doesn't leave stars wedged in the pan" {
+  var world = World.new(1)
+  run(edit world, 6)
+  for command in [Command.start_over, Command.start_over, Command.hand_over, Command.show_me] {
+    world.obey(command)
+    for _ in 0..20 { _ = world.step() }
+  }
+
+  run(edit world, 4)
+  world.obey(:show_me)
+  run_until_judged(edit world)
+  expect world.market.last_verdict == :exact
+}
