@@ -1,43 +1,54 @@
-// The page: it finds a GPU, and draws the stall on each frame.
+// The page: the picture, and the words over it.
 import browser
-import gpu
-import graphics
-import ./look/scene { Scene }
-import ./motion/stall { Stall }
-import ./rules/weights { Brass }
-
-var screen: HTMLCanvasElement? = none
-var has_gpu: Bool? = none
-
-// A browser may take its GPU away, as after a long sleep, and then have none for a while.
-task find_gpu {
-  loop {
-    @has_gpu = await gpu.start()
-    if @has_gpu == true {
-      await gpu.lost()
-      @has_gpu = none
-    }
-
-    await sleep(2s)
-  }
-}
-
-task play {
-  run while @has_gpu == true and @screen is some(canvas)
-
-  stall = Stall.new(Brass.all, 1)
-  scene = Scene.new()
-  opened = await Window.next_frame()
-  loop {
-    now = await Window.next_frame()
-    graphics.resize_to_display(canvas)
-    scene.draw(canvas, stall, F32((now - opened) / 1000.0))
-  }
-}
+import ./page/labels { Labels }
+import ./page/session
 
 view Page() {
-  <main>
-    <canvas role="img" aria-label="A spice stall" on.mount={@screen = element}></canvas>
-    if @has_gpu == false { <p>"This page needs WebGPU."</p> }
+  <main class="light">
+    <h1 class="sr-only">"Heaps on Brass Scales"</h1>
+    <Picture/>
+    if session.has_gpu == false {
+      <p class="notice">"This page needs WebGPU."</p>
+    } else if session.has_gpu == true {
+      <div class="stage">
+        <p class="caption" role="status">
+          {session.report.caption}
+          if session.report.is_keeper_working {
+            <small>"The stallkeeper is showing you how. Press anywhere to take over."</small>
+          }
+        </p>
+        <Labels/>
+      </div>
+    }
   </main>
+}
+
+// There's only one hand, so a second finger is ignored while the first is down.
+view Picture() {
+  var pressed_by: Int? = none
+
+  fn release(event: PointerEvent) {
+    if @pressed_by != event.id { return }
+    @pressed_by = none
+    session.follow(event, false)
+  }
+
+  <canvas
+    role="img"
+    aria-label="A spice stall, with brass scales, weights, a jar and a row of sacks"
+    class.can-grab={session.report.can_grab}
+    on.mount={session.attach(element)}
+    on.pointerdown={
+      if @pressed_by is not none or event.button != 0 { return }
+      @pressed_by = event.id
+      session.follow(event, true)
+    }
+    on.pointermove={
+      if @pressed_by is none or @pressed_by == event.id {
+        session.follow(event, @pressed_by is not none)
+      }
+    }
+    on.pointerup={release(event)}
+    on.pointercancel={release(event)}
+  ></canvas>
 }

@@ -2,14 +2,44 @@ import test_tabs { BrowserTab, css, open_blank_tab, open_tab, wait }
 
 with test_tabs
 
-// The window is half the stage's size, which is quick to draw in software.
+// The window is half the stage's size, and nothing is drawn until a test looks, since drawing in
+// software is slow.
 fn open_stall() -> BrowserTab {
   tab = open_blank_tab()
   tab.add_gpu()
   tab.resize(720, 450)
+  tab.set_gpu_drawing(false)
   tab.visit("/")
-  wait(50ms)
+  tab.set_frame_rate(10)
+  wait(300ms)
   tab
+}
+
+fn look(tab: BrowserTab) {
+  tab.set_gpu_drawing(true)
+  wait(200ms)
+  tab.set_gpu_drawing(false)
+}
+
+fn point(tab: BrowserTab, x: F64, y: F64) {
+  tab.point_at(css("canvas"), x / 2, y / 2)
+  wait(200ms)
+}
+
+fn hold(tab: BrowserTab, x: F64, y: F64, time: Duration) {
+  point(tab, x, y)
+  tab.pointer_down()
+  wait(time)
+  tab.pointer_up()
+  wait(1s)
+}
+
+fn drag(tab: BrowserTab, from: (F64, F64), to: (F64, F64)) {
+  point(tab, from.0, from.1)
+  tab.pointer_down()
+  point(tab, to.0, to.1)
+  tab.pointer_up()
+  wait(4s)
 }
 
 data Color { red: Int, green: Int, blue: Int }
@@ -48,6 +78,7 @@ fn Color.is_cardamom(self) -> Bool { @green > @red and @green > @blue + 30 }
 test "the stall opens with its scales, weights, jar, scoop and sacks in place" {
   set_time_limit(4m)
   tab = open_stall()
+  look(tab)
   (sky, lantern) = (color_at(tab, 355, 140), color_at(tab, 120, 215))
   expect sky.blue > sky.red + 30 and lantern.red > 230 and lantern.green > 180
   expect color_at(tab, 110, 474).is_tile()
@@ -62,6 +93,49 @@ test "the stall opens with its scales, weights, jar, scoop and sacks in place" {
   expect color_at(tab, 104, 780).is_peppercorn() and color_at(tab, 266, 760).is_turmeric()
   expect color_at(tab, 428, 770).is_star_anise() and color_at(tab, 590, 780).is_mustard()
   expect color_at(tab, 752, 770).is_chili() and color_at(tab, 914, 775).is_cardamom()
+}
+
+test "a player weighs out turmeric and tips it into the jar" {
+  set_time_limit(4m)
+  tab = open_stall()
+  drag(tab, (88.0, 650.0), (340.0, 480.0))
+  expect tab.texts(css(".caption"))
+    == ["Press a sack to fill the scoop, or hold on a heap to take from it."]
+  expect tab.bounding_box(css(".stamp", text: "400")).x > 140
+
+  // The left pan has sunk, the needle has swung right, and the scoop is full.
+  hold(tab, 266, 780, 100ms)
+  point(tab, 835, 380)
+  expect tab.texts(css(".tag")) == ["Hold to pour"]
+  look(tab)
+  expect color_at(tab, 385, 589).is_brass() and color_at(tab, 825, 556).is_tile()
+  expect color_at(tab, 590, 585).red > color_at(tab, 651, 565).red
+  expect color_at(tab, 925, 390).is_turmeric()
+
+  // Turmeric is falling, and then stands in a heap, which weighs more than the brass.
+  tab.pointer_down()
+  wait(1s)
+  look(tab)
+  expect (any x in 0..12 { color_at(tab, 818 + F64(x) * 2, 420).red > 190 })
+  wait(7s)
+  tab.pointer_up()
+  wait(2s)
+  look(tab)
+  expect color_at(tab, 825, 520).is_turmeric() and color_at(tab, 825, 567).is_brass()
+
+  drag(tab, (825.0, 580.0), (1100.0, 500.0))
+  look(tab)
+  expect color_at(tab, 1090, 645).red > 190 and not color_at(tab, 825, 500).is_turmeric()
+}
+
+test "the sacks and the weights say what they are" {
+  set_time_limit(4m)
+  tab = open_stall()
+  expect tab.texts(css(".stamp")) == ["150", "400", "800"]
+  expect tab.texts(css(".sack-label small"))
+    == ["5 a grain", "1 a grain", "20 a grain", "2 a grain", "2 a grain", "10 a grain", "mixed"]
+  label = tab.bounding_box(css(".sack-label", showing: "turmeric"))
+  expect label.x < 266 / 2 < label.x + label.width
 }
 
 test "a browser with no GPU is told so" {

@@ -2,11 +2,13 @@
 import browser
 import gpu { Buffer }
 import graphics { Frame, RenderPass, Texture }
-import shading { Vec2, black, direction, exp, transparent, vec2 }
+import shading { Vec2, black, abs, direction, exp, smoothstep, transparent, vec2 }
 import ../layout
+import ../motion/balance { resting_angle }
 import ../motion/stall { Stall }
 import ../motion/vessels { Vessel, pan }
 import ../rules/weights { Side }
+import ../world { World }
 import ./backdrop
 import ./grains { Sprite }
 import ./light { Light }
@@ -20,13 +22,13 @@ pub type Scene { mounds: Mounds }
 pub fn Scene.new() -> Scene { Scene { mounds: Mounds.new() } }
 
 // What stands on the counter is drawn by itself first, so that it can cast a shadow on the wall.
-pub fn Scene.draw(self, canvas: HTMLCanvasElement, stall: Stall, time: F32) {
+pub fn Scene.draw(self, canvas: HTMLCanvasElement, world: World) {
   var frame = Frame.new(canvas)
   view = layout.view_for(vec2(F32(frame.width), F32(frame.height)))
-  light = Light.new(time, view, view.size.x / F32(frame.width))
+  light = Light.new(F32(world.time), view, view.size.x / F32(frame.width))
   front = frame.render_to_texture(frame.width, frame.height, transparent, (edit pass) => {
     pass.camera = view
-    @draw_stall(edit pass, stall, light)
+    @draw_stall(edit pass, world.stall, light)
   })
 
   frame.render_to_screen(black, (edit pass) => {
@@ -41,7 +43,7 @@ pub fn Scene.draw(self, canvas: HTMLCanvasElement, stall: Stall, time: F32) {
 }
 
 fn Scene.draw_stall(self, edit pass: RenderPass, stall: Stall, light: Light) {
-  scales.draw_frame(edit pass, stall.balance, 0, light)
+  scales.draw_frame(edit pass, stall.balance, levelness(stall), light)
   jar = stall.grains.pose(:jar)
   wares.draw_jar_back(edit pass, jar, light)
   draw_heap(edit pass, stall, :jar, light)
@@ -63,6 +65,12 @@ fn Scene.draw_stall(self, edit pass: RenderPass, stall: Stall, light: Light) {
   wares.draw_scoop_back(edit pass, stall.grains.pose(:scoop), light)
   draw_heap(edit pass, stall, :scoop, light)
   wares.draw_scoop_wall(edit pass, stall.grains.pose(:scoop), light)
+}
+
+// The jewel on the gauge lights when loaded pans hang within a carat of level.
+fn levelness(stall: Stall) -> F32 {
+  if stall.load(:left) == 0 or not stall.balance.has_both_pans() { return 0 }
+  smoothstep(resting_angle(1), resting_angle(1) / 2, abs(stall.balance.angle))
 }
 
 fn draw_heap(edit pass: RenderPass, stall: Stall, vessel: Vessel, light: Light) {

@@ -82,7 +82,14 @@ pub fn Pile.gradient(self, spice: Spice, first: Int, base: F32, heading: F32) ->
 pub fn Pile.place(self, piece: Piece, x: F32) -> Lying {
   span = habits(piece.spice).span
   first = @column_at(x, span)
-  Lying { piece, first, x, base: @level(first, span), footing: @footing_at(x, piece.spice) }
+  limit = @half_width() - F32(span) * column_width / 2
+  Lying {
+    piece,
+    first,
+    x: x.clamp(-limit, limit),
+    base: @level(first, span),
+    footing: @footing_at(x, piece.spice),
+  }
 }
 
 // The pile rises most under the grain's middle, and by its thickness on average.
@@ -98,10 +105,14 @@ pub fn Pile.lay(edit self, piece: Piece, x: F32) {
 
 // A grain that stops beside a hollow drops into it, unless it's sticky enough to hang on.
 fn Pile.nestle(self, piece: Piece, x: F32) -> Lying {
-  here = @place(piece, x)
-  (left, right) = (@place(piece, x - column_width), @place(piece, x + column_width))
-  lower = if left.base < right.base { left } else { right }
-  if here.base - lower.base > habits(piece.spice).slip * column_width { lower } else { here }
+  (here, habit) = (@place(piece, x), habits(piece.spice))
+  for distance in [column_width, column_width * F32(habit.span)] {
+    (left, right) = (@place(piece, x - distance), @place(piece, x + distance))
+    lower = if left.base < right.base { left } else { right }
+    if here.base - lower.base > habit.slip * distance { return lower }
+  }
+
+  here
 }
 
 // An arch over `span` columns, whose heights have a mean of 1.

@@ -131,6 +131,7 @@ fn Hand.pour_after_drag(edit self, edit stall: Stall) {
 // The scoop follows the pointer, but keeps out of the way of things that are to be picked up.
 fn Hand.scoop_place(self, stall: Stall) -> Vec2 {
   if not @scoop.is_idle() { return @pointer.at }
+  if @carry is not none { return scoop_rest }
   match @act(stall) {
     :lift_weight(_) | :lift_pan(_) => if @pointer.is_pressed {
       scoop_rest
@@ -138,6 +139,6 @@ fn Hand.scoop_place(self, stall: Stall) -> Vec2 {
       @pointer.at + vec2(60, -110)
     }
     :fill(_) => @pointer.at + vec2(0, -50)
-    else => if @carry is none { @pointer.at } else { scoop_rest }
+    else => @pointer.at
   }
 }

@@ -33,7 +33,10 @@ pub fn Scoop.is_filling(self) -> Bool { @work is :filling(_) }
 // Any other spice that's in the scoop goes back to its sack first.
 pub fn Scoop.fill(edit self, edit stall: Stall, sack: Sack) {
   held = stall.grains.ledger.blend_in(:scoop)
-  if Spice.all.any(spice => (held.of(spice) > 0) != sack.recipe().has(spice)) { stall.grains.sweep(:scoop) }
+  if Spice.all.any(spice => (held.of(spice) > 0) != sack.recipe().has(spice)) {
+    stall.grains.sweep(:scoop)
+  }
+
   (@work, @has_leftovers) = (Work.filling(sack), true)
 }
 
@@ -50,7 +53,11 @@ pub fn Scoop.let_go(edit self) {
 // Brings the scoop's lip toward `at`, and gets on with its work.
 pub fn Scoop.step(edit self, edit stall: Stall, at: Vec2, seconds: F32) {
   goal = @goal(stall, at)
-  stall.scoop = Hold { ..goal, pose: stall.scoop.pose.toward(goal.pose, seconds * 16, about: scoop_lip) }
+  stall.scoop = Hold {
+    ..goal,
+    pose: stall.scoop.pose.toward(goal.pose, seconds * 16, about: scoop_lip),
+  }
+
   if (stall.scoop.pose.to_stage(scoop_lip) - goal.pose.to_stage(scoop_lip)).length() > 45 { return }
 
   is_done = match edit @work {
@@ -67,9 +74,12 @@ fn Scoop.goal(self, stall: Stall, at: Vec2) -> Hold {
   fullness = F32(stall.grains.load(:scoop)) / F32(capacity)
   (lip, angle, shake) = match @work {
     :idle => (at, F32(0), F32(0))
-    :filling(sack) => (sack.mouth() + vec2(-40, -28 - fullness * 30), (fullness - 1) * 0.5, F32(0.5))
-    :flowing(Flowing { flow: :gather(_), seconds, .. }) => (at + vec2(sin(seconds * 14) * 3, 0), F32(-0.16), F32(0.3))
-    :flowing(Flowing { flow: :pour, .. }) => (clear_of_heaps(stall, at), fullness * 0.6 - 0.95, F32(0.75))
+    :filling(sack) =>
+      (sack.mouth() + vec2(-40, -28 - fullness * 30), (fullness - 1) * 0.5, F32(0.5))
+    :flowing(Flowing { flow: :gather(_), seconds, .. }) =>
+      (at + vec2(sin(seconds * 14) * 3, 0), F32(-0.16), F32(0.3))
+    :flowing(Flowing { flow: :pour, .. }) =>
+      (clear_of_heaps(stall, at), fullness * 0.6 - 0.95, F32(0.75))
   }
 
   Hold { pose: Pose.holding(scoop_lip, lip, angle), shake, is_open: false }
@@ -79,7 +89,10 @@ fn Scoop.goal(self, stall: Stall, at: Vec2) -> Hold {
 fn clear_of_heaps(stall: Stall, at: Vec2) -> Vec2 {
   if at.y > counter_y + 20 { return at }
   if abs(at.x - jar_stand.x) < Vessel.jar.half_width + 20 {
-    return vec2(at.x.clamp(jar_stand.x - 30, jar_stand.x + 55), min(at.y, jar_stand.y - jar_height - 24))
+    return vec2(
+      at.x.clamp(jar_stand.x - 30, jar_stand.x + 55),
+      min(at.y, jar_stand.y - jar_height - 24),
+    )
   }
 
   vessel = if stall.pan_under(at) is some(side) { pan(side) } else { Vessel.counter }
@@ -91,7 +104,10 @@ fn add_from(sack: Sack, edit stall: Stall) -> Bool {
   (before, recipe) = (stall.grains.load(:scoop), sack.recipe())
   for spice in recipe {
     room = (capacity - stall.grains.load(:scoop)) / spice.carats
-    stall.grains.scoop_from_sack(spice, min(room, fill_per_step / recipe.size / spice.carats).clamp(0, capacity))
+    stall.grains.scoop_from_sack(
+      spice,
+      min(room, fill_per_step / recipe.size / spice.carats).clamp(0, capacity),
+    )
   }
 
   stall.grains.load(:scoop) > before

@@ -1,0 +1,99 @@
+// Runs the world: it passes on commands, takes 60 steps a second, and draws each frame.
+import browser
+import gpu
+import graphics
+import shading { Vec2, vec2 }
+import ../layout
+import ../look/scene { Scene }
+import ../play/hand { Pointer }
+import ../play/market { Market }
+import ../rules/weights { Brass }
+import ../motion/stall { shape }
+import ../world { Command, World, step_seconds }
+import ./words
+
+// What the page's own text needs to know of the world.
+pub data Report { caption: Text = "", is_keeper_working: Bool = false, can_grab: Bool = false }
+
+// Some words that are shown at a place on the stage.
+pub data Label { text: Text, at: Vec2 }
+
+pub var has_gpu: Bool? = none
+pub var report = Report {}
+pub var weight_labels: List<Label> = []
+pub var pointer_tag: Label? = none
+
+var screen: HTMLCanvasElement? = none
+var commands: List<Command> = []
+
+pub fn attach(canvas: HTMLCanvasElement) { @screen = canvas }
+
+// Commands wait for the next frame, in order, so that a tap between two frames isn't lost.
+pub fn send(command: Command) {
+  if @has_gpu == true { @commands.push(command) }
+}
+
+pub fn follow(event: PointerEvent, is_pressed: Bool) {
+  window = vec2(F32(max(event.width, 1.0)), F32(max(event.height, 1.0)))
+  view = layout.view_for(window)
+  send(:point(Pointer {
+    at: view.top_left + vec2(F32(event.x), F32(event.y)) / window * view.size,
+    is_pressed,
+  }))
+}
+
+// A browser may take its GPU away, as after a long sleep, and then have none for a while.
+task find_gpu {
+  loop {
+    @has_gpu = await gpu.start()
+    if @has_gpu == true {
+      await gpu.lost()
+      @has_gpu = none
+    }
+
+    await sleep(2s)
+  }
+}
+
+// The world is all on the CPU, so it outlasts a lost GPU, and only its picture is made again.
+task play {
+  var world = World.new(Random.below(1_000_000)), scene: Scene? = none
+  var last_frame = await Window.next_frame(), unspent = step_seconds / 4
+  loop {
+    now = await Window.next_frame()
+    elapsed = F32((now - replace(edit last_frame, now)) / 1000.0)
+    if @has_gpu != true or @screen is not some(canvas) {
+      scene = none
+      continue
+    }
+
+    // A hidden tab gets no frames, so the gap is limited.
+    unspent = min(unspent + elapsed, 6.25 * step_seconds)
+    for command in replace(edit @commands, []) { world.obey(command) }
+    while unspent >= step_seconds {
+      _ = world.step()
+      unspent -= step_seconds
+    }
+
+    publish(world)
+    graphics.resize_to_display(canvas)
+    if scene is none { scene = Scene.new() }
+    if scene is some(ready) { ready.draw(canvas, world) }
+  }
+}
+
+fn publish(world: World) {
+  @report = Report {
+    caption: words.caption(world),
+    is_keeper_working: world.keeper is not none,
+    can_grab: world.keeper is none
+      and world.hand.act(world.stall) is :lift_weight(_) | :lift_pan(_),
+  }
+
+  @weight_labels = world.market.order().provided.map(brass => Label {
+    text: "{brass.carats}",
+    at: world.stall.weight_pose(brass).to_stage(vec2(0, -shape(brass).size.y)),
+  })
+
+  @pointer_tag = words.tag(world).map(text => Label { text, at: world.hand.pointer.at })
+}

@@ -1,0 +1,67 @@
+// What the page says about the world.
+import ../motion/sacks { Sack }
+import ../play/hand { Act }
+import ../rules/method { Move }
+import ../world { World }
+
+pub fn sack_label(sack: Sack) -> Text {
+  match sack {
+    :pure(spice) => spice.label
+    :mixed => "mustard & chili"
+  }
+}
+
+// A word or two beside the pointer, for what a press would do there.
+pub fn tag(world: World) -> Text? {
+  if world.keeper is not none or world.market.phase != :waiting or world.hand.pointer.is_pressed {
+    return none
+  }
+
+  match world.hand.act(world.stall) {
+    :nothing => none
+    :fill(_) => "Fill the scoop"
+    :flow(:pour) => "Hold to pour"
+    :flow(:gather(_)) => "Hold to take"
+    :lift_weight(_) => "Drag the weight"
+    :lift_pan(_) => "Drag the pan"
+  }
+}
+
+// The sign under the awning.
+pub fn caption(world: World) -> Text {
+  if world.keeper?.current() is some(move) { return narrate(move) }
+  match world.market.phase {
+    :arriving | :leaving(_) => "The next customer is on the way."
+    :judged(_) => "The customer weighs what's truly in the jar."
+    :waiting => coach(world, world.hand.act(world.stall))
+  }
+}
+
+fn narrate(move: Move) -> Text {
+  match move {
+    :place(brass, side) => "The {brass.carats} goes in the {side.name} pan."
+    :lift(brass) => "The {brass.carats} comes off."
+    :pour(spice, side) => "Pour {spice.label} into the {side.name} pan, until the beam is level."
+    :halve(side) => "Share the {side.name} heap between the pans, until they agree."
+    :sell(side) => "Tip the {side.name} pan into the jar."
+    :put_back(side) => "The {side.name} heap has done its work, and goes back in its sack."
+  }
+}
+
+fn coach(world: World, act: Act) -> Text {
+  (left, right) = (world.stall.load(:left), world.stall.load(:right))
+  if act is :lift_pan(_) {
+    return "Drop a pan on the jar to tip it in, or on a sack to put it back."
+  }
+
+  if left + right == 0 { return "Drag a brass weight into a pan." }
+  if left == right {
+    return "The pans agree. Drag one by its ring to tip it into the jar."
+  }
+
+  if world.stall.grains.load(:scoop) == 0 {
+    return "Press a sack to fill the scoop, or hold on a heap to take from it."
+  }
+
+  "Hold over a pan to pour, and tap for one grain at a time."
+}
