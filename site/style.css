@@ -63,3 +63,85 @@ canvas.can-grab:active { cursor: grabbing; }
 .placed:nth-child(odd) .sack-label { rotate: 1.2deg; }
 .stamp { font-size: calc(20 * var(--unit)); font-weight: 700; color: #3d2405; text-shadow: 0 1px #ffe9a8; }
 .tag { padding: 0.15em 0.6em; font-size: 0.88em; color: var(--paper); background: #1c0e08cc; border-radius: 1em; }
+
+/* The order is a speech bubble over the customer's head. */
+.order {
+  position: absolute;
+  right: 0.8%;
+  bottom: 59%;
+  box-sizing: border-box;
+  width: 15.6em;
+  padding: 0.65em 0.9em 0.7em;
+  background: var(--paper);
+  border-radius: 0.7em;
+  box-shadow: 0 0.25em 0.8em #0008;
+  pointer-events: auto;
+  transition: opacity 0.3s;
+}
+.order::after {
+  content: "";
+  position: absolute;
+  top: calc(100% - 1px);
+  right: calc(150 * var(--unit));
+  border: 0.55em solid transparent;
+  border-color: var(--paper) var(--paper) transparent transparent;
+}
+.order.away { opacity: 0; pointer-events: none; }
+.order h2 { margin: 0.15em 0 0.4em; font-size: 1em; font-style: italic; font-weight: 400; letter-spacing: 0; }
+.order ul { margin: 0; padding: 0; list-style: none; }
+.order li { margin: 0.15em 0; font-size: 1.05em; }
+.order li::before {
+  content: "";
+  display: inline-block;
+  width: 0.72em;
+  height: 0.72em;
+  margin-right: 0.45em;
+  background: var(--spice);
+  border-radius: 50%;
+  box-shadow: 0 0 0 1px #0005;
+}
+.order li i { font-size: 0.78em; color: var(--faded-ink); white-space: nowrap; }
+.order .wrong, .order .wrong i { color: #a51d0d; }
+.order p, .order details { margin: 0.45em 0 0; padding: 0; border: 0; font-size: 0.86em; color: var(--faded-ink); }
+.order summary { min-height: 0; margin: 0; padding: 0; font-weight: 700; }
+[data-spice=peppercorn] { --spice: #3a2e29; }
+[data-spice=turmeric] { --spice: #f2a20d; }
+[data-spice=star_anise] { --spice: #8a4722; }
+[data-spice=mustard] { --spice: #e6cf94; }
+[data-spice=chili] { --spice: #cb2c14; }
+[data-spice=cardamom] { --spice: #93ab58; }
+
+.controls {
+  position: absolute;
+  right: 0.8%;
+  bottom: 1.2%;
+  display: grid;
+  gap: calc(7 * var(--unit));
+  width: calc(258 * var(--unit));
+  font-size: calc(18 * var(--unit));
+  pointer-events: auto;
+}
+.controls button { min-width: 0; min-height: 0; height: 2.1em; padding: 0 0.55em; font-size: 1em; white-space: nowrap; }
+.controls .primary { height: 2.5em; font-size: 1.1em; }
+.controls .primary:disabled { opacity: 1; color: #b9957c; background: #4d2217; }
+.tools { display: flex; gap: 0.3em; font-size: 0.9em; }
+.tools button { flex: auto; color: var(--ink); background: var(--paper); border: 0; }
+.controls nav { display: grid; grid-template-columns: repeat(10, 1fr); gap: 0.15em; }
+.controls nav button { height: 1.75em; padding: 0; font-size: 0.76em; text-align: center; color: var(--paper); background: #0006; border-radius: 1em; }
+.controls nav [data-coins="2"] { color: var(--ink); background: #c9ccd1; }
+.controls nav [data-coins="3"] { color: var(--ink); background: #f0bd45; }
+.controls nav [aria-current=true] { box-shadow: 0 0 0 0.13em var(--paper); }
+.takings { margin: 0; font-size: 0.86em; text-align: center; color: var(--paper); }
+
+/* An upright window has room above and below the stage, and too little on it. */
+@media (max-aspect-ratio: 4 / 5) {
+  .stage { font-size: max(15px, 18 * var(--unit)); }
+  .caption { top: calc(100% + 0.6em); left: 50%; max-width: 86%; font-size: 0.9em; }
+  .order { right: 3%; bottom: 72%; width: 17em; }
+  .order::after { right: calc(110 * var(--unit)); }
+  .controls { position: fixed; inset: auto 1em 0.8em; gap: 0.4em; width: auto; font-size: 1em; }
+  .sack-label { font-size: calc(23 * var(--unit)); white-space: normal; }
+  .sack-label small { display: none; }
+  .placed:has(.sack-label) { width: 10.5%; }
+  .stamp { font-size: calc(27 * var(--unit)); }
+}

@@ -1,6 +1,9 @@
 // The page: the picture, and the words over it.
 import browser
+import widgets/tooltips { Tooltips }
+import ./page/controls { Controls }
 import ./page/labels { Labels }
+import ./page/order_card { OrderCard }
 import ./page/session
 
 view Page() {
@@ -18,8 +21,11 @@ view Page() {
           }
         </p>
         <Labels/>
+        <OrderCard/>
+        <Controls/>
       </div>
     }
+    <Tooltips/>
   </main>
 }
 

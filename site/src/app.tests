@@ -1,4 +1,4 @@
-import test_tabs { BrowserTab, css, open_blank_tab, open_tab, wait }
+import test_tabs { BrowserTab, becomes_true, css, open_blank_tab, open_tab, wait }
 
 with test_tabs
 
@@ -90,6 +90,10 @@ test "the stall opens with its scales, weights, jar, scoop and sacks in place" {
   expect color_at(tab, 1104, 500).red > color_at(tab, 1010, 500).red + 20
   expect not color_at(tab, 820, 645).is_tile()
 
+  // The first customer has a red scarf and a blue robe.
+  (scarf, robe) = (color_at(tab, 1310, 550), color_at(tab, 1245, 610))
+  expect scarf.red > 2 * scarf.green and robe.blue > robe.red + 50
+
   expect color_at(tab, 104, 780).is_peppercorn() and color_at(tab, 266, 760).is_turmeric()
   expect color_at(tab, 428, 770).is_star_anise() and color_at(tab, 590, 780).is_mustard()
   expect color_at(tab, 752, 770).is_chili() and color_at(tab, 914, 775).is_cardamom()
@@ -126,6 +130,62 @@ test "a player weighs out turmeric and tips it into the jar" {
   drag(tab, (825.0, 580.0), (1100.0, 500.0))
   look(tab)
   expect color_at(tab, 1090, 645).red > 190 and not color_at(tab, 825, 500).is_turmeric()
+}
+
+fn scoop_into_jar(tab: BrowserTab, sack_x: F64) {
+  hold(tab, sack_x, 780, 100ms)
+  hold(tab, 1110, 380, 3s)
+}
+
+test "a wrong jar is refused, and a fair one is corked and paid for" {
+  set_time_limit(4m)
+  tab = open_stall()
+  expect tab.texts(css(".order li")) == ["400 peppercorns", "400 turmeric", "400 star anise"]
+  expect tab.is_disabled("Hand over the jar")
+
+  scoop_into_jar(tab, 104)
+  scoop_into_jar(tab, 914)
+  tab.click("Hand over the jar")
+  wait(1s)
+  expect tab.texts(css(".order h2, .order p")) == ["That isn't what I asked for.", "No sale."]
+  expect tab.texts(css(".order li.wrong"))
+    == ["0 turmeric 400 short", "0 star anise 400 short", "420 cardamom pods unasked"]
+
+  tab.click("Try again")
+  for sack_x in [104.0, 266.0, 428.0] { scoop_into_jar(tab, sack_x) }
+  tab.click("Hand over the jar")
+  wait(1s)
+  expect tab.texts(css(".order li"))
+    == ["420 peppercorns 20 over", "420 turmeric 20 over", "420 star anise 20 over"]
+  expect tab.texts(css(".order h2, .order p")) == ["That's fair measure.", "You're paid 2 coins."]
+  expect tab.is_visible("Takings: 2 of 30 coins")
+  look(tab)
+  cork = color_at(tab, 1104, 418)
+  expect cork.red > cork.blue + 60
+
+  // The second customer wears orange, and brings an empty jar.
+  tab.click("Next customer")
+  wait(4s)
+  expect tab.texts(css(".order small, .order li"))
+    == ["Order 2 of 10", "550 mustard seed", "150 chili flakes"]
+  look(tab)
+  (robe, jar) = (color_at(tab, 1245, 610), color_at(tab, 1104, 645))
+  expect robe.red > robe.blue + 100 and jar.green > jar.red
+}
+
+test "the stallkeeper shows how to halve a heap, and keeps the coins" {
+  set_time_limit(4m)
+  tab = open_stall()
+  tab.click("Order 4")
+  wait(4s)
+  expect tab.texts(css(".stamp")) == ["800"]
+
+  tab.click("Show me")
+  expect becomes_true(40s, () => tab.has_text(css(".caption"), "Share the right heap"))
+  expect becomes_true(40s, () => tab.is_visible("True to the last grain!"))
+  expect tab.texts(css(".order li, .order p"))
+    == ["400 chili flakes", "The stallkeeper takes the coins."]
+  expect tab.is_visible("Takings: 0 of 30 coins")
 }
 
 test "the sacks and the weights say what they are" {

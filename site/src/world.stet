@@ -5,7 +5,7 @@ import ./motion/stall { Stall, scoop_rest }
 import ./motion/vessels { Vessel, jar_stand }
 import ./play/hand { Hand, Pointer }
 import ./play/keeper { Keeper }
-import ./play/market { Market }
+import ./play/market { Market, Sale }
 import ./rules/orders { OrderNumber }
 
 pub const step_seconds: F32 = 1.0 / 60.0
@@ -43,8 +43,17 @@ pub fn World.new(seed: Int) -> World {
   world
 }
 
-pub fn World.can_hand_over(self) -> Bool {
+fn World.can_hand_over(self) -> Bool {
   @market.phase == :waiting and @stall.grains.load(:jar) > 0 and @hand.carry is none
+}
+
+// What moves the sale along from here, if anything can.
+pub fn World.next_step(self) -> Command? {
+  match @market.phase {
+    :judged(Sale { verdict: :refused, .. }) => :start_over
+    :judged(_) => :serve(orders.next(@market.number))
+    else => if @can_hand_over() { :hand_over } else { none }
+  }
 }
 
 pub fn World.obey(edit self, command: Command) {

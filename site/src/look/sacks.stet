@@ -80,7 +80,7 @@ fn near_side(at: Vec2, seed: F32, light: Light) -> Paint {
 
   var paint = light.paint()
   folds = 0.7 + noise(vec2(at.x * 0.06 + seed, at.y * 0.012)) * 0.5
-  body = box(at, vec2(0, 98), vec2(sack_radius - 5 + bump(at.y, 110, 70) * 11, 86), 30)
+  body = box(at, vec2(0, 98), vec2(sack_radius - 1 + bump(at.y, 110, 60) * 7, 92), 14)
   paint.fill(body, burlap * (folds * (0.35 + 0.55 * smoothstep(18, 44, at.y - sag))))
   band = if sin(seed) > 0 { rgb(0.22, 0.03, 0.02) } else { rgb(0.02, 0.07, 0.12) }
   paint.fill(max(body, abs(abs(at.y - sag - 62) - 5) - 2.5), band * weave, opacity: 0.75)

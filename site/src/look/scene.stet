@@ -10,6 +10,7 @@ import ../motion/vessels { Vessel, pan }
 import ../rules/weights { Side }
 import ../world { World }
 import ./backdrop
+import ./customer
 import ./grains { Sprite }
 import ./light { Light }
 import ./sacks { Mounds }
@@ -28,7 +29,8 @@ pub fn Scene.draw(self, canvas: HTMLCanvasElement, world: World) {
   light = Light.new(F32(world.time), view, view.size.x / F32(frame.width))
   front = frame.render_to_texture(frame.width, frame.height, transparent, (edit pass) => {
     pass.camera = view
-    @draw_stall(edit pass, world.stall, light)
+    customer.draw(edit pass, world, light)
+    @draw_stall(edit pass, world.stall, world.market.cork(), light)
   })
 
   frame.render_to_screen(black, (edit pass) => {
@@ -42,12 +44,12 @@ pub fn Scene.draw(self, canvas: HTMLCanvasElement, world: World) {
   })
 }
 
-fn Scene.draw_stall(self, edit pass: RenderPass, stall: Stall, light: Light) {
+fn Scene.draw_stall(self, edit pass: RenderPass, stall: Stall, cork: F32, light: Light) {
   scales.draw_frame(edit pass, stall.balance, levelness(stall), light)
   jar = stall.grains.pose(:jar)
   wares.draw_jar_back(edit pass, jar, light)
   draw_heap(edit pass, stall, :jar, light)
-  wares.draw_jar_glass(edit pass, jar, 0, light)
+  wares.draw_jar_glass(edit pass, jar, cork, light)
   draw_heap(edit pass, stall, :counter, light)
 
   @mounds.draw(edit pass, stall.grains.ledger, light)

@@ -5,7 +5,7 @@ import ./paint { Paint, box, bump, circle, stroke }
 
 pub fn color_at(at: Vec2, light: Light) -> Rgb {
   sky = sky_at(at, light)
-  var paint = Paint { softness: light.pixel + 1.2, color: sky.opaque() }
+  var paint = Paint { softness: light.pixel + 1.2, color: (sky + starlight(at, light)).opaque() }
   add_swifts(edit paint, at, light)
 
   stone = rgb(0.2, 0.1, 0.11).mix(rgb(0.012, 0.014, 0.045), light.night)
@@ -26,11 +26,18 @@ fn sky_at(at: Vec2, light: Light) -> Rgb {
 
   drift = vec2(at.x * 0.005 - light.time * 0.012, at.y * 0.028)
   cloud = smoothstep(0.5, 0.85, noise(drift) * 0.7 + noise(drift * 3.1) * 0.3)
-  stars = smoothstep(0.9, 1, noise(at * 0.33)) * smoothstep(0.55, 0.8, noise(at * 0.071))
-  crescent = max(circle(at, vec2(290, 255), 22), -circle(at, vec2(299, 249), 19))
-  clear * (1 + cloud * 0.35)
-    + rgb(0.24, 0.13, 0.07) * (cloud * (1.05 - light.night))
-    + rgb(1, 0.95, 0.8) * ((stars + smoothstep(1, -1, crescent)) * smoothstep(0.5, 1, light.night))
+  clear * (1 + cloud * 0.35) + rgb(0.24, 0.13, 0.07) * (cloud * (1.05 - light.night))
+}
+
+// The moon, and a star at some random place in each cell of a grid.
+fn starlight(at: Vec2, light: Light) -> Rgb {
+  cell = (at / 37).map(floor)
+  seed = (cell.x + cell.y * 131).to_int_clamped(-99_999, 99_999) * 3
+  star = (cell + vec2(random(seed), random(seed + 1)) * 0.8 + vec2(0.1, 0.1)) * 37
+  twinkle = random(seed + 2).powi(3) * (0.8 + sin(light.time * 2 + F32(seed)) * 0.25)
+  crescent = max(circle(at, vec2(268, 262), 22), -circle(at, vec2(277, 256), 19))
+  glow = bump((at - star).length(), 0, 1.2) * twinkle + smoothstep(1, -1, crescent)
+  rgb(1, 0.92, 0.72) * (glow * smoothstep(0.5, 1, light.night))
 }
 
 // A row of houses that are `width` apart, of which some have a dome or a tower.

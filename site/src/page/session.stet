@@ -5,15 +5,23 @@ import graphics
 import shading { Vec2, vec2 }
 import ../layout
 import ../look/scene { Scene }
-import ../play/hand { Pointer }
-import ../play/market { Market }
-import ../rules/weights { Brass }
 import ../motion/stall { shape }
+import ../play/hand { Pointer }
+import ../play/market { Phase }
+import ../rules/orders { OrderNumber, order_count }
 import ../world { Command, World, step_seconds }
 import ./words
 
 // What the page's own text needs to know of the world.
-pub data Report { caption: Text = "", is_keeper_working: Bool = false, can_grab: Bool = false }
+pub data Report {
+  number: OrderNumber = 0,
+  phase: Phase = :waiting,
+  earned: [Int; order_count] = [0; order_count],
+  next_step: Command? = none,
+  caption: Text = "",
+  is_keeper_working: Bool = false,
+  can_grab: Bool = false,
+}
 
 // Some words that are shown at a place on the stage.
 pub data Label { text: Text, at: Vec2 }
@@ -84,6 +92,10 @@ task play {
 
 fn publish(world: World) {
   @report = Report {
+    number: world.market.number,
+    phase: world.market.phase,
+    earned: world.market.earned,
+    next_step: world.next_step(),
     caption: words.caption(world),
     is_keeper_working: world.keeper is not none,
     can_grab: world.keeper is none

@@ -131,7 +131,7 @@ fn Hand.pour_after_drag(edit self, edit stall: Stall) {
 // The scoop follows the pointer, but keeps out of the way of things that are to be picked up.
 fn Hand.scoop_place(self, stall: Stall) -> Vec2 {
   if not @scoop.is_idle() { return @pointer.at }
-  if @carry is not none { return scoop_rest }
+  if not stall.balance.has_both_pans() { return scoop_rest }
   match @act(stall) {
     :lift_weight(_) | :lift_pan(_) => if @pointer.is_pressed {
       scoop_rest

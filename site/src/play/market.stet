@@ -72,3 +72,9 @@ pub fn Market.distance(self) -> F32 {
     :waiting | :judged(_) => 0
   }
 }
+
+// How far the cork has been pushed into a jar that's sold, from 0 to 1.
+pub fn Market.cork(self) -> F32 {
+  if @last_verdict is none | some(:refused) { return 0 }
+  if @phase is :judged(_) { smoothstep(0, 0.5, @since) } else { 1 }
+}

@@ -1,0 +1,68 @@
+// The buttons, and the row of orders with what each has earned.
+import icons { Icon }
+import ../rules/orders { order_count }
+import ../rules/verdict { Verdict }
+import ./session
+
+pub view Controls() {
+  live is_walking = session.report.phase is :arriving | :leaving(_)
+
+  <section class="controls" aria-label="Controls">
+    <MainButton/>
+    <div class="tools">
+      <button disabled={@is_walking} on.click={session.send(:show_me)}>
+        <Icon name={icons.eye}/>"Show me"
+      </button>
+      <button
+        aria-label="Start over"
+        data-tip="Start over"
+        disabled={@is_walking}
+        on.click={session.send(:start_over)}
+      >
+        <Icon name={icons.rotate_ccw}/>
+      </button>
+      <button
+        aria-label="Sweep the counter"
+        data-tip="Sweep the counter"
+        on.click={session.send(:sweep)}
+      >
+        <Icon name={icons.brush}/>
+      </button>
+    </div>
+    <nav aria-label="Orders">
+      for number in 0..order_count {
+        coins = session.report.earned[number]
+        <button
+          class="plain"
+          aria-label="Order {number + 1}"
+          aria-current={number == session.report.number}
+          data-coins="{coins}"
+          data-tip="Order {number + 1}: {coins.with_noun("coin", "coins")}"
+          disabled={@is_walking}
+          on.click={session.send(:serve(number))}
+        >
+          "{number + 1}"
+        </button>
+      }
+    </nav>
+    <p class="takings">
+      "Takings: {session.report.earned.sum()} of {order_count * Verdict.exact.coins} coins"
+    </p>
+  </section>
+}
+
+view MainButton() {
+  live step = session.report.next_step
+
+  <button
+    class="primary"
+    disabled={@step is none}
+    on.click={if @step is some(command) { session.send(command) }}
+  >
+    match @step {
+      some(:serve(_)) => "Next customer"
+      some(:start_over) => "Try again"
+      else => "Hand over the jar"
+    }
+  </button>
+}

@@ -1,0 +1,68 @@
+// What the customer asks for, and what they make of the jar.
+import ../play/market { Sale }
+import ../rules/orders { Order, order_count, orders }
+import ../rules/spices { Spice }
+import ../rules/verdict { is_near_enough }
+import ./session
+
+pub view OrderCard() {
+  live order = orders[session.report.number]
+
+  <section
+    class="order"
+    aria-label="The order"
+    class.away={session.report.phase is :arriving | :leaving(_)}
+  >
+    <small>"Order {session.report.number + 1} of {order_count}"</small>
+    if session.report.phase is :judged(sale) {
+      <Judgment order={@order} sale={sale}/>
+    } else {
+      <h2>{request(@order)}</h2>
+      <ul>
+        for want in @order.wants key want.spice {
+          <li data-spice={want.spice.name}><b>"{want.carats}"</b>" {want.spice.label}"</li>
+        }
+      </ul>
+      <details key={session.report.number}><summary>"Hint"</summary>{@order.hint}</details>
+    }
+  </section>
+}
+
+fn request(order: Order) -> Text {
+  is_equal = order.wants.size > 1 and order.wants.all(want => want.carats == order.wants[0].carats)
+  if is_equal { "Equal weights, please, in carats:" } else { "In carats, please:" }
+}
+
+view Judgment(order: Order, sale: Sale) {
+  <h2 role="status">
+    match sale.verdict {
+      :exact => "True to the last grain!"
+      :fair => "That's fair measure."
+      :refused => "That isn't what I asked for."
+    }
+  </h2>
+  <ul>
+    for spice in Spice.all {
+      (wanted, found) = (order.wanted().of(spice), sale.found.of(spice))
+      if wanted == 0 and found == 0 { continue }
+      <li data-spice={spice.name} class.wrong={not is_near_enough(wanted, found)}>
+        <b>"{found}"</b>" {spice.label}"
+        if found != wanted { <i>" {discrepancy(wanted, found)}"</i> }
+      </li>
+    }
+  </ul>
+  <p>
+    if sale.verdict == :refused {
+      "No sale."
+    } else if sale.is_paid {
+      "You're paid {sale.verdict.coins} coins."
+    } else {
+      "The stallkeeper takes the coins."
+    }
+  </p>
+}
+
+fn discrepancy(wanted: Int, found: Int) -> Text {
+  if wanted == 0 { return "unasked" }
+  if found < wanted { "{wanted - found} short" } else { "{found - wanted} over" }
+}
