@@ -13,6 +13,7 @@
 
 html, body { margin: 0; height: 100%; overflow: hidden; background: #24130b; }
 canvas { position: fixed; inset: 0; width: 100%; height: 100%; max-width: none; touch-action: none; }
+canvas:focus-visible { outline: 2px solid #e2bd76; outline-offset: -2px; }
 canvas.can-grab { cursor: grab; }
 canvas.can-grab:active { cursor: grabbing; }
 .notice { position: fixed; inset: 40% 0 auto; text-align: center; color: var(--paper); }
@@ -145,3 +146,6 @@ canvas.can-grab:active { cursor: grabbing; }
   .placed:has(.sack-label) { width: 10.5%; }
   .stamp { font-size: calc(27 * var(--unit)); }
 }
+
+.help { color: var(--ink); background: var(--paper); }
+.help ul { padding-left: 1.2em; }

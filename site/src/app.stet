@@ -2,12 +2,16 @@
 import browser
 import widgets/tooltips { Tooltips }
 import ./page/controls { Controls }
+import ./page/help { Help }
+import ./page/keys
 import ./page/labels { Labels }
 import ./page/order_card { OrderCard }
 import ./page/session
 
 view Page() {
-  <main class="light">
+  var shows_help = false
+
+  <main class="light" on.keydown={if keys.run_shortcut(event) == :help { @shows_help = true }}>
     <h1 class="sr-only">"Heaps on Brass Scales"</h1>
     <Picture/>
     if session.has_gpu == false {
@@ -16,15 +20,14 @@ view Page() {
       <div class="stage">
         <p class="caption" role="status">
           {session.report.caption}
-          if session.report.is_keeper_working {
-            <small>"The stallkeeper is showing you how. Press anywhere to take over."</small>
-          }
+          if session.report.footnote is some(footnote) { <small>{footnote}</small> }
         </p>
         <Labels/>
         <OrderCard/>
-        <Controls/>
+        <Controls on.help={@shows_help = true}/>
       </div>
     }
+    if @shows_help { <Help on.close={@shows_help = false}/> }
     <Tooltips/>
   </main>
 }
@@ -40,7 +43,8 @@ view Picture() {
   }
 
   <canvas
-    role="img"
+    role="application"
+    tabindex="0"
     aria-label="A spice stall, with brass scales, weights, a jar and a row of sacks"
     class.can-grab={session.report.can_grab}
     on.mount={session.attach(element)}
@@ -54,6 +58,9 @@ view Picture() {
         session.follow(event, @pressed_by is not none)
       }
     }
+    on.keydown={keys.steer(event, true)}
+    on.keyup={keys.steer(event, false)}
+    on.blur={keys.let_go()}
     on.pointerup={release(event)}
     on.pointercancel={release(event)}
   ></canvas>

@@ -188,6 +188,29 @@ test "the stallkeeper shows how to halve a heap, and keeps the coins" {
   expect tab.is_visible("Takings: 0 of 30 coins")
 }
 
+test "the stall can be worked from the keyboard" {
+  set_time_limit(4m)
+  tab = open_stall()
+  tab.focus(css("canvas"))
+  for (key, time) in [("down", 600ms), (" ", 1s), ("up", 700ms)] {
+    tab.key_down(key)
+    wait(time)
+    tab.key_up(key)
+  }
+
+  wait(1s)
+  expect tab.texts(css(".tag")) == ["Hold to pour"]
+
+  tab.press("s")
+  wait(1s)
+  expect tab.has_text(css(".caption"), "The 400 goes in the left pan.")
+
+  tab.press("?")
+  expect tab.is_visible("Back to the stall")
+  tab.click("Back to the stall")
+  expect not tab.is_visible("Back to the stall")
+}
+
 test "the sacks and the weights say what they are" {
   set_time_limit(4m)
   tab = open_stall()

@@ -1,5 +1,6 @@
 // The whole world, without its picture: the stall, whoever is working it, and the customer.
-import shading { vec2 }
+import shading { Vec2, vec2 }
+import ./layout
 import ./motion/grains { Landing }
 import ./motion/stall { Stall, scoop_rest }
 import ./motion/vessels { Vessel, jar_stand }
@@ -16,8 +17,11 @@ const reading_seconds: F32 = 4
 // How far to the right the customers come from.
 pub const street_length: F32 = 820
 
+// `nudge` and `grip` move and press the hand from where it is, as keys do.
 pub type Command =
   | point(Pointer)
+  | nudge(Vec2)
+  | grip(Bool)
   | hand_over
   | start_over
   | sweep
@@ -34,7 +38,7 @@ pub type World {
   pub readonly keeper: Keeper? = none,
   pub readonly time: F64 = 0,
   is_minding: Bool = true,
-  is_own_work: Bool = true,
+  pub readonly is_own_work: Bool = true,
 }
 
 pub fn World.new(seed: Int) -> World {
@@ -57,17 +61,18 @@ pub fn World.next_step(self) -> Command? {
 }
 
 pub fn World.obey(edit self, command: Command) {
-  // A pointer that only passes over the stall doesn't interrupt her.
-  if command is :point(pointer)
-      and not pointer.is_pressed
-      and (@keeper is not none or @is_minding) {
-    return
-  }
-
+  // A pointer that only passes over the stall doesn't interrupt the stallkeeper.
+  is_passing = command is :point(Pointer { is_pressed: false, .. }) | :grip(false)
+  if is_passing and (@keeper is not none or @is_minding) { return }
   @dismiss_keeper()
 
   match command {
-    :point(pointer) => if @market.phase == :waiting { @hand.point(edit @stall, pointer) }
+    :point(pointer) => @point(pointer)
+    :nudge(way) => {
+      at = (@hand.pointer.at + way).max(Vec2.zero()).min(layout.stage)
+      @point(Pointer { ..@hand.pointer, at })
+    }
+    :grip(is_pressed) => @point(Pointer { ..@hand.pointer, is_pressed })
     :hand_over => @hand_over()
     :start_over => @start_over()
     :sweep => @stall.grains.sweep(:counter)
@@ -78,6 +83,11 @@ pub fn World.obey(edit self, command: Command) {
     :take_over => {}
     :serve(number) => @serve(number)
   }
+}
+
+// Nothing can be touched once the jar has been handed over, or while a customer is walking.
+fn World.point(edit self, pointer: Pointer) {
+  if @market.phase == :waiting { @hand.point(edit @stall, pointer) }
 }
 
 fn World.call_keeper(edit self) {

@@ -66,6 +66,21 @@ test "a jar is judged by what's in it, though it never went near the scales" {
   expect world.market.last_verdict == :fair and world.market.earned.sum() == 2
 }
 
+test "a jar that the stallkeeper began earns nothing, until the player starts over" {
+  var world = World.new(1)
+  while world.stall.grains.load(:jar) < 400 { run(edit world, 1) }
+  world.obey(:take_over)
+  run(edit world, 3)
+  scoop_into_jar(edit world, [:turmeric, :star_anise])
+  world.obey(:hand_over)
+  expect world.market.last_verdict == :fair and world.market.earned.sum() == 0
+
+  world.obey(:start_over)
+  scoop_into_jar(edit world, [:peppercorn, :turmeric, :star_anise])
+  world.obey(:hand_over)
+  expect world.market.earned.sum() == 2
+}
+
 test "an empty jar can't be handed over" {
   var world = World.new(1)
   world.obey(:hand_over)

@@ -4,7 +4,7 @@ import ../rules/orders { order_count }
 import ../rules/verdict { Verdict }
 import ./session
 
-pub view Controls() {
+pub view Controls(on.help) {
   live is_walking = session.report.phase is :arriving | :leaving(_)
 
   <section class="controls" aria-label="Controls">
@@ -13,21 +13,15 @@ pub view Controls() {
       <button disabled={@is_walking} on.click={session.send(:show_me)}>
         <Icon name={icons.eye}/>"Show me"
       </button>
-      <button
-        aria-label="Start over"
-        data-tip="Start over"
-        disabled={@is_walking}
-        on.click={session.send(:start_over)}
-      >
+      <Tool label="Start over" disabled={@is_walking} on.click={session.send(:start_over)}>
         <Icon name={icons.rotate_ccw}/>
-      </button>
-      <button
-        aria-label="Sweep the counter"
-        data-tip="Sweep the counter"
-        on.click={session.send(:sweep)}
-      >
+      </Tool>
+      <Tool label="Sweep the counter" on.click={session.send(:sweep)}>
         <Icon name={icons.brush}/>
-      </button>
+      </Tool>
+      <Tool label="How to play" on.click={on.help()}>
+        <Icon name={icons.circle_question_mark}/>
+      </Tool>
     </div>
     <nav aria-label="Orders">
       for number in 0..order_count {
@@ -65,4 +59,8 @@ view MainButton() {
       else => "Hand over the jar"
     }
   </button>
+}
+
+view Tool(label: Str, children: view(), ...button) {
+  <button aria-label={label} data-tip={label} ...>children()</button>
 }

@@ -19,7 +19,7 @@ pub data Report {
   earned: [Int; order_count] = [0; order_count],
   next_step: Command? = none,
   caption: Text = "",
-  is_keeper_working: Bool = false,
+  footnote: Text? = none,
   can_grab: Bool = false,
 }
 
@@ -97,7 +97,7 @@ fn publish(world: World) {
     earned: world.market.earned,
     next_step: world.next_step(),
     caption: words.caption(world),
-    is_keeper_working: world.keeper is not none,
+    footnote: words.footnote(world),
     can_grab: world.keeper is none
       and world.hand.act(world.stall) is :lift_weight(_) | :lift_pan(_),
   }

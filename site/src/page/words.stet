@@ -37,6 +37,16 @@ pub fn caption(world: World) -> Text {
   }
 }
 
+// The small print on the sign.
+pub fn footnote(world: World) -> Text? {
+  if world.keeper is not none {
+    return "The stallkeeper is showing you how. Press anywhere to take over."
+  }
+
+  if world.is_own_work or world.market.phase != :waiting { return none }
+  "The stallkeeper began this jar, so the coins are hers unless you start over."
+}
+
 fn narrate(move: Move) -> Text {
   match move {
     :place(brass, side) => "The {brass.carats} goes in the {side.name} pan."
