@@ -154,7 +154,7 @@ test "a wrong jar is refused, and a fair one is corked and paid for" {
   tab.click("Try again")
   for sack_x in [104.0, 266.0, 428.0] { scoop_into_jar(tab, sack_x) }
   tab.click("Hand over the jar")
-  wait(1s)
+  wait(2s)
   expect tab.texts(css(".order li"))
     == ["420 peppercorns 20 over", "420 turmeric 20 over", "420 star anise 20 over"]
   expect tab.texts(css(".order h2, .order p")) == ["That's fair measure.", "You're paid 2 coins."]
@@ -162,6 +162,7 @@ test "a wrong jar is refused, and a fair one is corked and paid for" {
   look(tab)
   cork = color_at(tab, 1104, 418)
   expect cork.red > cork.blue + 60
+  expect color_at(tab, 1004, 648).red > 150 and color_at(tab, 930, 660).red < 150
 
   // The second customer wears orange, and brings an empty jar.
   tab.click("Next customer")

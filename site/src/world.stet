@@ -1,6 +1,7 @@
 // The whole world, without its picture: the stall, whoever is working it, and the customer.
 import shading { Vec2, vec2 }
 import ./layout
+import ./motion/dust { Dust }
 import ./motion/grains { Landing }
 import ./motion/stall { Stall, scoop_rest }
 import ./motion/vessels { Vessel, jar_stand }
@@ -36,6 +37,7 @@ pub type World {
   pub readonly hand: Hand = Hand.new(),
   pub readonly market: Market = Market.new(),
   pub readonly keeper: Keeper? = none,
+  pub readonly dust: Dust = Dust.new(),
   pub readonly time: F64 = 0,
   is_minding: Bool = true,
   pub readonly is_own_work: Bool = true,
@@ -149,7 +151,9 @@ pub fn World.step(edit self) -> List<Landing> {
   @stall.jar_at = jar_stand + vec2(@market.distance() * street_length, 0)
   @step_keeper()
   @hand.step(edit @stall, step_seconds)
-  @stall.step(step_seconds)
+  landings = @stall.step(step_seconds)
+  @dust.step(landings, step_seconds)
+  landings
 }
 
 fn World.step_keeper(edit self) {

@@ -11,6 +11,7 @@ import ../rules/weights { Side }
 import ../world { World }
 import ./backdrop
 import ./customer
+import ./flourishes
 import ./grains { Sprite }
 import ./light { Light }
 import ./sacks { Mounds }
@@ -31,6 +32,8 @@ pub fn Scene.draw(self, canvas: HTMLCanvasElement, world: World) {
     pass.camera = view
     customer.draw(edit pass, world, light)
     @draw_stall(edit pass, world.stall, world.market.cork(), light)
+    flourishes.draw_coins(edit pass, world.market, light)
+    flourishes.draw_dust(edit pass, world.dust, light)
   })
 
   frame.render_to_screen(black, (edit pass) => {
