@@ -5,8 +5,9 @@ import shading { Vec2, abs, direction, vec2 }
 import ../rules/ledger { Ledger }
 import ../rules/spices { Spice }
 import ./flight { Flying }
+import ./friction { Pull }
 import ./habits { habits }
-import ./heap { Heap, Pull }
+import ./heap { Heap }
 import ./pile { Piece }
 import ./pose { Pose }
 import ./slide { Rolling }
@@ -140,8 +141,8 @@ pub fn Grains.scoop_from_sack(edit self, spice: Spice, count: Size) {
 
 // Moves the loose grain that's nearest to a point into the scoop, and says what it was.
 pub fn Grains.scoop_from_heap(edit self, vessel: Vessel, near: Vec2) -> Spice? {
-  local = @pose(vessel).to_local(near)
-  grain = try @heaps[Int(vessel)].take_near(local.x, -local.y)
+  x = @pose(vessel).to_local(near).x
+  grain = try @heaps[Int(vessel)].take_near(x)
   @drop_in_scoop(grain.piece)
   grain.piece.spice
 }
@@ -153,7 +154,9 @@ fn Grains.drop_in_scoop(edit self, piece: Piece) {
 
 // Lets one grain fall from the scoop's lip, and says what it was.
 pub fn Grains.pour(edit self) -> Spice? {
-  grain = try @heaps[Int(Vessel.scoop)].take_near(scoop_lip.x, -scoop_lip.y + 30)
+  // It comes from anywhere in the front of the scoop, so that a mixture comes out mixed.
+  x = scoop_lip.x + F32(@rng.float()) * 110
+  grain = try @heaps[Int(Vessel.scoop)].take_near(x)
   (across, along) = @rng.float32_pair()
   at_lip = Rolling { ..grain, x: scoop_lip.x - across * 5, base: along * 7 - scoop_lip.y }
   @launch(:scoop, at_lip, vec2(-8 - across * 30, 10 + along * 40))

@@ -35,19 +35,11 @@ fn Habits.new(
 // Round seeds come first, then spiky pieces, and then the damp powder.
 pub table habits(spice: Spice) -> Habits {
   :peppercorn => Habits(3, 7, 9, 0.3, 0.42, 0.34, 1.2)
-  :mustard    => Habits(1, 5, 7, 0.4, 0.55, 0.25, 2.5)
+  :mustard    => Habits(1, 5, 7, 0.4, 0.58, 0.16, 3)
   :cardamom   => Habits(4, 10, 7, 0.5, 0.7, 0.16, 4)
   :chili      => Habits(2, 4.5, 6, 0.7, 1.0, 0.06, 5)
   :star_anise => Habits(6, 15, 6, 0.7, 1.3, 0.12, 6)
   :turmeric   => Habits(1, 4, 3, 1.05, 4.5, 0, 7)
-}
-
-// How well a grain holds on a bed of another spice, compared with on its own kind. The bed mostly
-// decides: small grains lodge between large ones, and large ones skate over small ones.
-pub fn footing(spice: Spice, bed: Spice) -> F32 {
-  if spice == bed { return 1 }
-  (own, other) = (habits(spice), habits(bed))
-  (other.rest / own.rest) * (other.area() / own.area()).pow(0.1)
 }
 
 pub fn Habits.area(self) -> F32 { F32(@span) * column_width * @thickness }

@@ -1,3 +1,4 @@
+import shading { vec2 }
 import ../rules/spices { Spice }
 import ./pile { Piece }
 
@@ -58,7 +59,7 @@ test "digging leaves a cliff in turmeric, but mustard runs back in" {
   spice = each(Spice.turmeric, Spice.mustard)
   var heap = poured([spice], 800), rng = random.new(1)
   for _ in 0..200 / spice.carats {
-    _ = heap.take_near(30, 0)
+    _ = heap.take_near(30)
     _ = heap.step(Pull {}, tick, edit rng)
   }
 
@@ -81,7 +82,7 @@ test "tipping and shaking empties any heap" (spice: Spice, stars: u8) {
     _ = settle(edit heap, Pull { down: vec2(0.9, 0.44), shake: 0.95 }, edit rng)
   }
 
-  expect heap.take_near(0, 0) is none
+  expect heap.take_near(0) is none
 }
 
 test "walls keep everything in" {

@@ -4,10 +4,10 @@
 // x is measured from the middle of the vessel, and heights run upward.
 import shading { Vec2, vec2 }
 import ../rules/spices { Spice }
-import ./habits { column_width, footing, habits }
+import ./habits { column_width, habits }
 
 // A wall is as good as a sheer climb.
-const wall_gradient: F32 = -1000
+pub const wall_gradient: F32 = -1000
 
 // One grain as it's seen. `id` is its number in the ledger, and `turn` is its angle.
 pub data Piece { id: Int, spice: Spice, turn: F32 }
@@ -22,6 +22,7 @@ pub fn Piece.moment_at(self, x: F32) -> Int {
 }
 
 // `first` is the leftmost column that the grain covers, and `base` is the height of its underside.
+// `footing` is how well it holds, as a share of its spice's own grip.
 pub data Lying { piece: Piece, first: Int, x: F32, base: F32, footing: F32 }
 
 // `below` is what the column's height goes back to when the grain is lifted.
@@ -79,22 +80,16 @@ pub fn Pile.gradient(self, spice: Spice, first: Int, base: F32, heading: F32) ->
 }
 
 // How a grain would lie if it stopped at x.
-pub fn Pile.place(self, piece: Piece, x: F32) -> Lying {
+pub fn Pile.place(self, piece: Piece, x: F32, footing: F32 = 1) -> Lying {
   span = habits(piece.spice).span
   first = @column_at(x, span)
   limit = @half_width() - F32(span) * column_width / 2
-  Lying {
-    piece,
-    first,
-    x: x.clamp(-limit, limit),
-    base: @level(first, span),
-    footing: @footing_at(x, piece.spice),
-  }
+  Lying { piece, first, x: x.clamp(-limit, limit), base: @level(first, span), footing }
 }
 
 // The pile rises most under the grain's middle, and by its thickness on average.
-pub fn Pile.lay(edit self, piece: Piece, x: F32) {
-  (grain, habit) = (@nestle(piece, x), habits(piece.spice))
+pub fn Pile.lay(edit self, piece: Piece, x: F32, footing: F32 = 1) {
+  (grain, habit) = (Lying { ..@nestle(piece, x), footing }, habits(piece.spice))
   @moment += piece.moment_at(grain.x)
   for position in 0..habit.span {
     column = grain.first + position
@@ -109,7 +104,7 @@ fn Pile.nestle(self, piece: Piece, x: F32) -> Lying {
   for distance in [column_width, column_width * F32(habit.span)] {
     (left, right) = (@place(piece, x - distance), @place(piece, x + distance))
     lower = if left.base < right.base { left } else { right }
-    if here.base - lower.base > habit.slip * distance { return lower }
+    if here.base - lower.base > min(habit.slip, 2) * distance { return lower }
   }
 
   here
@@ -118,12 +113,6 @@ fn Pile.nestle(self, piece: Piece, x: F32) -> Lying {
 // An arch over `span` columns, whose heights have a mean of 1.
 fn bulge(position: Int, span: Int) -> F32 {
   F32(6 * (position + 1) * (span - position)) / F32((span + 1) * (span + 2))
-}
-
-// How well a grain would hold on whatever is uppermost at x.
-pub fn Pile.footing_at(self, x: F32, spice: Spice) -> F32 {
-  bed = @top_grain(@column_at(x)) else return 1
-  footing(spice, bed.piece.spice)
 }
 
 pub fn Pile.top_grain(self, column: Int) -> Lying? { @stacks[column].last()?.grain }

@@ -10,7 +10,7 @@ test "a star pins the powder that it lies on" {
   pile.lay(piece(2, :star_anise), 0)
   expect pile.free_grain(10)?.piece.id == 2
 
-  pile.lay(piece(3, :turmeric), -10)
+  pile.lay(piece(3, :turmeric), -2)
   expect pile.free_grain(10) is none
 }
 

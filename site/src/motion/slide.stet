@@ -3,7 +3,7 @@ import random { Rng }
 import shading { Vec2, abs }
 import ../rules/spices { Spice, spice_count }
 import ./habits { column_width, gravity, habits }
-import ./pile { Piece, Pile }
+import ./pile { Lying, Piece, Pile }
 
 // Each grain is felt this many columns to either side.
 const spread = 4
@@ -12,6 +12,10 @@ const stripe_depth: F32 = 11
 
 // `speed` is along the surface, and is positive to the right. `climb` is the speed of a hop.
 pub data Rolling { piece: Piece, x: F32, base: F32, speed: F32, climb: F32 = 0 }
+
+pub fn Rolling.of(grain: Lying) -> Rolling {
+  Rolling { piece: grain.piece, x: grain.x, base: grain.base, speed: 0 }
+}
 
 // The grain's middle, in its vessel's frame.
 pub fn Rolling.center(self) -> Vec2 { @piece.center_at(@x, @base) }
@@ -49,6 +53,13 @@ pub fn Slide.gradient(self, column: Int) -> F32 {
   (@depth(column - 2) - @depth(column + 2)) / (4 * column_width)
 }
 
+// Grains in a slide carry one another along, so each moves with the mean grip of them all. This is
+// that grip, as a share of a spice's own.
+pub fn Slide.footing(self, spice: Spice) -> F32 {
+  Spice.all.sum(other => @areas[Int(other)] * habits(other).rest) / @areas.sum()
+    / habits(spice).rest
+}
+
 // The spice that a slide is laying down, and how much of it has settled.
 pub data Stripe { spice: Spice, area: F32 = 0 }
 
@@ -62,7 +73,8 @@ pub fn Slide.next_stripe(self, current: Stripe?) -> Stripe? {
   }
 
   width = F32(@depths.count(depth => depth > 0)) * column_width
-  if stripe.area < stripe_depth * width { return stripe }
+  is_running_out = @areas[Int(stripe.spice)] * 30 < @areas.sum()
+  if stripe.area < stripe_depth * width and not is_running_out { return stripe }
   riders = moving.filter(spice => spice != stripe.spice)
   Stripe { spice: riders.max_by(spice => @areas[Int(spice)]) else return stripe }
 }
