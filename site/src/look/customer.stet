@@ -142,7 +142,7 @@ fn add_features(edit paint: Paint, at: Vec2, looks: Looks, face: Face) {
   paint.fill(eye, rgb(0.85, 0.8, 0.72))
   paint.fill(max(eye, circle(iris, vec2(15, -4), 4.2)), rgb(0.03, 0.014, 0.008))
   paint.fill(
-    stroke(half, vec2(8, -15.5 - face.smile * 4), vec2(23, -15 - face.smile), 1.8),
+    stroke(half, vec2(9, -15 - face.smile * 4), vec2(22, -16.5 - face.smile), 1.8),
     looks.hair,
   )
   paint.fill(max(outline(circle(at, vec2(-1, 7), 6), 1.8), 9 - at.y), looks.skin * 0.45)

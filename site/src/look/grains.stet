@@ -33,7 +33,7 @@ table radius(spice: Spice) -> F32 {
 
 table base_color(spice: Spice) -> Rgb {
   :peppercorn => rgb(0.05, 0.032, 0.025)
-  :turmeric   => rgb(0.92, 0.36, 0.004)
+  :turmeric   => rgb(0.84, 0.33, 0.004)
   :star_anise => rgb(0.24, 0.065, 0.018)
   :mustard    => rgb(0.85, 0.68, 0.34)
   :chili      => rgb(0.52, 0.022, 0.008)
@@ -44,10 +44,10 @@ table base_color(spice: Spice) -> Rgb {
 pub fn sprites_of(heap: Heap, pose: Pose) -> List<Sprite> {
   var sprites = List<Sprite>()
   pile = heap.pile
-  facing = List.filled_by(pile.tops.size, k => (pile.level(k + 1, 6) - pile.level(k - 6, 6)) / 28)
+  facing = List.filled_by(pile.tops.size, k => (pile.level(k + 1, 8) - pile.level(k - 8, 8)) / 36)
   heap.pile.each_grain(grain => {
     depth = pile.tops[pile.column_at(grain.x)] - grain.base
-    brightness = 0.74 + (0.28 + facing[grain.first].clamp(-1, 1) * 0.2) / (1 + depth * 0.02)
+    brightness = 0.7 + (0.3 + facing[grain.first].clamp(-1, 1) * 0.32) / (1 + depth * 0.012)
     at = pose.to_stage(grain.piece.center_at(grain.x, grain.base))
     piece = Piece { ..grain.piece, turn: grain.piece.turn + pose.angle }
     sprites.push(

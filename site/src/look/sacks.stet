@@ -34,7 +34,7 @@ fn mound(sack: Sack) -> List<Sprite> {
     spice = recipe[(depth / 6).to_int_clamped(0, 99) % recipe.size]
     piece = Piece { id: k, spice, turn: random(k * 3 + 2) * 6.3 }
     at = sack.mouth() + vec2(place.x, 10 - place.y)
-    brightness = 0.92 - place.x / (30 + abs(place.x)) * 0.25
+    brightness = 0.92 - place.x / (30 + abs(place.x)) * 0.38
     sprites.push(Sprite.of(piece, at, brightness: brightness, is_buried: depth > spacing))
   }
 

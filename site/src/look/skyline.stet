@@ -1,7 +1,10 @@
 // The town that's seen through the arches.
-import shading { Rgb, Vec2, abs, floor, fract, modulo, noise, random, rgb, sin, smoothstep, vec2 }
+import shading { Rgb, Vec2, abs, floor, modulo, noise, random, rgb, sin, smoothstep, vec2 }
 import ./light { Light }
 import ./paint { Paint, box, bump, circle, stroke }
+
+const near_houses: F32 = 122
+const near_ground: F32 = 404
 
 pub fn color_at(at: Vec2, light: Light) -> Rgb {
   sky = sky_at(at, light)
@@ -10,9 +13,8 @@ pub fn color_at(at: Vec2, light: Light) -> Rgb {
 
   stone = rgb(0.2, 0.1, 0.11).mix(rgb(0.012, 0.014, 0.045), light.night)
   paint.fill(roofs(at + vec2(31, 0), 83, 372), sky.mix(stone, 0.4))
-  near = roofs(at, 122, 412)
-  paint.fill(near, sky.mix(stone, 0.8))
-  paint.fill(max(near + 5, windows(at)), (stone * 0.55).mix(rgb(1.5, 0.8, 0.25), light.night))
+  paint.fill(roofs(at, near_houses, near_ground), sky.mix(stone, 0.8))
+  paint.fill(windows(at), (stone * 0.55).mix(rgb(1.5, 0.8, 0.25), light.night))
   paint.color.rgb()
 }
 
@@ -59,11 +61,14 @@ fn roofs(at: Vec2, width: F32, ground: F32) -> F32 {
   min(top - at.y, if kind < 0.35 { dome } else if kind < 0.6 { tower } else { 9 })
 }
 
+// Some cells of a grid have a window, if their middle is well inside one of the near houses.
 fn windows(at: Vec2) -> F32 {
-  cell = (at / vec2(20.33, 24)).map(floor)
-  is_open = random((cell.x + cell.y * 131).to_int_clamped(-9999, 9999)) < 0.3
-  if is_open {
-    box((at / vec2(20.33, 24)).map(fract) * vec2(20.33, 24), vec2(10, 12), vec2(2.5, 4.5), 2)
+  spacing = vec2(near_houses / 6, 24)
+  cell = (at / spacing).map(floor)
+  middle = (cell + vec2(0.5, 0.5)) * spacing
+  is_open = random((cell.x + cell.y * 131).to_int_clamped(-9999, 9999)) < 0.4
+  if is_open and roofs(middle, near_houses, near_ground) < -8 {
+    box(at, middle, vec2(2.5, 4.5), 2)
   } else {
     9
   }
