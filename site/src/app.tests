@@ -181,6 +181,8 @@ test "the stallkeeper shows how to halve a heap, and keeps the coins" {
   wait(4s)
   expect tab.texts(css(".stamp")) == ["800"]
 
+  tab.click("Sound")
+  expect tab.attribute("Sound", "aria-pressed") == "true"
   tab.click("Show me")
   expect becomes_true(40s, () => tab.has_text(css(".caption"), "Share the right heap"))
   expect becomes_true(40s, () => tab.is_visible("True to the last grain!"))

@@ -3,6 +3,7 @@ import icons { Icon }
 import ../rules/orders { order_count }
 import ../rules/verdict { Verdict }
 import ./session
+import ./sound
 
 pub view Controls(on.help) {
   live is_walking = session.report.phase is :arriving | :leaving(_)
@@ -11,13 +12,16 @@ pub view Controls(on.help) {
     <MainButton/>
     <div class="tools">
       <button disabled={@is_walking} on.click={session.send(:show_me)}>
-        <Icon name={icons.eye}/>"Show me"
+        "Show me"
       </button>
       <Tool label="Start over" disabled={@is_walking} on.click={session.send(:start_over)}>
         <Icon name={icons.rotate_ccw}/>
       </Tool>
       <Tool label="Sweep the counter" on.click={session.send(:sweep)}>
         <Icon name={icons.brush}/>
+      </Tool>
+      <Tool label="Sound" aria-pressed={sound.is_on} on.click={sound.toggle()}>
+        <Icon name={if sound.is_on { icons.volume_2 } else { icons.volume_x }}/>
       </Tool>
       <Tool label="How to play" on.click={on.help()}>
         <Icon name={icons.circle_question_mark}/>

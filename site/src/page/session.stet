@@ -10,6 +10,7 @@ import ../play/hand { Pointer }
 import ../play/market { Phase }
 import ../rules/orders { OrderNumber, order_count }
 import ../world { Command, World, step_seconds }
+import ./sound
 import ./words
 
 // What the page's own text needs to know of the world.
@@ -79,7 +80,7 @@ task play {
     unspent = min(unspent + elapsed, 6.25 * step_seconds)
     for command in replace(edit @commands, []) { world.obey(command) }
     while unspent >= step_seconds {
-      _ = world.step()
+      sound.patter(world.step())
       unspent -= step_seconds
     }
 
@@ -91,6 +92,8 @@ task play {
 }
 
 fn publish(world: World) {
+  if world.market.phase is :judged(sale) and @report.phase is not :judged(_) { sound.announce(sale.verdict) }
+
   @report = Report {
     number: world.market.number,
     phase: world.market.phase,
