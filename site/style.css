@@ -134,11 +134,16 @@ canvas.can-grab:active { cursor: grabbing; }
 .controls nav [aria-current=true] { box-shadow: 0 0 0 0.13em var(--paper); }
 .takings { margin: 0; font-size: 0.86em; text-align: center; color: var(--paper); }
 
+/* In a short window, a long order has to grow downward. */
+@media (max-height: 430px) {
+  .order { top: 1%; bottom: auto; }
+}
+
 /* An upright window has room above and below the stage, and too little on it. */
 @media (max-aspect-ratio: 4 / 5) {
   .stage { font-size: max(15px, 18 * var(--unit)); }
-  .caption { top: calc(100% + 0.6em); left: 50%; max-width: 86%; font-size: 0.9em; }
-  .order { right: 3%; bottom: 72%; width: 17em; }
+  .caption { top: calc(100% + 2.2em); left: 50%; max-width: 86%; font-size: 0.9em; }
+  .order { right: 3%; bottom: 96%; width: 17em; }
   .order::after { right: calc(110 * var(--unit)); }
   .controls { position: fixed; inset: auto 1em 0.8em; gap: 0.4em; width: auto; font-size: 1em; }
   .sack-label { font-size: calc(23 * var(--unit)); white-space: normal; }

@@ -172,6 +172,11 @@ test "a wrong jar is refused, and a fair one is corked and paid for" {
   look(tab)
   (robe, jar) = (color_at(tab, 1245, 610), color_at(tab, 1104, 645))
   expect robe.red > robe.blue + 100 and jar.green > jar.red
+
+  tab.reload()
+  wait(1s)
+  expect tab.is_visible("Takings: 2 of 30 coins")
+  expect tab.attribute("Order 1", "data-coins") == "2"
 }
 
 test "the stallkeeper shows how to halve a heap, and keeps the coins" {
@@ -222,6 +227,29 @@ test "the sacks and the weights say what they are" {
     == ["5 a grain", "1 a grain", "20 a grain", "2 a grain", "2 a grain", "10 a grain", "mixed"]
   label = tab.bounding_box(css(".sack-label", showing: "turmeric"))
   expect label.x < 266 / 2 < label.x + label.width
+}
+
+test "a lost GPU doesn't lose the work in hand" {
+  set_time_limit(4m)
+  tab = open_stall()
+  scoop_into_jar(tab, 266)
+  tab.lose_gpu(missing_for: 3s)
+  wait(8s)
+  look(tab)
+  expect color_at(tab, 1104, 645).red > 190 and color_at(tab, 266, 775).is_turmeric()
+}
+
+test "on a phone, the order and the controls stay clear of the scales" {
+  set_time_limit(4m)
+  tab = open_stall()
+  tab.resize(390, 800)
+  tab.click("Order 10")
+  wait(4s)
+  tab.click("Hint")
+  (stage, order) = (tab.bounding_box(css(".stage")), tab.bounding_box(css(".order")))
+  controls = tab.bounding_box(css(".controls"))
+  expect order.y >= 0 and order.y + order.height < stage.y + stage.height / 10
+  expect not controls.overlaps(stage) and not controls.overlaps(tab.bounding_box(css(".caption")))
 }
 
 test "a browser with no GPU is told so" {

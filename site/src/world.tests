@@ -21,6 +21,10 @@ fn scoop_into_jar(edit world: World, spices: [Spice]) {
   }
 }
 
+fn coins_paid(world: World) -> Int? {
+  if world.market.phase is :judged(sale) { sale.coins } else { none }
+}
+
 fn run_until_judged(edit world: World) {
   for _ in 0..120 {
     if world.market.phase is not :judged(_) { run(edit world, 1) }
@@ -33,13 +37,11 @@ test "left alone, the stallkeeper serves every customer exactly, and begins agai
   for number in 0..=10 {
     run_until_judged(edit world)
     expect world.market.number == number % 10 and world.market.last_verdict == :exact
-    expect agrees_with_ledger(world.stall.grains)
+    expect agrees_with_ledger(world.stall.grains) and coins_paid(world) == 0
 
     run(edit world, 7)
     expect world.stall.grains.load(:jar) == 0
   }
-
-  expect world.market.earned.sum() == 0
 }
 
 test "a press takes over from the stallkeeper, and a passing pointer doesn't" {
@@ -55,7 +57,7 @@ test "a jar is judged by what's in it, though it never went near the scales" {
   var world = World.new(1)
   scoop_into_jar(edit world, [:peppercorn, :turmeric])
   world.obey(:hand_over)
-  expect world.market.last_verdict == :refused and world.market.earned.sum() == 0
+  expect world.market.last_verdict == :refused and coins_paid(world) == 0
 
   world.obey(:start_over)
   run(edit world, 2)
@@ -63,7 +65,7 @@ test "a jar is judged by what's in it, though it never went near the scales" {
   scoop_into_jar(edit world, [:peppercorn, :turmeric, :star_anise])
   world.obey(:hand_over)
   expect world.market.phase is :judged(sale) and sale.found.carats == [420, 420, 420, 0, 0, 0]
-  expect world.market.last_verdict == :fair and world.market.earned.sum() == 2
+  expect world.market.last_verdict == :fair and coins_paid(world) == 2
 }
 
 test "a jar that the stallkeeper began earns nothing, until the player starts over" {
@@ -73,12 +75,12 @@ test "a jar that the stallkeeper began earns nothing, until the player starts ov
   run(edit world, 3)
   scoop_into_jar(edit world, [:turmeric, :star_anise])
   world.obey(:hand_over)
-  expect world.market.last_verdict == :fair and world.market.earned.sum() == 0
+  expect world.market.last_verdict == :fair and coins_paid(world) == 0
 
   world.obey(:start_over)
   scoop_into_jar(edit world, [:peppercorn, :turmeric, :star_anise])
   world.obey(:hand_over)
-  expect world.market.earned.sum() == 2
+  expect coins_paid(world) == 2
 }
 
 test "an empty jar can't be handed over" {

@@ -30,8 +30,7 @@ pub fn draw_dust(edit pass: RenderPass, dust: Dust, light: Light) {
 // They spin from the customer's hands, one after another, and lean on the counter beside the jar.
 pub fn draw_coins(edit pass: RenderPass, market: Market, light: Light) {
   :judged(sale) = market.phase else return
-  if not sale.is_paid { return }
-  for k in 0..sale.verdict.coins {
+  for k in 0..sale.coins {
     progress = saturate((market.since - 0.3 - F32(k) * 0.25) / 0.8)
     if progress == 0 { continue }
     path =

@@ -4,6 +4,7 @@ import ../rules/orders { order_count }
 import ../rules/verdict { Verdict }
 import ./session
 import ./sound
+import ./takings
 
 pub view Controls(on.help) {
   live is_walking = session.report.phase is :arriving | :leaving(_)
@@ -11,9 +12,7 @@ pub view Controls(on.help) {
   <section class="controls" aria-label="Controls">
     <MainButton/>
     <div class="tools">
-      <button disabled={@is_walking} on.click={session.send(:show_me)}>
-        "Show me"
-      </button>
+      <button disabled={@is_walking} on.click={session.send(:show_me)}>"Show me"</button>
       <Tool label="Start over" disabled={@is_walking} on.click={session.send(:start_over)}>
         <Icon name={icons.rotate_ccw}/>
       </Tool>
@@ -29,7 +28,7 @@ pub view Controls(on.help) {
     </div>
     <nav aria-label="Orders">
       for number in 0..order_count {
-        coins = session.report.earned[number]
+        coins = takings.by_order[number]
         <button
           class="plain"
           aria-label="Order {number + 1}"
@@ -44,7 +43,7 @@ pub view Controls(on.help) {
       }
     </nav>
     <p class="takings">
-      "Takings: {session.report.earned.sum()} of {order_count * Verdict.exact.coins} coins"
+      "Takings: {takings.by_order.sum()} of {order_count * Verdict.exact.coins} coins"
     </p>
   </section>
 }

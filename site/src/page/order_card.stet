@@ -54,8 +54,8 @@ view Judgment(order: Order, sale: Sale) {
   <p>
     if sale.verdict == :refused {
       "No sale."
-    } else if sale.is_paid {
-      "You're paid {sale.verdict.coins} coins."
+    } else if sale.coins > 0 {
+      "You're paid {sale.coins} coins."
     } else {
       "The stallkeeper takes the coins."
     }

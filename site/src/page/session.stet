@@ -8,16 +8,16 @@ import ../look/scene { Scene }
 import ../motion/stall { shape }
 import ../play/hand { Pointer }
 import ../play/market { Phase }
-import ../rules/orders { OrderNumber, order_count }
+import ../rules/orders { OrderNumber }
 import ../world { Command, World, step_seconds }
 import ./sound
+import ./takings
 import ./words
 
 // What the page's own text needs to know of the world.
 pub data Report {
   number: OrderNumber = 0,
   phase: Phase = :waiting,
-  earned: [Int; order_count] = [0; order_count],
   next_step: Command? = none,
   caption: Text = "",
   footnote: Text? = none,
@@ -92,12 +92,14 @@ task play {
 }
 
 fn publish(world: World) {
-  if world.market.phase is :judged(sale) and @report.phase is not :judged(_) { sound.announce(sale.verdict) }
+  if world.market.phase is :judged(sale) and @report.phase is not :judged(_) {
+    sound.announce(sale.verdict)
+    if sale.coins > 0 { takings.record(world.market.number, sale.coins) }
+  }
 
   @report = Report {
     number: world.market.number,
     phase: world.market.phase,
-    earned: world.market.earned,
     next_step: world.next_step(),
     caption: words.caption(world),
     footnote: words.footnote(world),

@@ -1,24 +1,23 @@
 // The customers come one at a time, each with an order and a jar.
 import shading { smoothstep }
 import ../rules/ledger { Ledger }
-import ../rules/orders { Order, OrderNumber, order_count, orders }
+import ../rules/orders { Order, OrderNumber, orders }
 import ../rules/spices { Blend }
 import ../rules/verdict { Verdict, judge }
 
 const walk_seconds: F32 = 1.5
 
-// `found` is what was truly in the jar.
-pub data Sale { verdict: Verdict, found: Blend, is_paid: Bool }
+// `found` is what was truly in the jar, and `coins` is what the player is paid.
+pub data Sale { verdict: Verdict, found: Blend, coins: Int }
 
 pub type Phase = arriving | waiting | judged(Sale) | leaving(next: OrderNumber)
 
-// `since` is how long this phase has lasted. `earned` has the best that each order has paid, so
-// filling an easy one again earns nothing more.
+// `since` is how long this phase has lasted. `last_verdict` is remembered while the customer
+// leaves.
 pub type Market {
   pub readonly number: OrderNumber = 0,
   pub readonly phase: Phase = :waiting,
   pub readonly since: F32 = 0,
-  pub readonly earned: [Int; order_count] = [0; order_count],
   pub readonly last_verdict: Verdict? = none,
 }
 
@@ -32,9 +31,9 @@ fn Market.begin(edit self, phase: Phase) { (@phase, @since) = (phase, 0) }
 pub fn Market.hand_over(edit self, ledger: Ledger, is_own_work: Bool) {
   if @phase != :waiting { return }
   verdict = judge(@order().wanted(), ledger)
-  if is_own_work { @earned[@number] = max(@earned[@number], verdict.coins) }
+  coins = if is_own_work { verdict.coins } else { 0 }
   @last_verdict = verdict
-  @begin(:judged(Sale { verdict, found: ledger.blend_in(:jar), is_paid: is_own_work }))
+  @begin(:judged(Sale { verdict, found: ledger.blend_in(:jar), coins }))
 }
 
 pub fn Market.try_again(edit self) {
