@@ -125,16 +125,18 @@ test "a player weighs out turmeric and tips it into the jar" {
   tab.pointer_up()
   wait(2s)
   look(tab)
-  expect color_at(tab, 825, 520).is_turmeric() and color_at(tab, 825, 567).is_brass()
+  expect color_at(tab, 825, 520).is_turmeric() and color_at(tab, 825, 577).is_brass()
 
-  drag(tab, (825.0, 580.0), (1100.0, 500.0))
+  drag(tab, (825.0, 590.0), (1100.0, 500.0))
   look(tab)
   expect color_at(tab, 1090, 645).red > 190 and not color_at(tab, 825, 500).is_turmeric()
 }
 
+// Holding for this long pours about 400.
 fn scoop_into_jar(tab: BrowserTab, sack_x: F64) {
   hold(tab, sack_x, 780, 100ms)
-  hold(tab, 1110, 380, 3s)
+  point(tab, 1110, 380)
+  hold(tab, 1110, 380, 2200ms)
 }
 
 test "a wrong jar is refused, and a fair one is corked and paid for" {
@@ -149,14 +151,14 @@ test "a wrong jar is refused, and a fair one is corked and paid for" {
   wait(1s)
   expect tab.texts(css(".order h2, .order p")) == ["That isn't what I asked for.", "No sale."]
   expect tab.texts(css(".order li.wrong"))
-    == ["0 turmeric 400 short", "0 star anise 400 short", "420 cardamom pods unasked"]
+    == ["0 turmeric 400 short", "0 star anise 400 short", "410 cardamom pods unasked"]
 
   tab.click("Try again")
   for sack_x in [104.0, 266.0, 428.0] { scoop_into_jar(tab, sack_x) }
   tab.click("Hand over the jar")
   wait(2s)
   expect tab.texts(css(".order li"))
-    == ["420 peppercorns 20 over", "420 turmeric 20 over", "420 star anise 20 over"]
+    == ["405 peppercorns 5 over", "402 turmeric 2 over", "420 star anise 20 over"]
   expect tab.texts(css(".order h2, .order p")) == ["That's fair measure.", "You're paid 2 coins."]
   expect tab.is_visible("Takings: 2 of 30 coins")
   look(tab)

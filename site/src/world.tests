@@ -13,11 +13,18 @@ fn hold(edit world: World, at: shading.Vec2, seconds: Int) {
   run(edit world, 1)
 }
 
-// A scoopful is 420, which is just near enough to 400.
+// Pours 420 of each spice straight into the jar, which is just near enough to 400.
 fn scoop_into_jar(edit world: World, spices: [Spice]) {
   for spice in spices {
     hold(edit world, Sack.pure(spice).mouth(), 1)
-    hold(edit world, vec2(1110, 380), 4)
+    while world.stall.grains.load(:scoop) > 40 {
+      world.obey(:grip(false))
+      world.obey(:point(Pointer { at: vec2(1110, 380), is_pressed: true }))
+      _ = world.step()
+    }
+
+    world.obey(:grip(false))
+    run(edit world, 1)
   }
 }
 

@@ -1,4 +1,6 @@
 import ../motion/audit { agrees_with_ledger }
+import ../rules/orders { orders }
+import ../rules/verdict { is_near_enough }
 import ../rules/spices { Spice }
 
 type Session { hand: Hand = Hand.new(), stall: Stall = Stall.new(Brass.all, 1) }
@@ -43,26 +45,34 @@ test "a tap on a sack fills the scoop, and each tap over a pan drops one grain" 
   spice = each(Spice.all)
   var session = Session {}
   session.fill(spice)
-  expect session.stall.grains.ledger.blend_in(:scoop).of(spice) == 420
+  expect session.stall.grains.ledger.blend_in(:scoop).of(spice) == 460
 
   session.hold(over_right_pan, 0)
   session.hold(over_right_pan, 0.15)
   expect session.stall.load(:right) == 2 * spice.carats
 }
 
+test "no order can be filled by counting scoopfuls" {
+  for order in orders {
+    expect not order.wants.any(want => any n in 1..4 {
+      is_near_enough(want.carats, n * scoop.capacity)
+    })
+  }
+}
+
 test "a second sack replaces what's in the scoop" {
   var session = Session {}
   session.fill(:turmeric)
   session.hold(Sack.mixed.mouth(), 1)
-  expect session.stall.grains.ledger.blend_in(:scoop).carats == [0, 0, 0, 282, 138, 0]
-  expect session.stall.grains.ledger.load(:sack) == 24_000 - 420
+  expect session.stall.grains.ledger.blend_in(:scoop).carats == [0, 0, 0, 306, 154, 0]
+  expect session.stall.grains.ledger.load(:sack) == 24_000 - 460
 }
 
 test "a scoopful that's dragged from its sack pours when it's held still" {
   var session = Session {}
   session.point(Sack.pure(:chili).mouth(), true, 0.1)
   session.hold(over_right_pan, 5)
-  expect session.stall.load(:right) == 420
+  expect session.stall.load(:right) == 460
 }
 
 test "pressing a heap takes from it, and leaves out the scoop's leftovers" {
@@ -71,7 +81,7 @@ test "pressing a heap takes from it, and leaves out the scoop's leftovers" {
   session.hold(session.stall.surface_at(:right_pan, 825) + vec2(0, 20), 0.8)
   taken = session.stall.grains.ledger.blend_in(:scoop)
   expect taken.of(:chili) == 0 and taken.of(:turmeric) > 20
-  expect taken.of(:turmeric) + session.stall.load(:right) == 420
+  expect taken.of(:turmeric) + session.stall.load(:right) == 460
 }
 
 test "a heap that grows up to the pointer is still poured on" {
@@ -97,14 +107,14 @@ test "a pan that's dragged to the jar tips all its spice in, and none of its bra
   session.drag(vec2(32, 660), over_right_pan)
   poured = session.stall.grains.load(:right_pan)
   session.drag(session.under(:right), vec2(1100, 500))
-  expect session.stall.grains.load(:jar) == poured == 420
+  expect session.stall.grains.load(:jar) == poured == 460
   expect session.stall.balance.has_both_pans() and session.stall.weights.spot(:small) == :rack
 }
 
 test "a pan that's dragged to any sack is put back, and one that's let go elsewhere keeps its heap" {
   var session = with_heap(:peppercorn)
   session.drag(session.under(:right), vec2(500, 300))
-  expect session.stall.load(:right) == 420 and session.stall.balance.has_both_pans()
+  expect session.stall.load(:right) == 460 and session.stall.balance.has_both_pans()
 
   session.drag(session.under(:right), Sack.mixed.mouth())
   expect session.stall.grains.ledger.load(:sack) == 24_000

@@ -8,8 +8,8 @@ import ../motion/stall { Stall }
 import ../motion/vessels { Vessel, jar_height, jar_stand, pan, scoop_lip }
 import ../rules/spices { Spice }
 
-// What the scoop holds, in carats.
-pub const capacity = 420
+// What the scoop holds, in carats. No order is near enough to this for a scoopful to pass.
+pub const capacity = 460
 
 const fill_per_step = 20
 
