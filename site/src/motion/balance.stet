@@ -59,10 +59,6 @@ pub fn Balance.pan_pose(self, side: Side) -> Pose { @pans[Int(side)].lifted else
 
 pub fn Balance.has_both_pans(self) -> Bool { @pans.all(pan => pan.lifted is none) }
 
-pub fn Balance.is_steady(self) -> Bool {
-  @has_both_pans() and abs(@spin) < 0.01 and @pans.all(pan => abs(pan.swing_speed) < 0.05)
-}
-
 // Lifts a pan out of its chains, or keeps it out, and puts it here.
 pub fn Balance.carry(edit self, side: Side, pose: Pose) { @pans[Int(side)].lifted = pose }
 

@@ -18,7 +18,9 @@ test "a load that's off center tilts its pan and rocks the beam, but equal weigh
   expect abs(after(1, even, lopsided).angle) > 0.002
 
   settled = after(12, even, lopsided)
-  expect abs(settled.angle) < 0.0001 and settled.is_steady()
+  expect abs(settled.angle) < 0.0001
+    and abs(settled.spin) < 0.01
+    and abs(settled.pans[1].swing_speed) < 0.05
   pan = settled.pan_pose(:right)
   expect pan.to_stage(vec2(100, 0)).y > pan.to_stage(vec2(-100, 0)).y + 10
 }

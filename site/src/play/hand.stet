@@ -120,10 +120,13 @@ pub fn Hand.step(edit self, edit stall: Stall, seconds: F32) {
   }
 }
 
-// A scoopful can be dragged from its sack in one motion, and pours when it's held still.
+// A scoopful can be dragged from its sack or its heap in one motion, and pours when it's held
+// still.
 fn Hand.pour_after_drag(edit self, edit stall: Stall) {
-  is_dragging = @pointer.is_pressed and @last.act is :fill(_) and @scoop.is_idle()
-  if is_dragging and @still_for > 0.35 and sack_at(@pointer.at) is none {
+  is_dragging =
+    @pointer.is_pressed and @last.act is :fill(_) | :flow(:gather(_)) and @scoop.is_idle()
+  has_arrived = (@pointer.at - @last.at).length() > 150 and @still_for > 0.35
+  if is_dragging and has_arrived and sack_at(@pointer.at) is none {
     @press(edit stall, :flow(:pour))
   }
 }

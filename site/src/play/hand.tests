@@ -84,6 +84,15 @@ test "pressing a heap takes from it, and leaves out the scoop's leftovers" {
   expect taken.of(:turmeric) + session.stall.load(:right) == 460
 }
 
+test "dragging from one heap to the other pan moves only what was taken before leaving" {
+  var session = with_heap(:turmeric)
+  session.point(session.stall.surface_at(:right_pan, 825) + vec2(0, 20), true, 1.5)
+  kept = session.stall.load(:right)
+  session.hold(vec2(365, 420), 12)
+  expect 150 < kept < 350 and session.stall.load(:right) == kept
+  expect session.stall.load(:left) == 460 - kept
+}
+
 test "a heap that grows up to the pointer is still poured on" {
   var session = Session {}
   session.fill(:turmeric)

@@ -121,6 +121,7 @@ fn Flowing.run(edit self, edit stall: Stall, at: Vec2, seconds: F32) -> Bool {
     moved = match @flow {
       :pour => stall.grains.pour()
       :gather(_) if stall.grains.load(:scoop) >= capacity => none
+      :gather(vessel) if not is_within_reach(stall, vessel, at) => none
       :gather(vessel) => stall.grains.scoop_from_heap(vessel, at)
     }
 
@@ -128,6 +129,12 @@ fn Flowing.run(edit self, edit stall: Stall, at: Vec2, seconds: F32) -> Bool {
   }
 
   @is_held
+}
+
+// The scoop goes on taking as a heap shrinks away from it, but not once it's been carried off.
+fn is_within_reach(stall: Stall, vessel: Vessel, at: Vec2) -> Bool {
+  abs(stall.grains.pose(vessel).to_local(at).x) < vessel.half_width + 10
+    and stall.surface_at(vessel, at.x).y - at.y < 160
 }
 
 // In carats a second. It builds up as the press goes on, but a hand eases off as the beam nears
