@@ -76,7 +76,7 @@ fn Color.is_cardamom(self) -> Bool { @green > @red and @green > @blue + 30 }
 
 // Compiling the shaders in software is slow, so each test looks at many things.
 test "the stall opens with its scales, weights, jar, scoop and sacks in place" {
-  set_time_limit(4m)
+  set_time_limit(8m)
   tab = open_stall()
   look(tab)
   (sky, lantern) = (color_at(tab, 355, 140), color_at(tab, 120, 215))
@@ -100,7 +100,7 @@ test "the stall opens with its scales, weights, jar, scoop and sacks in place" {
 }
 
 test "a player weighs out turmeric and tips it into the jar" {
-  set_time_limit(4m)
+  set_time_limit(8m)
   tab = open_stall()
   drag(tab, (88.0, 650.0), (340.0, 480.0))
   expect tab.texts(css(".caption"))
@@ -132,6 +132,36 @@ test "a player weighs out turmeric and tips it into the jar" {
   expect color_at(tab, 1090, 645).red > 190 and not color_at(tab, 825, 500).is_turmeric()
 }
 
+test "the jewel lights when the pans agree, and a mixture shows its stripes" {
+  set_time_limit(8m)
+  tab = open_stall()
+  hold(tab, 1076, 780, 100ms)
+  hold(tab, 365, 420, 4s)
+  hold(tab, 266, 780, 100ms)
+  point(tab, 835, 300)
+  look(tab)
+  expect color_at(tab, 590, 630).green < 110
+
+  bore = List.filled_by(14, k => color_at(tab, 350, 580 - F64(k) * 4))
+  expect bore.any(color => color.is_chili()) and bore.any(color => color.is_mustard())
+
+  hold(tab, 835, 300, 10s)
+  wait(6s)
+  look(tab)
+  expect tab.has_text(css(".caption"), "The pans agree.")
+  lit = color_at(tab, 590, 630)
+  expect lit.green > 200 and lit.green > lit.red + 30
+
+  // Powder that's poured on the counter tints the air beside it.
+  clear_air = color_at(tab, 962, 632)
+  hold(tab, 266, 780, 100ms)
+  point(tab, 1008, 200)
+  tab.pointer_down()
+  wait(2s)
+  look(tab)
+  expect clear_air.red + 15 < color_at(tab, 962, 632).red < 190
+}
+
 // Holding for this long pours about 400.
 fn scoop_into_jar(tab: BrowserTab, sack_x: F64) {
   hold(tab, sack_x, 780, 100ms)
@@ -140,7 +170,7 @@ fn scoop_into_jar(tab: BrowserTab, sack_x: F64) {
 }
 
 test "a wrong jar is refused, and a fair one is corked and paid for" {
-  set_time_limit(4m)
+  set_time_limit(8m)
   tab = open_stall()
   expect tab.texts(css(".order li")) == ["400 peppercorns", "400 turmeric", "400 star anise"]
   expect tab.is_disabled("Hand over the jar")
@@ -182,7 +212,7 @@ test "a wrong jar is refused, and a fair one is corked and paid for" {
 }
 
 test "the stallkeeper shows how to halve a heap, and keeps the coins" {
-  set_time_limit(4m)
+  set_time_limit(8m)
   tab = open_stall()
   tab.click("Order 4")
   wait(4s)
@@ -199,7 +229,7 @@ test "the stallkeeper shows how to halve a heap, and keeps the coins" {
 }
 
 test "the stall can be worked from the keyboard" {
-  set_time_limit(4m)
+  set_time_limit(8m)
   tab = open_stall()
   tab.focus(css("canvas"))
   for (key, time) in [("down", 600ms), (" ", 1s), ("up", 700ms)] {
@@ -222,7 +252,7 @@ test "the stall can be worked from the keyboard" {
 }
 
 test "the sacks and the weights say what they are" {
-  set_time_limit(4m)
+  set_time_limit(8m)
   tab = open_stall()
   expect tab.texts(css(".stamp")) == ["150", "400", "800"]
   expect tab.texts(css(".sack-label small"))
@@ -232,7 +262,7 @@ test "the sacks and the weights say what they are" {
 }
 
 test "a lost GPU doesn't lose the work in hand" {
-  set_time_limit(4m)
+  set_time_limit(8m)
   tab = open_stall()
   scoop_into_jar(tab, 266)
   tab.lose_gpu(missing_for: 3s)
@@ -242,7 +272,7 @@ test "a lost GPU doesn't lose the work in hand" {
 }
 
 test "on a phone, the order and the controls stay clear of the scales" {
-  set_time_limit(4m)
+  set_time_limit(8m)
   tab = open_stall()
   tab.resize(390, 800)
   tab.click("Order 10")

@@ -21,7 +21,7 @@ pub fn draw_dust(edit pass: RenderPass, dust: Dust, light: Light) {
       wisps = noise(at * 0.07 + vec2(0, light.time * 0.6))
         * smoothstep(0.5, 0, (pixel.uv - vec2(0.5, 0.5)).length())
       (rgb(0.95, 0.5, 0.04) * light.falling_on(at)).with_alpha(
-        wisps * 0.22 * (1 - puff.age / puff_seconds).powi(2)
+        wisps * 0.4 * (1 - puff.age / puff_seconds).powi(2)
       )
     },
   )

@@ -79,7 +79,7 @@ fn Scoop.goal(self, stall: Stall, at: Vec2) -> Hold {
     :flowing(Flowing { flow: :gather(_), seconds, .. }) =>
       (at + vec2(sin(seconds * 14) * 3, 0), F32(-0.16), F32(0.3))
     :flowing(Flowing { flow: :pour, .. }) =>
-      (clear_of_heaps(stall, at), fullness * 0.6 - 0.95, F32(0.75))
+      (clear_of_heaps(stall, at), fullness * 0.6 - 0.95, F32(0.9))
   }
 
   Hold { pose: Pose.holding(scoop_lip, lip, angle), shake, is_open: false }
