@@ -94,7 +94,7 @@ test "the stall opens with its scales, weights, jar, scoop and sacks in place" {
   (scarf, robe) = (color_at(tab, 1310, 550), color_at(tab, 1245, 610))
   expect scarf.red > 2 * scarf.green and robe.blue > robe.red + 50
 
-  expect color_at(tab, 104, 780).is_peppercorn() and color_at(tab, 266, 760).is_turmeric()
+  expect color_at(tab, 104, 780).is_peppercorn() and color_at(tab, 266, 724).is_turmeric()
   expect color_at(tab, 428, 770).is_star_anise() and color_at(tab, 590, 780).is_mustard()
   expect color_at(tab, 752, 770).is_chili() and color_at(tab, 914, 775).is_cardamom()
 }
@@ -113,7 +113,7 @@ test "a player weighs out turmeric and tips it into the jar" {
   expect tab.texts(css(".tag")) == ["Hold to pour"]
   look(tab)
   expect color_at(tab, 385, 589).is_brass() and color_at(tab, 825, 556).is_tile()
-  expect color_at(tab, 590, 585).red > color_at(tab, 651, 565).red
+  expect color_at(tab, 646, 548).green < 85 and color_at(tab, 575, 585).red > 190
   expect color_at(tab, 925, 390).is_turmeric()
 
   // Turmeric is falling, and then stands in a heap, which weighs more than the brass.
@@ -160,6 +160,10 @@ test "the jewel lights when the pans agree, and a mixture shows its stripes" {
   wait(2s)
   look(tab)
   expect clear_air.red + 15 < color_at(tab, 962, 632).red < 190
+  expect color_at(tab, 1004, 664).is_turmeric()
+
+  // Two scoopfuls have lowered the mound in the sack.
+  expect color_at(tab, 266, 724).red < 150 and color_at(tab, 266, 770).is_turmeric()
 }
 
 // Holding for this long pours about 400.
@@ -226,6 +230,16 @@ test "the stallkeeper shows how to halve a heap, and keeps the coins" {
   expect tab.texts(css(".order li, .order p"))
     == ["400 chili flakes", "The stallkeeper takes the coins."]
   expect tab.is_visible("Takings: 0 of 30 coins")
+}
+
+test "night falls, and the stallkeeper is still serving" {
+  set_time_limit(8m)
+  tab = open_stall()
+  wait(130s)
+  look(tab)
+  (sky, moon) = (color_at(tab, 420, 200), color_at(tab, 252, 266))
+  expect sky.red < 70 and sky.blue < 120 and moon.red > 180
+  expect tab.texts(css(".order small")) == ["Order 4 of 10"]
 }
 
 test "the stall can be worked from the keyboard" {
