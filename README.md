@@ -10,7 +10,7 @@ Until you step in, the stallkeeper serves the customers herself and says what sh
 
 ## Playing
 - **Press a sack** to fill the scoop. **Hold** over a pan, the jar or the counter to pour, or **tap** for one grain.
-- **Hold on a heap** to take some back. Whatever was left in the scoop from a sack goes home first.
+- **Hold on a heap** to take some back. Whatever was left in the scoop from a sack goes home first. What you take stays in the scoop until you pour it, or press a sack.
 - **Drag a weight** into either pan. The green jewel lights when the pans agree.
 - **Drag a pan** by its underside to the jar, or to any sack, to tip it.
 - **Hand over the jar.** Exact weights earn three coins. A jar earns two if each spice is within a twentieth, and it has no more than 5 carats of any that wasn't asked for. The browser remembers the best that each order has paid.
@@ -25,7 +25,7 @@ Weights are whole numbers of carats, from 1 for a speck of turmeric to 20 for a 
 - The ledger has each grain in exactly one place. Moving a grain changes its place and nothing else, so none is made, lost or reweighed, and the total stays the same.
 - The weight that the ledger gives for a place, in all or for one spice, is the sum of the grains that it has there.
 - A jar is judged by the grains that the ledger has in it. It's exact just when every spice matches the order, and is refused just when some spice is outside the allowance above.
-- Each of the ten orders can be measured out on paper with the weights that it provides. Its method is rehearsed when the program is built, and has to give exactly what was asked for. In that rehearsal, each pour and each halving is proved to leave the pans equal. That it splits no grain and uses no weight twice is only tested.
+- Each of the ten orders can be measured out on paper with the weights that it provides. Its method is rehearsed when the program is built, and has to give exactly what was asked for. In that rehearsal, each pour and each halving leaves the pans equal, no grain is split, and no heap is over 800. That it refuses a move such as tipping a pan with brass in it is only tested.
 - Moving a weight never brings out one that the order doesn't provide.
 
 **Only tested:**
@@ -33,7 +33,7 @@ Weights are whole numbers of carats, from 1 for a speck of turmeric to 20 for a 
 - The stallkeeper fills every order to the carat with real, rolling grains, using only a player's pointer. She reads what a pan lacks from the ledger, where a player reads the needle.
 - The first three orders take one weighing against brass for each spice, and no later order can be filled that way.
 - The heavier pan sinks, even by one carat. A lopsided load tilts its pan and rocks the beam, but equal weights end up level.
-- Five of the spices heap at angles of their own, every pair comes to rest, and mustard and chili settle in stripes.
+- Each spice heaps at an angle of its own, every pair comes to rest, and mustard and chili settle in stripes.
 - The picture shows each kind of thing where it should be, and the page's words match the order and the jar.
 
 Nothing checks how the sound sounds, or the frame rate on a real GPU.

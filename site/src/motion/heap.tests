@@ -51,6 +51,10 @@ test "each spice heaps at its own angle" {
   expect 27 < degrees(poured([:chili], 800)) < 40
   expect 35 < degrees(poured([:star_anise], 800)) < 55
   expect 42 < degrees(poured([:turmeric], 800)) < 60
+
+  flattest_first: List<Spice> = [:peppercorn, :mustard, :cardamom, :chili, :star_anise, :turmeric]
+  angles = flattest_first.map(spice => degrees(poured([spice], 800)))
+  expect (every k in 1..angles.size { angles[k - 1] + 1 < angles[k] })
 }
 
 test "every spice comes to rest" { expect poured([each(Spice.all)], 400).rolling.is_empty() }

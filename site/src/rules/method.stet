@@ -16,7 +16,9 @@ pub type Move =
   | sell(Side)
   | put_back(Side)
 
-data Portion { spice: Spice, carats: Int }
+type Portion { spice: Spice, carats: Int }
+  // No grain is ever split, and no pan is overfilled.
+  claim @carats % @spice.carats == 0 and 0 < @carats <= pan_limit
 
 // The scales on paper, where nothing spills.
 type Bench { weights: Weights, heaps: [Portion?; 2] = [none, none], jar: Blend = Blend {} }

@@ -45,5 +45,10 @@ pub fn Weights.move(edit self, brass: Brass, to: Spot) {
 
 // What the brass in a pan weighs.
 pub fn Weights.load(self, side: Side) -> Int {
+  claim result
+    == (if @spot(:small) == :pan(side) { 150 } else { 0 })
+      + (if @spot(:medium) == :pan(side) { 400 } else { 0 })
+      + (if @spot(:large) == :pan(side) { 800 } else { 0 })
+
   Brass.all.sum(brass => if @spot(brass) == :pan(side) { brass.carats } else { 0 })
 }
