@@ -1,7 +1,5 @@
 // The stall itself: an arcade with a tiled wall, an awning, two lanterns and the counter.
-import shading {
-  Rgb, Vec2, abs, cos, direction, floor, gray, modulo, noise, rgb, sin, smoothstep, vec2,
-}
+import shading { Rgb, Vec2, abs, cos, direction, floor, modulo, noise, rgb, sin, smoothstep, vec2 }
 import ../layout { counter_y }
 import ./light { Light }
 import ./paint { Paint, box, brass, bump, circle, outline, stroke }

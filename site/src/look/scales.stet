@@ -1,6 +1,6 @@
 // The brass scales: the post and its gauge, the beam and its needle, the chains and the pans.
 import graphics { RenderPass }
-import shading { Quad, Rgb, Rgba, Vec2, abs, cos, modulo, noise, rgb, round, sin, smoothstep, vec2 }
+import shading { Vec2, abs, cos, modulo, noise, rgb, round, sin, smoothstep, vec2 }
 import ../layout { counter_y }
 import ../motion/balance { Balance, arm, drop, pan_depth, pan_floor, pan_radius, pivot }
 import ../motion/pose { Pose }

@@ -2,7 +2,7 @@
 import browser
 import gpu { Buffer }
 import graphics { Frame, RenderPass, Texture }
-import shading { Vec2, black, abs, direction, exp, smoothstep, transparent, vec2 }
+import shading { Vec2, abs, black, direction, exp, smoothstep, transparent, vec2 }
 import ../layout
 import ../motion/balance { resting_angle }
 import ../motion/stall { Stall }
