@@ -122,12 +122,25 @@ fn Keeper.halve(edit self, stall: Stall, hand: Hand, side: Side) -> Wish {
   @halving = whole
   half = whole.carats / 2
   if stall.load(side) > half {
-    middle = stall.surface_at(pan(side), stall.balance.pan_pose(side).at.x)
-    return :press(middle + vec2(0, 2))
+    // She holds still while she takes, so as not to follow the heap down onto the pan itself, and
+    // she taps for the last few grains.
+    if not @pointer.is_pressed { return :press(heart_of_heap(stall, side)) }
+    is_nearly_done = stall.load(side) - half < 8
+    return if hand.scoop.is_idle() or is_nearly_done { :wait } else { :press(@pointer.at) }
   }
 
+  if @pointer.is_pressed and hand.act(stall) is :flow(:gather(_)) { return :wait }
   lighter = if stall.load(side) < half { side } else { side.other }
   add_to(stall, hand, lighter, whole.spice, half - stall.load(lighter))
+}
+
+// A point halfway down the deepest part of a pan's heap, where a press is sure to take from it.
+fn heart_of_heap(stall: Stall, side: Side) -> Vec2 {
+  pile = stall.grains.heap(pan(side)).pile
+  depths = List.filled_by(pile.tops.size, column => pile.tops[column] - pile.floor[column])
+  column = depths.find(depths.max() else 0) else panic("a pan has no columns")
+  height = pile.floor[column] + depths[column] / 2 + 4
+  stall.balance.pan_pose(side).to_stage(vec2(pile.middle_of(column), -height))
 }
 
 fn tip(stall: Stall, hand: Hand, side: Side, to: Vec2) -> Wish {

@@ -1,10 +1,7 @@
 import ../motion/audit { agrees_with_ledger }
 import ../rules/orders { OrderNumber, orders }
 
-// This is the check that a method which works on paper also works with real grains, which roll and
-// bounce, and with no more than a pointer.
-test "the stallkeeper fills every order to the carat" (number: OrderNumber, seed: u32) {
-  set_time_limit(3m)
+fn fills_exactly(number: OrderNumber, seed: Int) -> Bool {
   order = orders[number]
   var stall = Stall.new(order.provided, seed), hand = Hand.new()
   var keeper = Keeper.new(order.method, hand.pointer.at), ticks = 0
@@ -16,6 +13,16 @@ test "the stallkeeper fills every order to the carat" (number: OrderNumber, seed
     if ticks % 120 == 0 { expect agrees_with_ledger(stall.grains) }
   }
 
-  expect keeper.current() == none
-  expect stall.grains.ledger.blend_in(:jar) == order.wanted()
+  keeper.current() is none and stall.grains.ledger.blend_in(:jar) == order.wanted()
+}
+
+// This is the check that a method which works on paper also works with real grains, which roll and
+// bounce, and with no more than a pointer.
+test "the stallkeeper fills every order to the carat" (number: OrderNumber, seed: u32) {
+  set_time_limit(3m)
+  expect fills_exactly(number, seed)
+}
+
+test "in halving, she neither picks up the pan at the bottom of a hole, nor pours on a spire" {
+  expect fills_exactly(7, 100) and fills_exactly(7, 9)
 }
