@@ -107,7 +107,7 @@ fn add_body(edit paint: Paint, at: Vec2, looks: Looks) {
   )
   paint.fill(max(arm - 2, -96 - at.y), looks.robe * 0.3, opacity: smoothstep(-96, -50, at.y))
   paint.fill(arm, cloth * (0.9 + smoothstep(0, -18, arm) * 0.3))
-  paint.fill(max(arm, abs(half.x - 38) - 4), brass(0.2) * 0.8)
+  paint.fill(max(arm, box(half, vec2(38, -20), vec2(4, 26), 0)), brass(0.2) * 0.8)
   paint.fill(ellipse(at, vec2(12, -16), vec2(23, 14)), looks.skin * 0.7)
   paint.fill(
     ellipse(at, vec2(-10, -19), vec2(24, 14)),
