@@ -25,6 +25,15 @@ type Bench { weights: Weights, heaps: [Portion?; 2] = [none, none], jar: Blend =
 
 // What a method leaves in the jar, or none if one of its moves can't be made.
 pub fn rehearse(provided: [Brass], method: [Move]) -> Blend? {
+  claim if result is not none {
+    every move in method {
+      if move is :place(brass, _) { provided.has(brass) }
+    }
+  }
+
+  // No spice comes from nowhere: there's none in the jar without brass to weigh it against.
+  claim if provided.is_empty() and result is some(jar) { jar == Blend {} }
+
   var bench = Bench { weights: Weights.new(provided) }
   for move in method {
     if not bench.make(move) { return none }
@@ -34,6 +43,50 @@ pub fn rehearse(provided: [Brass], method: [Move]) -> Blend? {
 }
 
 fn Bench.make(edit self, move: Move) -> Bool {
+  spec before = old self
+
+  // Selling adds just the tipped heap to the jar, and no other move changes the jar.
+  claim if result and move is :sell(side) {
+    before.heap(side) is some(heap) and every spice: Spice {
+      @jar.of(spice) == before.jar.of(spice) + if spice == heap.spice { heap.carats } else { 0 }
+    }
+  } else {
+    @jar == before.jar
+  }
+
+  // A weight goes from the rack to a pan or back, and only in a move that names it.
+  claim if result {
+    every brass: Brass {
+      spec (from, to) = (before.weights.spot(brass), @weights.spot(brass))
+      match move {
+        :place(placed, side) if placed == brass => from == :rack and to == :pan(side)
+        :lift(lifted) if lifted == brass => from is :pan(_) and to == :rack
+        else => to == from
+      }
+    }
+  }
+
+  // What each move needs of the heaps, and what it does to them.
+  claim if result {
+    match move {
+      :place(_, _) | :lift(_) => @heaps == before.heaps
+      :pour(spice, side) => before.heap(side) is none
+        and @heap(side)?.spice == spice
+        and @heap(side.other) == before.heap(side.other)
+        and @load(:left) == @load(:right)
+      :halve(side) => before.heap(side) is some(whole)
+        and before.load(side) == whole.carats
+        and before.load(side.other) == 0
+        and @heap(side) is some(half)
+        and half.spice == whole.spice
+        and 2 * half.carats == whole.carats
+        and @heap(side.other) == half
+      :sell(side) | :put_back(side) => before.heap(side) is not none
+        and @load(side) == 0
+        and @heap(side.other) == before.heap(side.other)
+    }
+  }
+
   match move {
     :place(brass, side) => {
       if @weights.spot(brass) != :rack { return false }
@@ -55,7 +108,13 @@ fn Bench.make(edit self, move: Move) -> Bool {
   true
 }
 
-fn Bench.load(self, side: Side) -> Int { @weights.load(side) + (@heaps[Int(side)]?.carats else 0) }
+spec fn Bench.heap(self, side: Side) -> Portion? { @heaps[Int(side)] }
+
+fn Bench.load(self, side: Side) -> Int {
+  claim result == @weights.load(side) + if @heap(side) is some(heap) { heap.carats } else { 0 }
+
+  @weights.load(side) + (@heaps[Int(side)]?.carats else 0)
+}
 
 // The pan has to be free of other spice, and a whole number of grains has to level the beam.
 fn Bench.pour(edit self, spice: Spice, side: Side) -> Bool {

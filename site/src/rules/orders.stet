@@ -16,12 +16,23 @@ pub data Want { spice: Spice, carats: Int }
 pub data Order { wants: List<Want>, provided: List<Brass>, hint: Text, method: List<Move> }
 
 pub fn Order.wanted(self) -> Blend {
+  claim every spice: Spice {
+    result.of(spice) == @wants.sum(want => if want.spice == spice { want.carats } else { 0 })
+  }
+
   var blend = Blend {}
   for want in @wants { blend.add(want.spice, want.carats) }
   blend
 }
 
-pub fn Order.can_be_measured(self) -> Bool { rehearse(@provided, @method) == @wanted() }
+pub fn Order.can_be_measured(self) -> Bool {
+  claim if result {
+    rehearse(@provided, @method) is some(jar)
+      and every spice: Spice { jar.of(spice) == @wanted().of(spice) }
+  }
+
+  rehearse(@provided, @method) == @wanted()
+}
 
 claim orders.size == order_count
 claim every order in orders { 0 < order.wants.sum(want => want.carats) <= jar_limit }
