@@ -42,6 +42,8 @@ pub fn roll(
   seconds: F32,
   edit rng: Rng,
 ) -> Bool {
+  claim grain.piece.id == old grain.piece.id and grain.piece.spice == old grain.piece.spice
+
   habit = habits(grain.piece.spice)
   here = pile.place(grain.piece, grain.x, footing: slide.footing(grain.piece.spice))
   crowding = slide.gradient(pile.column_at(grain.x))

@@ -4,8 +4,8 @@ import random { Rng }
 import shading { abs }
 import ./friction { Pull, creep, roll, top_speed, way_to_slip }
 import ./habits { habits }
-import ./pile { Lying, Pile }
-import ./slide { Rolling, Slide, Stripe }
+import ./pile { Lying, Pile, Tag }
+import ./slide { Rolling, Slide, Stripe, copies_among }
 
 // `still_under` is the pull under which nothing was found to slip, if nothing has changed since.
 pub type Heap {
@@ -15,24 +15,57 @@ pub type Heap {
   stripe: Stripe? = none,
 }
 
+// How many times a grain is in the heap, lying or rolling.
+pub spec fn Heap.copies(self, tag: Tag) -> Int { @pile.copies(tag) + copies_among(@rolling, tag) }
+
+// The two heaps have the same grains, however they're arranged, and are in the same kind of vessel.
+spec fn is_rearranged(heap: Heap, before: Heap) -> Bool {
+  heap.pile.has_walls == before.pile.has_walls
+    and every tag: Tag { heap.copies(tag) == before.copies(tag) }
+}
+
 pub fn Heap.new(floor: [F32], has_walls: Bool = false) -> Heap {
+  claim every tag: Tag { result.copies(tag) == 0 }
+  claim result.pile.has_walls == has_walls
+
   Heap { pile: Pile.new(floor, has_walls) }
 }
 
-pub fn Heap.add(edit self, grain: Rolling) { @rolling.push(grain) }
+pub fn Heap.add(edit self, grain: Rolling) {
+  claim every tag: Tag {
+    @copies(tag) == (old self).copies(tag) + grain.piece.copies(tag)
+  }
+
+  claim @pile.has_walls == old @pile.has_walls
+
+  @rolling.push(grain)
+}
 
 // Moves the heap on, and returns the grains that went over its edge.
 pub fn Heap.step(edit self, pull: Pull, seconds: F32, edit rng: Rng) -> List<Rolling> {
+  claim every tag: Tag {
+    @copies(tag) + copies_among(result, tag) == (old self).copies(tag)
+  }
+
+  claim @pile.has_walls == old @pile.has_walls
+  claim if @pile.has_walls { result.is_empty() }
+
   if not @is_still(pull) { @start_slides(pull) }
   if @rolling.is_empty() { return [] }
 
   slide = Slide.of(@rolling, @pile)
   @stripe = slide.next_stripe(@stripe)
   var fallen = List<Rolling>()
-  for moving in replace(edit @rolling, []) {
+  was_rolling = replace(edit @rolling, [])
+  for k, moving in was_rolling {
+    invariant every tag: Tag {
+      @copies(tag) + copies_among(fallen, tag) + copies_among(was_rolling[k..], tag)
+        == (old self).copies(tag)
+    }
+
     var grain = moving
     has_stopped = roll(@pile, edit grain, slide, pull, seconds, edit rng)
-    if abs(grain.x) > @pile.half_width() {
+    if not @pile.has_walls and abs(grain.x) > @pile.half_width() {
       fallen.push(grain)
     } else if has_stopped and (pull.shake > 0 or @joins_stripe(grain)) {
       @pile.lay(grain.piece, grain.x, footing: slide.footing(grain.piece.spice))
@@ -61,6 +94,8 @@ fn Heap.is_still(self, pull: Pull) -> Bool {
 // A pinned grain stays where it is, unless it's round enough to roll out from underneath, or is
 // shaken hard.
 fn Heap.start_slides(edit self, pull: Pull) {
+  claim is_rearranged(self, old self)
+
   @still_under = pull
   for column in 0..@pile.tops.size {
     grain = @pile.top_grain(column) else continue
@@ -72,6 +107,8 @@ fn Heap.start_slides(edit self, pull: Pull) {
 
 // A passing grain knocks loose one that's only just holding, so a small slip grows into a slide.
 fn Heap.drag_along(edit self, passing: Rolling, pull: Pull, edit rng: Rng) {
+  claim is_rearranged(self, old self)
+
   if not rng.chance(F64(abs(passing.speed) / top_speed) * 0.3) { return }
   grain = @pile.free_grain(@pile.column_at(passing.x)) else return
   if grain.piece.spice != passing.piece.spice { return }
@@ -86,12 +123,16 @@ fn Heap.loosen(edit self, grain: Lying, grip: F32, pull: Pull) {
 
 // Whatever lies on the grain goes with it.
 fn Heap.set_rolling(edit self, grain: Lying, speed: F32) {
+  claim is_rearranged(self, old self)
+
   while @pile.cover_of(grain) is some(cover) { @set_rolling(cover, speed) }
   lifted = @lift(grain)
   @rolling.push(Rolling { ..lifted, speed })
 }
 
 fn Heap.lift(edit self, grain: Lying) -> Rolling {
+  proved require @pile.is_uncovered(grain)
+
   @pile.lift(grain)
   @still_under = none
   Rolling.of(grain)
@@ -100,6 +141,13 @@ fn Heap.lift(edit self, grain: Lying) -> Rolling {
 // Takes a loose grain from about x. Higher grains are favored, so digging leaves a steep notch and
 // not a shaft.
 pub fn Heap.take_near(edit self, x: F32) -> Rolling? {
+  claim every tag: Tag {
+    (old self).copies(tag) - @copies(tag)
+      == if result is some(grain) { grain.piece.copies(tag) } else { 0 }
+  }
+
+  claim @pile.has_walls == old @pile.has_walls
+
   var nearest: Lying? = none, least = F32.max_value()
   for column in 0..@pile.tops.size {
     grain = @pile.free_grain(column) else continue
@@ -111,8 +159,13 @@ pub fn Heap.take_near(edit self, x: F32) -> Rolling? {
 }
 
 pub fn Heap.take_all(edit self) -> List<Rolling> {
-  var all = copy @rolling
-  @pile.each_grain(grain => all.push(Rolling.of(grain)))
+  claim every tag: Tag {
+    @copies(tag) == 0 and copies_among(result, tag) == (old self).copies(tag)
+  }
+
+  claim @pile.has_walls == old @pile.has_walls
+
+  all = @rolling + @pile.grains().map(grain => Rolling.of(grain))
   self = Heap.new(copy @pile.floor, has_walls: @pile.has_walls)
   all
 }

@@ -3,7 +3,7 @@ import random { Rng }
 import shading { Vec2, abs }
 import ../rules/spices { Spice, spice_count }
 import ./habits { column_width, gravity, habits }
-import ./pile { Lying, Piece, Pile }
+import ./pile { Lying, Piece, Pile, Tag }
 
 // Each grain is felt this many columns to either side.
 const spread = 4
@@ -12,6 +12,10 @@ const stripe_depth: F32 = 11
 
 // `speed` is along the surface, and is positive to the right. `climb` is the speed of a hop.
 pub data Rolling { piece: Piece, x: F32, base: F32, speed: F32, climb: F32 = 0 }
+
+pub spec fn copies_among(grains: [Rolling], tag: Tag) -> Int {
+  grains.sum(grain => grain.piece.copies(tag))
+}
 
 pub fn Rolling.of(grain: Lying) -> Rolling {
   Rolling { piece: grain.piece, x: grain.x, base: grain.base, speed: 0 }
