@@ -42,7 +42,7 @@ pub fn roll(
   seconds: F32,
   edit rng: Rng,
 ) -> Bool {
-  claim grain.piece.id == old grain.piece.id and grain.piece.spice == old grain.piece.spice
+  claim grain.piece.tag() == old grain.piece.tag()
 
   habit = habits(grain.piece.spice)
   here = pile.place(grain.piece, grain.x, footing: slide.footing(grain.piece.spice))

@@ -15,6 +15,8 @@ pub data Piece { id: Int, spice: Spice, turn: F32 }
 // Which grain a piece is, however it's turned.
 pub data Tag { id: Int, spice: Spice }
 
+pub spec fn Piece.tag(self) -> Tag { Tag { id: @id, spice: @spice } }
+
 // 1 if this is the grain with that tag, and otherwise 0. Proofs add these up to count grains.
 pub spec fn Piece.copies(self, tag: Tag) -> Int {
   if @id == tag.id and @spice == tag.spice { 1 } else { 0 }
@@ -50,10 +52,14 @@ pub type Pile {
 
 // How many times a grain is in the pile. One that covers several columns is counted in its first.
 pub spec fn Pile.copies(self, tag: Tag) -> Int {
+  claim result >= 0
+
   range_list(0, @stacks.size).sum(column => copies_in(@stacks[column], column, tag))
 }
 
 spec fn copies_in(stack: [Layer], column: Int, tag: Tag) -> Int {
+  claim result >= 0
+
   stack.sum(layer => if layer.grain.first == column { layer.grain.piece.copies(tag) } else { 0 })
 }
 

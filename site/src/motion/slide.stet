@@ -14,6 +14,8 @@ const stripe_depth: F32 = 11
 pub data Rolling { piece: Piece, x: F32, base: F32, speed: F32, climb: F32 = 0 }
 
 pub spec fn copies_among(grains: [Rolling], tag: Tag) -> Int {
+  claim result >= 0
+
   grains.sum(grain => grain.piece.copies(tag))
 }
 

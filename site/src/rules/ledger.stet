@@ -31,6 +31,8 @@ pub spec fn spice_in(grains: [Grain], place: Place, spice: Spice) -> Int {
 
 // The whole supply, in its sacks.
 pub fn Ledger.new() -> Ledger {
+  claim every grain in result.grains { grain.place == :sack }
+
   var ledger = Ledger {}
   for spice in Spice.all {
     for _ in 0..supply / spice.carats { ledger.stock(spice) }
@@ -80,6 +82,11 @@ pub fn Ledger.total(self) -> Int { @loads.sum() }
 
 // Finds up to `limit` grains of a spice that are still in the sack.
 pub fn Ledger.find_in_sack(self, spice: Spice, limit: Size) -> List<Int> {
+  claim every id in result { @grains.get(id) == Grain { spice, place: :sack } }
+  claim every later in 0..result.size {
+    every earlier in 0..later { result[earlier] < result[later] }
+  }
+
   var found = List<Int>()
   for id, grain in @grains {
     if found.size == limit { break }
