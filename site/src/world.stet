@@ -150,6 +150,9 @@ pub fn World.step(edit self) -> List<Landing> {
 
   @stall.jar_at = jar_stand + vec2(@market.distance() * street_length, 0)
   @step_keeper()
+
+  // Nothing more falls into a jar once it's in the customer's hands.
+  @stall.is_jar_open = @market.phase == :waiting
   @hand.step(edit @stall, step_seconds)
   landings = @stall.step(step_seconds)
   @dust.step(landings, step_seconds)

@@ -153,3 +153,27 @@ test "a second showing doesn't leave stars wedged in the pan" {
   run_until_judged(edit world)
   expect world.market.last_verdict == :exact
 }
+
+fn jar_of(world: World) -> [Int; 6] { world.stall.grains.ledger.blend_in(:jar).carats }
+
+fn point(edit world: World, at: Vec2, is_pressed: Bool, steps: Int) {
+  world.obey(:point(Pointer { at, is_pressed }))
+  for _ in 0..steps { _ = world.step() }
+}
+
+test "grains that spill from a pan after the verdict are too late for the jar" {
+  var world = World.new(1)
+  scoop_into_jar(edit world, [:turmeric])
+  hold(edit world, Sack.pure(:mustard).mouth(), 1)
+  hold(edit world, vec2(835, 420), 4)
+
+  // The pan begins to tip into the jar, and is then pulled away and let go.
+  point(edit world, world.stall.balance.pan_pose(:right).to_stage(vec2(0, 20)), true, 5)
+  point(edit world, vec2(1100, 500), true, each(90, 120))
+  point(edit world, vec2(990, each(F32(100), 300)), false, 1)
+  world.obey(:hand_over)
+  judged = jar_of(world)
+  run(edit world, 3)
+  expect world.market.phase is :judged(sale) and sale.found.carats == judged
+  expect jar_of(world) == judged
+}

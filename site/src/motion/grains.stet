@@ -3,7 +3,7 @@
 import random { Rng }
 import shading { Vec2, abs, direction, vec2 }
 import ../rules/ledger { Ledger }
-import ../rules/spices { Spice }
+import ../rules/spices { Blend, Spice }
 import ./entries { enter, enter_all, entries }
 import ./flight { Flying }
 import ./friction { Pull }
@@ -58,14 +58,20 @@ pub fn Grains.pose(self, vessel: Vessel) -> Pose { @holds[Int(vessel)].pose }
 
 pub fn Grains.load(self, vessel: Vessel) -> Int { @ledger.load(vessel.place) }
 
+pub spec fn Grains.in_jar(self) -> Blend { @ledger.blend_in(:jar) }
+
 // Moves every grain on, and returns those that have just landed.
 pub fn Grains.step(edit self, holds: [Hold; vessel_count], seconds: F32) -> List<Landing> {
+  claim if not holds[Int(Vessel.jar)].is_open { @in_jar() == old @in_jar() }
+
   @holds = holds
   for vessel in Vessel.all { @step_heap(vessel, seconds) }
   @step_air(seconds)
 }
 
 fn Grains.step_heap(edit self, vessel: Vessel, seconds: F32) {
+  claim @in_jar() == old @in_jar() and identical(@holds, old @holds)
+
   Hold { pose, shake, .. } = copy @holds[Int(vessel)]
   fallen = @heaps[Int(vessel)].step(Pull { down: pose.down(), shake }, seconds, edit @rng)
   enter_all(edit @ledger, fallen, vessel.place, :air)
@@ -79,6 +85,8 @@ fn Grains.step_heap(edit self, vessel: Vessel, seconds: F32) {
 }
 
 fn Grains.step_air(edit self, seconds: F32) -> List<Landing> {
+  claim if not (old @holds)[Int(Vessel.jar)].is_open { @in_jar() == old @in_jar() }
+
   var landings = List<Landing>()
   were_flying = replace(edit @flying, [])
   for k, before in were_flying {
@@ -125,13 +133,13 @@ fn fly(
   edit rng: Rng,
 ) -> Fate {
   claim grain.piece.tag() == old grain.piece.tag()
-  claim if result is :lands(_, rolling) { rolling.piece.tag() == grain.piece.tag() }
+  claim if result is :lands(landing, rolling) {
+    rolling.piece.tag() == grain.piece.tag() and holds[Int(landing.vessel)].is_open
+  }
 
   was_at = copy grain.at
-  grain.fall(
-    seconds,
-    jar_has_room: heaps[Int(Vessel.jar)].pile.surface(0, :star_anise) < jar_height,
-  )
+  is_jar_full = heaps[Int(Vessel.jar)].pile.surface(0, :star_anise) >= jar_height
+  grain.fall(seconds, jar_has_room: holds[Int(Vessel.jar)].is_open and not is_jar_full)
   if grain.is_down_among_sacks() {
     if grain.is_over_own_sack() { return :sinks_in_sack }
     grain.toss_home(edit rng)
@@ -219,6 +227,8 @@ pub fn Grains.pour(edit self) -> Spice? {
 
 // Tosses everything in a vessel back to the sacks.
 pub fn Grains.sweep(edit self, vessel: Vessel) {
+  claim if vessel != :jar { @in_jar() == old @in_jar() }
+
   pose = @pose(vessel)
   taken = @heaps[Int(vessel)].take_all()
   enter_all(edit @ledger, taken, vessel.place, :air)

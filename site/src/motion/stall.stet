@@ -28,6 +28,7 @@ pub type Stall {
   pub readonly weights: Weights,
   pub scoop: Hold = Hold { pose: Pose.holding(scoop_lip, scoop_rest, 0), is_open: false },
   pub jar_at: Vec2 = jar_stand,
+  pub is_jar_open: Bool = true,
   pub held_at: Vec2 = Vec2.zero(),
   pub tipping: F32 = 0,
   lags: [Vec2; 3] = [Vec2.zero(); 3],
@@ -59,6 +60,9 @@ pub fn Stall.surface_at(self, vessel: Vessel, x: F32) -> Vec2 {
 }
 
 pub fn Stall.step(edit self, seconds: F32) -> List<Landing> {
+  claim @weights == old @weights
+  claim if not old @is_jar_open { @grains.in_jar() == old @grains.in_jar() }
+
   @balance.step([@burden(:left), @burden(:right)], seconds)
   for edit lag in @lags { lag *= 1 - seconds * 14 }
 
@@ -80,7 +84,8 @@ fn Stall.burden(self, side: Side) -> Load {
 // These are in the order of Vessel's cases.
 fn Stall.holds(self) -> [Hold; vessel_count] {
   counter = Hold { pose: Pose { at: counter_middle } }
-  [counter, Hold { pose: Pose { at: @jar_at } }, @pan_hold(:left), @pan_hold(:right), @scoop]
+  jar = Hold { pose: Pose { at: @jar_at }, is_open: @is_jar_open }
+  [counter, jar, @pan_hold(:left), @pan_hold(:right), @scoop]
 }
 
 fn Stall.pan_hold(self, side: Side) -> Hold {
