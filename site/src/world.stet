@@ -9,6 +9,7 @@ import ./play/hand { Hand, Pointer }
 import ./play/keeper { Keeper }
 import ./play/market { Market, Sale }
 import ./rules/orders { OrderNumber }
+import ./rules/weights { Brass }
 
 pub const step_seconds: F32 = 1.0 / 60.0
 
@@ -42,6 +43,17 @@ pub type World {
   is_minding: Bool = true,
   pub readonly is_own_work: Bool = true,
 }
+  // The weights that are out, in a pan or anywhere else, are just those that this order provides.
+  claim every brass: Brass {
+    (@stall.weights.spot(brass) != :away) == orders.orders[@market.number].provided.has(brass)
+  }
+  // For as long as a sale stands, it shows what's truly in the jar, and pays the verdict's coins.
+  claim if @market.phase is :judged(sale) {
+    sale.found == @stall.grains.ledger.blend_in(:jar)
+      and sale.coins == if @is_own_work { sale.verdict.coins } else { 0 }
+  }
+  // Nobody works the stall unless a customer is waiting.
+  claim @market.phase == :waiting or (@keeper is none and @hand.is_at_rest())
 
 pub fn World.new(seed: Int) -> World {
   var world = World { stall: Stall.new(Market.new().order().provided, seed) }
@@ -63,6 +75,24 @@ pub fn World.next_step(self) -> Command? {
 }
 
 pub fn World.obey(edit self, command: Command) {
+  spec before = old self
+  spec was_judged = before.market.phase is :judged(_)
+
+  // Handing over has this customer judge the jar as it is, and no other command makes a sale.
+  claim if command == :hand_over and not was_judged {
+    (@market.phase is :judged(_))
+      == (before.market.phase == :waiting
+        and before.stall.grains.ledger.load(:jar) > 0
+        and before.hand.carry is none)
+  }
+
+  claim if @market.phase is :judged(sale) {
+    sale.found == before.stall.grains.in_jar()
+      and if was_judged { @market.phase == before.market.phase } else { command == :hand_over }
+  }
+
+  claim @market.number == before.market.number
+
   // A pointer that only passes over the stall doesn't interrupt the stallkeeper.
   is_passing = command is :point(Pointer { is_pressed: false, .. }) | :grip(false)
   if is_passing and (@keeper is not none or @is_minding) { return }
@@ -105,6 +135,8 @@ fn World.dismiss_keeper(edit self) {
 
 // Whatever is still falling is too late for the jar.
 fn World.hand_over(edit self) {
+  proved require @keeper is none
+
   if not @can_hand_over() { return }
   @put_down_tools()
   @market.hand_over(@stall.grains.ledger, @is_own_work)
@@ -120,13 +152,26 @@ fn World.start_over(edit self) {
 
 // A customer only carries away spice that they've accepted.
 fn World.serve(edit self, number: OrderNumber) {
+  proved require @keeper is none
+
   if @market.phase is not :waiting | :judged(_) { return }
   @clear_scales()
   if @market.last_verdict is none | some(:refused) { @stall.grains.sweep(:jar) }
   @market.call_next(number)
 }
 
+// The hand is at rest, and nothing that bears on the sale has changed.
+spec fn World.is_tidied_from(self, before: World) -> Bool {
+  @hand.is_at_rest()
+    and @stall.grains.in_jar() == before.stall.grains.in_jar()
+    and identical(@market, before.market)
+    and identical(@keeper, before.keeper)
+    and @is_own_work == before.is_own_work
+}
+
 fn World.put_down_tools(edit self) {
+  claim @is_tidied_from(old self)
+
   @hand.point(edit @stall, Pointer { at: scoop_rest })
   @hand = Hand.new()
   @stall.grains.recall()
@@ -134,6 +179,8 @@ fn World.put_down_tools(edit self) {
 }
 
 fn World.clear_scales(edit self) {
+  claim @is_tidied_from(old self)
+
   @put_down_tools()
   for vessel in [Vessel.left_pan, Vessel.right_pan, Vessel.counter] { @stall.grains.sweep(vessel) }
   @stall.provide(@market.order().provided)
@@ -141,6 +188,11 @@ fn World.clear_scales(edit self) {
 
 // Moves the world on by one step, and returns the grains that landed in it.
 pub fn World.step(edit self) -> List<Landing> {
+  // A sale isn't judged again, and only the stallkeeper hands over a jar without being told to.
+  claim if @market.phase is :judged(_) {
+    @market.phase == old @market.phase or old @keeper is not none
+  }
+
   @time += step_seconds
   if @market.step(step_seconds) {
     @stall.grains.restock_from(:jar)

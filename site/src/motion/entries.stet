@@ -20,6 +20,7 @@ pub fn enter(edit ledger: Ledger, piece: Piece, from: Place, to: Place) {
     entries(ledger, place, tag)
       == entries(old ledger, place, tag) + gain(place, from, to, piece.copies(tag))
   }
+
   claim if from != :jar and to != :jar { ledger.blend_in(:jar) == (old ledger).blend_in(:jar) }
 
   ledger.move(piece.id, to)
@@ -31,6 +32,7 @@ pub fn enter_all(edit ledger: Ledger, grains: [Rolling], from: Place, to: Place)
     entries(ledger, place, tag)
       == entries(old ledger, place, tag) + gain(place, from, to, copies_among(grains, tag))
   }
+
   claim if grains.is_empty() or (from != :jar and to != :jar) {
     ledger.blend_in(:jar) == (old ledger).blend_in(:jar)
   }

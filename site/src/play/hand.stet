@@ -28,6 +28,8 @@ pub type Hand {
 
 pub fn Hand.new() -> Hand { Hand {} }
 
+pub spec fn Hand.is_at_rest(self) -> Bool { not @pointer.is_pressed and @scoop.is_idle() }
+
 // What the hand is doing if it's pressed, and otherwise what a press would do.
 pub fn Hand.act(self, stall: Stall) -> Act {
   if @pointer.is_pressed { return @last.act }
@@ -73,6 +75,11 @@ fn is_on_heap(stall: Stall, vessel: Vessel, at: Vec2) -> Bool {
 }
 
 pub fn Hand.point(edit self, edit stall: Stall, pointer: Pointer) {
+  claim stall.weights.is_same_set((old stall).weights)
+  claim if not pointer.is_pressed {
+    identical(stall.grains, (old stall).grains) and (@carry is none) == (old @carry is none)
+  }
+
   if (pointer.at - @pointer.at).length() > 3 { @still_for = 0 }
   @pointer.at = pointer.at
   stall.held_at = pointer.at
@@ -107,6 +114,12 @@ fn Hand.release(edit self, edit stall: Stall) {
 }
 
 pub fn Hand.step(edit self, edit stall: Stall, seconds: F32) {
+  claim stall.weights.is_same_set((old stall).weights)
+  claim stall.is_jar_open == (old stall).is_jar_open
+  claim if (old self).is_at_rest() {
+    @is_at_rest() and identical(stall.grains, (old stall).grains)
+  }
+
   @still_for += seconds
   @pour_after_drag(edit stall)
   @scoop.step(edit stall, @scoop_place(stall), seconds)

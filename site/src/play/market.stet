@@ -3,7 +3,7 @@ import shading { smoothstep }
 import ../rules/ledger { Ledger }
 import ../rules/orders { Order, OrderNumber, orders }
 import ../rules/spices { Blend }
-import ../rules/verdict { Verdict, judge }
+import ../rules/verdict { Verdict, deserved, judge }
 
 const walk_seconds: F32 = 1.5
 
@@ -20,26 +20,48 @@ pub type Market {
   pub readonly since: F32 = 0,
   pub readonly last_verdict: Verdict? = none,
 }
+  // A sale's verdict is on this customer's order, and the cork and their face go by the same one.
+  claim if @phase is :judged(sale) { is_deserved(sale, @number) and @last_verdict == sale.verdict }
+  claim if @phase is :arriving | :waiting { @last_verdict is none }
+
+spec fn is_deserved(sale: Sale, number: OrderNumber) -> Bool {
+  sale.verdict == deserved(orders[number].wanted(), sale.found)
+}
 
 pub fn Market.new() -> Market { Market {} }
 
 pub fn Market.order(self) -> read Order { orders[@number] }
 
-fn Market.begin(edit self, phase: Phase) { (@phase, @since) = (phase, 0) }
+fn Market.begin(edit self, phase: Phase) {
+  proved require if phase is :judged(sale) { is_deserved(sale, @number) }
+
+  (@phase, @since) = (phase, 0)
+  match phase {
+    :arriving | :waiting => @last_verdict = none
+    :judged(sale) => @last_verdict = sale.verdict
+    :leaving(_) => {}
+  }
+}
 
 // A jar that the stallkeeper helped to fill is judged like any other, but earns the player nothing.
 pub fn Market.hand_over(edit self, ledger: Ledger, is_own_work: Bool) {
+  claim @number == old @number
+  claim if old @phase == :waiting {
+    @phase is :judged(sale)
+      and sale.found == ledger.blend_in(:jar)
+      and sale.coins == if is_own_work { sale.verdict.coins } else { 0 }
+  } else {
+    identical(self, old self)
+  }
+
   if @phase != :waiting { return }
   verdict = judge(@order().wanted(), ledger)
   coins = if is_own_work { verdict.coins } else { 0 }
-  @last_verdict = verdict
   @begin(:judged(Sale { verdict, found: ledger.blend_in(:jar), coins }))
 }
 
 pub fn Market.try_again(edit self) {
-  if @phase is not :judged(_) { return }
-  @last_verdict = none
-  @begin(:waiting)
+  if @phase is :judged(_) { @begin(:waiting) }
 }
 
 pub fn Market.call_next(edit self, next: OrderNumber) {
@@ -53,7 +75,7 @@ pub fn Market.step(edit self, seconds: F32) -> Bool {
   match copy @phase {
     :arriving => @begin(:waiting)
     :leaving(next) => {
-      (@number, @last_verdict) = (next, none)
+      @number = next
       @begin(:arriving)
       return true
     }

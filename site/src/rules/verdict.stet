@@ -8,6 +8,8 @@ pub table Verdict | coins: Int {
   refused         | 0
 }
 
+claim Verdict.exact.coins == 3 and Verdict.fair.coins == 2 and Verdict.refused.coins == 0
+
 // A customer forgives one part in this many of each spice, either way.
 const parts = 20
 
@@ -22,7 +24,22 @@ pub fn is_near_enough(wanted: Int, found: Int) -> Bool {
   if wanted == 0 { found <= stray_carats } else { (found - wanted).abs() * parts <= wanted }
 }
 
+// The verdict that a jar deserves, as the help puts it.
+pub spec fn deserved(wanted: Blend, found: Blend) -> Verdict {
+  is_exact = every spice: Spice { found.of(spice) == wanted.of(spice) }
+  is_fair = every spice: Spice {
+    if wanted.of(spice) == 0 {
+      found.of(spice) <= 5
+    } else {
+      19 * wanted.of(spice) <= 20 * found.of(spice) <= 21 * wanted.of(spice)
+    }
+  }
+
+  if is_exact { :exact } else if is_fair { :fair } else { :refused }
+}
+
 pub fn judge(wanted: Blend, ledger: Ledger) -> Verdict {
+  claim result == deserved(wanted, ledger.blend_in(:jar))
   claim (result == :exact)
     == every spice: Spice { spice_in(ledger.grains, :jar, spice) == wanted.of(spice) }
   claim if every spice: Spice { wanted.of(spice) >= 0 } {

@@ -35,6 +35,11 @@ fn first_spot(brass: Brass, provided: [Brass]) -> Spot {
 
 pub fn Weights.spot(self, brass: Brass) -> Spot { @spots[Int(brass)] }
 
+// The same weights are out, wherever they stand.
+pub spec fn Weights.is_same_set(self, other: Weights) -> Bool {
+  every brass: Brass { (@spot(brass) == :away) == (other.spot(brass) == :away) }
+}
+
 // A weight that's been put away stays there, whatever is asked.
 pub fn Weights.move(edit self, brass: Brass, to: Spot) {
   claim @spot(brass) == if old @spot(brass) == :away { Spot.away } else { to }
