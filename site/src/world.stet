@@ -130,7 +130,11 @@ fn World.call_keeper(edit self) {
 
 fn World.dismiss_keeper(edit self) {
   @is_minding = false
-  if @keeper.take() is not none { @hand.point(edit @stall, Pointer { at: @hand.pointer.at }) }
+  if @keeper.take() is none { return }
+
+  // A pan that she lets go at the jar still tips into it.
+  @hand.point(edit @stall, Pointer { at: @hand.pointer.at })
+  if @hand.carry?.is_at_jar() == true { @is_own_work = false }
 }
 
 // Whatever is still falling is too late for the jar.
