@@ -2,9 +2,8 @@
 import browser
 import gpu { Buffer }
 import graphics { Frame, RenderPass, Texture }
-import shading { Vec2, abs, black, direction, exp, smoothstep, transparent, vec2 }
+import shading { Vec2, black, direction, exp, transparent, vec2 }
 import ../layout
-import ../motion/balance { resting_angle }
 import ../motion/stall { Stall }
 import ../motion/vessels { Vessel, pan }
 import ../rules/weights { Side }
@@ -48,7 +47,7 @@ pub fn Scene.draw(self, canvas: HTMLCanvasElement, world: World) {
 }
 
 fn Scene.draw_stall(self, edit pass: RenderPass, stall: Stall, cork: F32, light: Light) {
-  scales.draw_frame(edit pass, stall.balance, levelness(stall), light)
+  scales.draw_frame(edit pass, stall.balance, stall.jewel(), light)
   jar = stall.grains.pose(:jar)
   wares.draw_jar_back(edit pass, jar, light)
   draw_heap(edit pass, stall, :jar, light)
@@ -70,12 +69,6 @@ fn Scene.draw_stall(self, edit pass: RenderPass, stall: Stall, cork: F32, light:
   wares.draw_scoop_back(edit pass, stall.grains.pose(:scoop), light)
   draw_heap(edit pass, stall, :scoop, light)
   wares.draw_scoop_wall(edit pass, stall.grains.pose(:scoop), light)
-}
-
-// The jewel on the gauge lights when loaded pans hang within a carat of level.
-fn levelness(stall: Stall) -> F32 {
-  if stall.load(:left) == 0 or not stall.balance.has_both_pans() { return 0 }
-  smoothstep(resting_angle(1), resting_angle(1) / 2, abs(stall.balance.angle))
 }
 
 fn draw_heap(edit pass: RenderPass, stall: Stall, vessel: Vessel, light: Light) {

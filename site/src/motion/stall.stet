@@ -1,9 +1,10 @@
 // Everything on the counter that has weight: the scales, the brass, the scoop, the jar and the
 // grains.
-import shading { Vec2, abs, vec2 }
+import shading { Vec2, abs, smoothstep, vec2 }
 import ../layout { counter_y }
+import ../rules/ledger { Place, weight_in }
 import ../rules/weights { Brass, Side, Spot, Weights }
-import ./balance { Balance, Load, pan_floor, pan_radius }
+import ./balance { Balance, Load, pan_floor, pan_radius, resting_angle }
 import ./grains { Grains, Hold, Landing }
 import ./pose { Pose }
 import ./vessels { Vessel, counter_middle, jar_stand, pan, scoop_lip, vessel_count }
@@ -42,10 +43,24 @@ pub fn Stall.new(provided: [Brass], seed: Int) -> Stall {
 }
 
 // The true weight in a pan, of spice and brass together.
-pub fn Stall.load(self, side: Side) -> Int { @grains.load(pan(side)) + @weights.load(side) }
+pub fn Stall.load(self, side: Side) -> Int {
+  spec place = if side == :left { Place.left_pan } else { Place.right_pan }
+  claim result == weight_in(@grains.ledger.grains, place) + @weights.load(side)
+
+  @grains.load(pan(side)) + @weights.load(side)
+}
 
 // How much a pan lacks, to match the other.
 pub fn Stall.lack(self, side: Side) -> Int { @load(side.other) - @load(side) }
+
+// How brightly the jewel on the gauge is lit, from 0 to 1. A level beam isn't enough, since one
+// that's a few carats out swings through level as it settles.
+pub fn Stall.jewel(self) -> F32 {
+  claim result == 0 or (@load(:left) == @load(:right) > 0 and @balance.has_both_pans())
+
+  if @load(:left) <= 0 or @lack(:left) != 0 or not @balance.has_both_pans() { return 0 }
+  smoothstep(resting_angle(1), resting_angle(1) / 2, abs(@balance.angle))
+}
 
 // The weight that has been let fall and has yet to land.
 pub fn Stall.falling(self) -> Int {
