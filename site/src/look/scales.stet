@@ -8,7 +8,7 @@ import ../rules/weights { Side }
 import ./light { Light }
 import ./paint { Paint, box, brass, bump, circle, ellipse, outline, stroke }
 
-const needle_length: F32 = 418
+pub const needle_length: F32 = 418
 
 // `level` runs from 0 to 1, and lights the jewel on the gauge.
 pub fn draw_frame(edit pass: RenderPass, balance: Balance, level: F32, light: Light) {
