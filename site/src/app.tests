@@ -215,6 +215,60 @@ test "a wrong jar is refused, and a fair one is corked and paid for" {
   expect tab.attribute("Order 1", "data-coins") == "2"
 }
 
+// Fills a scoop with 460 of chili, taps some flakes onto the counter, and pours the rest into
+// the jar. Each flake is 2 carats.
+fn fill_with_chili(tab: BrowserTab, flakes_left_out: Int) {
+  hold(tab, 752, 780, 100ms)
+  point(tab, 590, 600)
+  for _ in 0..flakes_left_out {
+    tab.pointer_down()
+    tab.pointer_up()
+    wait(300ms)
+  }
+
+  hold(tab, 1110, 380, 4s)
+}
+
+test "an order's best sale is remembered, whether a better or a worse one follows it" {
+  set_time_limit(8m)
+  tab = open_stall()
+  tab.click("Order 4")
+  wait(4s)
+  for (flakes_left_out, words, best) in [
+    (21, "You're paid 2 coins.", 2),
+    (30, "You're paid 3 coins.", 3),
+    (21, "You're paid 2 coins.", 3),
+    (0, "No sale.", 3),
+  ] {
+    fill_with_chili(tab, flakes_left_out)
+    tab.click("Hand over the jar")
+    wait(300ms)
+    expect tab.texts(css(".order p")) == [words]
+    expect tab.texts(css(".takings")) == ["Takings: {best} of 30 coins"]
+    tab.click("Start over")
+    wait(300ms)
+  }
+
+  tab.reload()
+  wait(1s)
+  expect List.filled_by(10, k => tab.attribute("Order {k + 1}", "data-coins") else "none")
+    == ["0", "0", "0", "3", "0", "0", "0", "0", "0", "0"]
+}
+
+test "a sale is added to the takings of an earlier visit, under its own order" {
+  set_time_limit(8m)
+  tab = open_stall()
+  tab.store(:local, "takings", "[3,0,2]")
+  tab.click("Order 4")
+  wait(4s)
+  fill_with_chili(tab, 21)
+  tab.click("Hand over the jar")
+  tab.click("Order 5")
+  wait(4s)
+  expect tab.texts(css(".order small, .takings")) == ["Order 5 of 10", "Takings: 7 of 30 coins"]
+  expect tab.stored(:local, "takings") == "[3,0,2,2]"
+}
+
 test "the stallkeeper shows how to halve a heap, and keeps the coins" {
   set_time_limit(8m)
   tab = open_stall()
