@@ -8,6 +8,7 @@ import ./motion/vessels { Vessel, jar_stand }
 import ./play/hand { Hand, Pointer }
 import ./play/keeper { Keeper }
 import ./play/market { Market, Sale }
+import ./rules/best { Coins }
 import ./rules/orders { OrderNumber }
 import ./rules/weights { Brass }
 
@@ -30,6 +31,8 @@ pub type Command =
   | show_me
   | take_over
   | serve(OrderNumber)
+
+pub data Payment { number: OrderNumber, coins: Coins }
 
 // The stallkeeper `is_minding` the stall until the player first steps in, and serves one customer
 // after another. The jar `is_own_work` if she has put nothing in it.
@@ -72,6 +75,21 @@ pub fn World.next_step(self) -> Command? {
     :judged(_) => :serve(orders.next(@market.number))
     else => if @can_hand_over() { :hand_over } else { none }
   }
+}
+
+// Obeys a frame's commands in turn, and returns what the player was paid. The world can't be asked
+// that afterward, since a later command may have sent the customer away.
+pub fn World.obey_all(edit self, commands: [Command]) -> List<Payment> {
+  var payments = List<Payment>()
+  for command in commands {
+    was_waiting = @market.phase == :waiting
+    @obey(command)
+    if was_waiting and @market.phase is :judged(sale) and sale.coins > 0 {
+      payments.push(Payment { number: @market.number, coins: sale.coins })
+    }
+  }
+
+  payments
 }
 
 pub fn World.obey(edit self, command: Command) {

@@ -90,6 +90,14 @@ test "a jar that the stallkeeper began earns nothing, until the player starts ov
   expect coins_paid(world) == 2
 }
 
+test "a sale is paid for once, whatever follows it in the same frame" {
+  next = each(Command.hand_over, Command.start_over, Command.show_me, Command.serve(4))
+  var world = World.new(1)
+  scoop_into_jar(edit world, [:peppercorn, :turmeric, :star_anise])
+  expect world.obey_all([:hand_over, next]) == [Payment { number: 0, coins: 2 }]
+  expect world.obey_all([:hand_over]) == []
+}
+
 test "an empty jar can't be handed over" {
   var world = World.new(1)
   world.obey(:hand_over)

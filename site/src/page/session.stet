@@ -78,7 +78,10 @@ task play {
 
     // A hidden tab gets no frames, so the gap is limited.
     unspent = min(unspent + elapsed, 6.25 * step_seconds)
-    for command in replace(edit @commands, []) { world.obey(command) }
+    for payment in world.obey_all(replace(edit @commands, [])) {
+      takings.record(payment.number, payment.coins)
+    }
+
     while unspent >= step_seconds {
       sound.patter(world.step())
       unspent -= step_seconds
@@ -94,7 +97,6 @@ task play {
 fn publish(world: World) {
   if world.market.phase is :judged(sale) and @report.phase is not :judged(_) {
     sound.announce(sale.verdict)
-    if sale.coins > 0 { takings.record(world.market.number, sale.coins) }
   }
 
   @report = Report {
