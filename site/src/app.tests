@@ -4,8 +4,9 @@ with test_tabs
 
 // The window is half the stage's size, and nothing is drawn until a test looks, since drawing in
 // software is slow.
-fn open_stall() -> BrowserTab {
+fn open_stall(has_touch: Bool = false) -> BrowserTab {
   tab = open_blank_tab()
+  if has_touch { tab.add_touch_screen() }
   tab.add_gpu()
   tab.resize(720, 450)
   tab.set_gpu_drawing(false)
@@ -317,6 +318,108 @@ test "the stall can be worked from the keyboard" {
   expect tab.is_visible("Back to the stall")
   tab.click("Back to the stall")
   expect not tab.is_visible("Back to the stall")
+}
+
+fn touch(tab: BrowserTab, x: F64, y: F64, finger: Int = 1) {
+  tab.finger_down(css("canvas"), x / 2, y / 2, finger: finger)
+  wait(200ms)
+}
+
+fn slide(tab: BrowserTab, x: F64, y: F64, finger: Int = 1) {
+  tab.finger_move(css("canvas"), x / 2, y / 2, finger: finger)
+  wait(500ms)
+}
+
+fn lift(tab: BrowserTab, finger: Int = 1) {
+  tab.finger_up(finger: finger)
+  wait(1s)
+}
+
+// Whether something's middle is within 50 units of a place on the stage.
+fn is_near(tab: BrowserTab, target: Str, x: F64, y: F64) -> Bool {
+  box = tab.bounding_box(target)
+  (box.x * 2 + box.width - x).abs() < 50 and (box.y * 2 + box.height - y).abs() < 50
+}
+
+fn weight_is_near(tab: BrowserTab, stamp: Str, x: F64, y: F64) -> Bool {
+  is_near(tab, css(".stamp", text: stamp), x, y)
+}
+
+// Hands over the jar, and reads how much turmeric the customer found in it.
+fn turmeric_in_jar(tab: BrowserTab) -> Int? {
+  tab.click("Hand over the jar")
+  wait(300ms)
+  tab.texts(css(".order [data-spice=turmeric] b"))[0].to_int()
+}
+
+test "a finger moves a weight, fills the scoop, pours, and tips a pan into the jar" {
+  set_time_limit(8m)
+  tab = open_stall(has_touch: true)
+  touch(tab, 88, 650)
+  slide(tab, 340, 480)
+  lift(tab)
+  expect weight_is_near(tab, "400", 310, 550)
+
+  touch(tab, 266, 780)
+  lift(tab)
+  touch(tab, 835, 380)
+  wait(8s)
+  lift(tab)
+  wait(2s)
+  touch(tab, 825, 590)
+  slide(tab, 1100, 500)
+  lift(tab)
+
+  // Grains that were still falling would be too late for the jar.
+  wait(5s)
+  expect turmeric_in_jar(tab) == 460
+}
+
+test "a second finger neither takes the hand from the first, nor lets go for it" {
+  set_time_limit(8m)
+  tab = open_stall(has_touch: true)
+  touch(tab, 88, 650)
+  slide(tab, 590, 300)
+  touch(tab, 266, 780, finger: 2)
+  slide(tab, 825, 480, finger: 2)
+  expect weight_is_near(tab, "400", 590, 335)
+  lift(tab, finger: 2)
+  expect weight_is_near(tab, "400", 590, 335)
+
+  // Nor does one that's still down take over when the first is lifted.
+  touch(tab, 250, 780, finger: 2)
+  slide(tab, 340, 480)
+  lift(tab)
+  slide(tab, 266, 780, finger: 2)
+  lift(tab, finger: 2)
+  expect weight_is_near(tab, "400", 310, 550)
+  expect tab.texts(css(".caption"))
+    == ["Press a sack to fill the scoop, or hold on a heap to take from it."]
+}
+
+test "a press that's interrupted stops pouring, and the next touch is a new press" {
+  set_time_limit(8m)
+  tab = open_stall(has_touch: true)
+  touch(tab, 266, 780)
+  lift(tab)
+  touch(tab, 1110, 380)
+  wait(1s)
+  if each(true, false) {
+    tab.cancel_touch()
+  } else {
+    tab.lose_gpu(missing_for: 1s)
+    wait(300ms)
+    tab.finger_up()
+  }
+
+  wait(8s)
+  expect tab.texts(css(".tag")) == ["Hold to pour"] and is_near(tab, css(".tag"), 1090, 346)
+
+  touch(tab, 88, 650)
+  slide(tab, 340, 480)
+  lift(tab)
+  expect weight_is_near(tab, "400", 310, 550)
+  expect turmeric_in_jar(tab) is some(carats) and 50 < carats < 200
 }
 
 test "the sacks and the weights say what they are" {

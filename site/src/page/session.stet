@@ -72,6 +72,8 @@ task play {
     now = await Window.next_frame()
     elapsed = F32((now - replace(edit last_frame, now)) / 1000.0)
     if @has_gpu != true or @screen is not some(canvas) {
+      // No input is heard meanwhile, so a press mustn't outlast the gap.
+      if @commands.last() != Command.grip(false) { @commands.push(:grip(false)) }
       scene = none
       continue
     }
