@@ -153,6 +153,13 @@ test "the jewel lights when the pans agree, and a mixture shows its stripes" {
   lit = color_at(tab, 590, 630)
   expect lit.green > 200 and lit.green > lit.red + 30
 
+  // One more speck puts it out, and the page no longer says that they agree.
+  hold(tab, 266, 780, 100ms)
+  hold(tab, 835, 300, 100ms)
+  look(tab)
+  expect color_at(tab, 590, 630).green < 110
+    and not tab.has_text(css(".caption"), "The pans agree.")
+
   // Powder that's poured on the counter tints the air beside it.
   clear_air = color_at(tab, 962, 632)
   hold(tab, 266, 780, 100ms)
