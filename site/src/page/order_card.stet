@@ -1,8 +1,7 @@
 // What the customer asks for, and what they make of the jar.
 import ../play/market { Sale }
 import ../rules/orders { Order, order_count, orders }
-import ../rules/spices { Spice }
-import ../rules/verdict { is_near_enough }
+import ../rules/verdict { Line, lines_for }
 import ./session
 
 pub view OrderCard() {
@@ -42,10 +41,9 @@ view Judgment(order: Order, sale: Sale) {
     }
   </h2>
   <ul>
-    for spice in Spice.all {
-      (wanted, found) = (order.wanted().of(spice), sale.found.of(spice))
-      if wanted == 0 and found == 0 { continue }
-      <li data-spice={spice.name} class.wrong={not is_near_enough(wanted, found)}>
+    for line in lines_for(order.wanted(), sale.found) key line.spice {
+      Line { spice, wanted, found, is_wrong } = line
+      <li data-spice={spice.name} class.wrong={is_wrong}>
         <b>"{found}"</b>" {spice.label}"
         if found != wanted { <i>" {discrepancy(wanted, found)}"</i> }
       </li>

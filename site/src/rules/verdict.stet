@@ -61,3 +61,31 @@ pub fn judge(wanted: Blend, ledger: Ledger) -> Verdict {
   if Spice.all.all(spice => is_near_enough(wanted.of(spice), found.of(spice))) { return :fair }
   :refused
 }
+
+// One line of what the customer says about a jar.
+pub data Line { spice: Spice, wanted: Int, found: Int, is_wrong: Bool }
+
+pub fn lines_for(wanted: Blend, found: Blend) -> List<Line> {
+  // Each spice that was asked for or found has one line, with both of its weights.
+  claim every spice: Spice {
+    result.count(line => line.spice == spice) == Int(wanted.of(spice) != 0 or found.of(spice) != 0)
+  }
+
+  claim every line in result {
+    line.wanted == wanted.of(line.spice) and line.found == found.of(line.spice)
+  }
+
+  // A jar is never refused without a line that says why, or paid for with one.
+  claim if every spice: Spice { wanted.of(spice) >= 0 } {
+    result.any(line => line.is_wrong) == (deserved(wanted, found) == :refused)
+  }
+
+  var lines = List<Line>()
+  for spice in Spice.all {
+    (asked, got) = (wanted.of(spice), found.of(spice))
+    if asked == 0 and got == 0 { continue }
+    lines.push(Line { spice, wanted: asked, found: got, is_wrong: not is_near_enough(asked, got) })
+  }
+
+  lines
+}
