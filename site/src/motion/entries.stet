@@ -39,10 +39,6 @@ pub fn enter_all(edit ledger: Ledger, grains: [Rolling], from: Place, to: Place)
 
   for k, grain in grains {
     invariant every tag: Tag { copies_among(grains[k..], tag) <= entries(ledger, from, tag) }
-    invariant every tag: Tag, place: Place {
-      entries(ledger, place, tag)
-        == entries(old ledger, place, tag) + gain(place, from, to, copies_among(grains[..k], tag))
-    }
 
     enter(edit ledger, grain.piece, from, to)
   }

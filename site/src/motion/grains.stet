@@ -90,8 +90,6 @@ fn Grains.step_air(edit self, seconds: F32) -> List<Landing> {
   var landings = List<Landing>()
   were_flying = replace(edit @flying, [])
   for k, before in were_flying {
-    invariant @heaps.size == vessel_count
-    invariant every vessel: Vessel { @heaps[Int(vessel)].pile.has_walls == vessel.has_walls }
     invariant every tag: Tag, vessel: Vessel {
       @heaps[Int(vessel)].copies(tag) == entries(@ledger, vessel.place, tag)
     }

@@ -215,11 +215,6 @@ pub fn Pile.lift(edit self, grain: Lying) {
 
   @moment -= grain.piece.moment_at(grain.x)
   for column in grain.first..grain.first + habits(grain.piece.spice).span {
-    invariant @stacks.size == old @stacks.size
-    invariant every later in max(column, 0)..@stacks.size {
-      identical(@stacks[later], (old @stacks)[later])
-    }
-
     invariant every tag: Tag {
       (old self).copies(tag) - @copies(tag)
         == if column > grain.first { grain.piece.copies(tag) } else { 0 }
