@@ -20,7 +20,7 @@ type Game {
   rng: Rng,
   trips: Set<(Place, Place)> = Set(),
   weighed_with: Set<(Brass, Side)> = Set(),
-  has_sold: Bool = false,
+  was_judged: Bool = false,
 }
 
 fn Game.pick<T: Copy>(edit self, choices: [T]) -> T { choices[@rng.below(choices.size)] }
@@ -122,7 +122,7 @@ fn play(seed: Int) -> Game {
       if game.world.stall.weights.spot(brass) is :pan(side) { game.weighed_with.add((brass, side)) }
     }
 
-    if game.world.market.phase is :judged(_) { game.has_sold = true }
+    if game.world.market.phase is :judged(_) { game.was_judged = true }
   }
 
   game
@@ -143,6 +143,10 @@ test "after a long game every grain comes home, and the order can still be fille
   }
 
   expect game.world.market.last_verdict == :exact
+
+  game.world.obey(:serve(0))
+  game.wait(4 * 60)
+  expect game.world.stall.grains.ledger.load(:sack) == 24_000
 }
 
 // If the stall is rearranged and these games begin to miss, this is the test that says so.
@@ -156,5 +160,5 @@ test "long games use both pans, every weight, the jar and the counter" {
   ]
   expect wanted.filter(trip => not games.any(game => game.trips.has(trip))) == []
   expect Set.of(games.flat_map(game => game.weighed_with.map(pair => pair))).size == 6
-  expect games.all(game => game.has_sold)
+  expect games.all(game => game.was_judged)
 }
