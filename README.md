@@ -13,35 +13,43 @@ Until you step in, the stallkeeper serves the customers herself and says what sh
 - **Hold on a heap** to take some back. Whatever was left in the scoop from a sack goes home first. What you take stays in the scoop until you pour it, or press a sack.
 - **Drag a weight** into either pan. The green jewel lights when the pans agree.
 - **Drag a pan** by its underside to the jar, or to any sack, to tip it.
-- **Hand over the jar.** Exact weights earn three coins. A jar earns two if each spice is within a twentieth, and it has no more than 5 carats of any that wasn't asked for. The browser remembers the best that each order has paid.
-- **Show me** has the stallkeeper fill the order, and she keeps the coins.
+- **Hand over the jar.** Exact weights earn three coins. A jar earns two if each spice is within a twentieth, and it has no more than 5 carats of any that wasn't asked for. Grains that are still falling are too late. The browser remembers the best that each order has paid.
+- **Show me** has the stallkeeper fill the order. Once she has tipped anything into the jar, she keeps the coins.
 
 The arrow keys and Space can stand in for the pointer, and `?` lists the other keys.
 
 ## The rules that it keeps
 Weights are whole numbers of carats, from 1 for a speck of turmeric to 20 for a star of anise. No grain leaves the world: spills are swept back, and a jar that's sold tops up the sacks once it's out of sight.
 
-**Proved**, in site/src/rules:
-- The ledger has each grain in exactly one place. Moving a grain changes its place and nothing else, so none is made, lost or reweighed, and the total stays the same.
-- The weight that the ledger gives for a place, in all or for one spice, is the sum of the grains that it has there.
-- A jar is judged by the grains that the ledger has in it. It's exact just when every spice matches the order, and is refused just when some spice is outside the allowance above.
-- Each of the ten orders can be measured out on paper with the weights that it provides. Its method is rehearsed when the program is built, and has to give exactly what was asked for. In that rehearsal, each pour and each halving leaves the pans equal, no grain is split, and no heap is over 800. That it refuses a move such as tipping a pan with brass in it is only tested.
-- Moving a weight never brings out one that the order doesn't provide.
+**Proved,** for every call that returns:
+- **Each grain is in exactly one place.** The ledger gives it one place, and moving it changes nothing else, so none is made, lost or reweighed. Each heap, and the air, always holds one of every grain that the ledger has there, and nothing more. A grain in a sack is only an entry in the ledger. This is about which grains a heap has, and not where in it they lie.
+- **Weights are true.** What a place weighs, in all or for one spice, is the sum of its grains, and a pan's load is that and its brass.
+- **The jewel is dark unless both pans are hanging with equal loads.** That it then lights is only tested.
+- **A jar is judged by its true contents.** It's exact just when every spice matches the order, and is refused just when some spice is outside the allowance above.
+- **A sale is that verdict, on this customer's order.** Handing over works just when a customer is waiting, the jar has something in it and no pan is being carried. It leaves the jar as it was, and no other command makes a sale. For as long as the sale stands, it isn't judged again, and no grain enters or leaves the jar. It pays the verdict's coins if the jar is the player's own work, and otherwise none. Telling whose work it is, is only tested.
+- **The card's lines give both weights of each spice** that was asked for or found, and one is marked wrong just when the jar is refused. That the page draws those lines for this sale is only tested.
+- **The weights that are out are just those that the order provides,** so no other ever gets into a pan.
+- **Each of the ten orders can be measured out on paper.** Its method is rehearsed when the program is built, and has to give exactly what was asked for. A rehearsal only places weights that are provided. Selling adds just the tipped heap to the jar, and no other move changes it. Each pour and each halving leaves the pans equal, no grain is split, no heap is over 800, and no pan is tipped with brass in it. With no brass, nothing gets into the jar. That a rehearsal makes every move in turn, and answers with the jar that they leave, is only tested.
+- **Recording a sale keeps the better of it and that order's best,** and leaves the other orders alone. That the page records each sale, and that the browser keeps it, is only tested.
+
+**Checked as it runs:** indexes and overflow, and that a grain which is lifted from a pile leaves none of its columns short. Nothing proves that a step never panics, or that it ends.
 
 **Only tested:**
-- Every grain in a heap or in the air is where the ledger says, whatever the pointer and the buttons do.
-- The stallkeeper fills every order to the carat with real, rolling grains, using only a player's pointer. She reads what a pan lacks from the ledger, where a player reads the needle.
+- The stallkeeper fills every order to the carat with real, rolling grains, using only a player's pointer. She reads what a pan lacks from the ledger.
+- So does a player who knows weights only by the jewel, and by the needle to the nearest pixel of a 1440 by 900 window.
+- After a game of 150 random turns, aimed at the sacks, pans, weights, heaps and jar, every grain comes home and the order can still be filled. Each new customer's jar is empty, and a jar that the stallkeeper has added to isn't the player's own work.
 - The first three orders take one weighing against brass for each spice, and no later order can be filled that way.
 - The heavier pan sinks, even by one carat. A lopsided load tilts its pan and rocks the beam, but equal weights end up level.
 - Each spice heaps at an angle of its own, every pair comes to rest, and mustard and chili settle in stripes.
+- A finger works as the mouse does, and a second one is ignored. A press ends if the touch is canceled or the GPU is lost.
 - The picture shows each kind of thing where it should be, and the page's words match the order and the jar.
 
-Nothing checks how the sound sounds, or the frame rate on a real GPU.
+Nothing checks how the sound sounds, the frame rate on a real GPU, or any browser but Chromium.
 
 ## The code
 It's all in site/src. Start with world.stet.
-- **rules/** has the spices, the ledger, the orders and the verdict, in whole numbers.
-- **motion/** moves the grains and the scales. A heap is columns of resting grains, with others rolling over them one by one. Grains that are moving don't collide. They're taken together as a slide, which lays down one spice at a time, and that's what makes the stripes.
+- **rules/** has the spices, the ledger, the orders, the verdict and the takings, in whole numbers.
+- **motion/** moves the grains and the scales. A heap is columns of resting grains, with others rolling over them one by one. Grains that are moving don't collide. They're taken together as a slide, which lays down one spice at a time, and that's what makes the stripes. The proof that no grain is lost counts copies of it, from pile.stet through heap.stet to grains.stet.
 - **play/** turns a pointer into work, and has the stallkeeper and the customers.
 - **look/** has the shaders. There are no images. The mounds in the sacks are a picture of the stock, and the dust weighs nothing.
 - **page/** has the words, the buttons, the keys and the sound.
