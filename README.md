@@ -26,13 +26,13 @@ Weights are whole numbers of carats, from 1 for a speck of turmeric to 20 for a 
 - **Weights are true.** What a place weighs, in all or for one spice, is the sum of its grains, and a pan's load is that and its brass.
 - **The jewel is dark unless both pans are hanging with equal loads.** That it then lights is only tested.
 - **A jar is judged by its true contents.** It's exact just when every spice matches the order, and is refused just when some spice is outside the allowance above.
-- **A sale is that verdict, on this customer's order.** Handing over works just when a customer is waiting, the jar has something in it and no pan is being carried. It leaves the jar as it was, and no other command makes a sale. For as long as the sale stands, it isn't judged again, and no grain enters or leaves the jar. It pays the verdict's coins if the jar is the player's own work, and otherwise none. Telling whose work it is, is only tested.
+- **A sale is that verdict, on this customer's order.** Handing over works just when a customer is waiting, the jar has something in it and no pan is being carried. It leaves the jar as it was, and nothing else makes a sale but the stallkeeper at work. For as long as the sale stands, it isn't judged again, and the jar has just the weights that were judged. It pays the verdict's coins if the jar is the player's own work, and otherwise none. Telling whose work it is, is only tested.
 - **The card's lines give both weights of each spice** that was asked for or found, and one is marked wrong just when the jar is refused. That the page draws those lines for this sale is only tested.
 - **The weights that are out are just those that the order provides,** so no other ever gets into a pan.
 - **Each of the ten orders can be measured out on paper.** Its method is rehearsed when the program is built, and has to give exactly what was asked for. A rehearsal only places weights that are provided. Selling adds just the tipped heap to the jar, and no other move changes it. Each pour and each halving leaves the pans equal, no grain is split, no heap is over 800, and no pan is tipped with brass in it. With no brass, nothing gets into the jar. That a rehearsal makes every move in turn, and answers with the jar that they leave, is only tested.
 - **Recording a sale keeps the better of it and that order's best,** and leaves the other orders alone. That the page records each sale, and that the browser keeps it, is only tested.
 
-**Checked as it runs:** indexes and overflow, and that a grain which is lifted from a pile leaves none of its columns short. Nothing proves that a step never panics, or that it ends.
+**Checked as it runs:** indexes and overflow, and that a grain is never lifted from an empty column of a pile. Nothing proves that a step never panics, or that it ends.
 
 **Only tested:**
 - The stallkeeper fills every order to the carat with real, rolling grains, using only a player's pointer. She reads what a pan lacks from the ledger.

@@ -59,6 +59,10 @@ test "each spice heaps at its own angle" {
 
 test "every spice comes to rest" { expect poured([each(Spice.all)], 400).rolling.is_empty() }
 
+test "every pair of spices comes to rest" {
+  expect poured([each(Spice.all), each(Spice.all)], 400).rolling.is_empty()
+}
+
 test "digging leaves a cliff in turmeric, but mustard runs back in" {
   spice = each(Spice.turmeric, Spice.mustard)
   var heap = poured([spice], 800), rng = random.new(1)
