@@ -449,6 +449,18 @@ test "a lost GPU doesn't lose the work in hand" {
   expect color_at(tab, 1104, 645).red > 190 and color_at(tab, 266, 775).is_turmeric()
 }
 
+test "the stall is still there after a sleep that hid its tab and took its GPU" {
+  set_time_limit(8m)
+  tab = open_stall()
+  scoop_into_jar(tab, 266)
+  tab.hide()
+  tab.lose_gpu(missing_for: 1s)
+  wait(8s)
+  tab.show()
+  look(tab)
+  expect color_at(tab, 1104, 645).red > 190 and color_at(tab, 266, 775).is_turmeric()
+}
+
 test "on a phone, the order and the controls stay clear of the scales" {
   set_time_limit(8m)
   tab = open_stall()
