@@ -461,6 +461,38 @@ test "the stall is still there after a sleep that hid its tab and took its GPU" 
   expect color_at(tab, 1104, 645).red > 190 and color_at(tab, 266, 775).is_turmeric()
 }
 
+type Mishap = hide | show | lose_gpu | wait_for_gpu
+
+test "in whatever order the tab and the GPU go and come back, the press ends and the work is kept" {
+  set_time_limit(8m)
+  mishaps: List<Mishap> = each(
+    [:hide, :lose_gpu, :wait_for_gpu, :show],
+    [:hide, :lose_gpu, :show, :wait_for_gpu],
+    [:lose_gpu, :hide, :wait_for_gpu, :show],
+    [:lose_gpu, :wait_for_gpu, :hide, :lose_gpu, :wait_for_gpu, :show],
+  )
+  tab = open_stall(has_touch: true)
+  touch(tab, 266, 780)
+  lift(tab)
+  touch(tab, 1110, 380)
+  wait(1s)
+  for mishap in mishaps {
+    match mishap {
+      :hide => tab.hide()
+      :show => tab.show()
+      :lose_gpu => tab.lose_gpu(missing_for: 1s)
+      :wait_for_gpu => wait(5s)
+    }
+
+    wait(100ms)
+  }
+
+  wait(3s)
+  expect tab.texts(css(".tag")) == ["Hold to pour"]
+  tab.finger_up()
+  expect turmeric_in_jar(tab) is some(carats) and 50 < carats < 200
+}
+
 test "on a phone, the order and the controls stay clear of the scales" {
   set_time_limit(8m)
   tab = open_stall()
