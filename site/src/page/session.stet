@@ -33,6 +33,7 @@ pub var weight_labels: List<Label> = []
 pub var pointer_tag: Label? = none
 
 var screen: HTMLCanvasElement? = none
+var scene: Scene? = none
 var commands: List<Command> = []
 
 pub fn attach(canvas: HTMLCanvasElement) { @screen = canvas }
@@ -57,7 +58,11 @@ task find_gpu {
     @has_gpu = await gpu.start()
     if @has_gpu == true {
       await gpu.lost()
-      @has_gpu = none
+
+      // This can't be left to the next frame, since a hidden tab may get none till the GPU is back.
+      // No input is heard meanwhile, so a press mustn't outlast the gap.
+      send(:grip(false))
+      (@has_gpu, @scene) = (none, none)
     }
 
     await sleep(2s)
@@ -66,17 +71,12 @@ task find_gpu {
 
 // The world is all on the CPU, so it outlasts a lost GPU, and only its picture is made again.
 task play {
-  var world = World.new(Random.below(1_000_000)), scene: Scene? = none
+  var world = World.new(Random.below(1_000_000))
   var last_frame = await Window.next_frame(), unspent = step_seconds / 4
   loop {
     now = await Window.next_frame()
     elapsed = F32((now - replace(edit last_frame, now)) / 1000.0)
-    if @has_gpu != true or @screen is not some(canvas) {
-      // No input is heard meanwhile, so a press mustn't outlast the gap.
-      if @commands.last() != Command.grip(false) { @commands.push(:grip(false)) }
-      scene = none
-      continue
-    }
+    if @has_gpu != true or @screen is not some(canvas) { continue }
 
     // A hidden tab gets no frames, so the gap is limited.
     unspent = min(unspent + elapsed, 6.25 * step_seconds)
@@ -91,8 +91,8 @@ task play {
 
     publish(world)
     graphics.resize_to_display(canvas)
-    if scene is none { scene = Scene.new() }
-    if scene is some(ready) { ready.draw(canvas, world) }
+    if @scene is none { @scene = Scene.new() }
+    if @scene is some(scene) { scene.draw(canvas, world) }
   }
 }
 
