@@ -327,6 +327,17 @@ test "the stall can be worked from the keyboard" {
   expect not tab.is_visible("Back to the stall")
 }
 
+test "holding N down hands over the jar, and leaves the verdict to be read" {
+  set_time_limit(8m)
+  tab = open_stall()
+  scoop_into_jar(tab, 266)
+  tab.key_down("n")
+  wait(500ms)
+  tab.key_repeat("n")
+  wait(200ms)
+  expect tab.texts(css(".order p")) == ["No sale."]
+}
+
 fn touch(tab: BrowserTab, x: F64, y: F64, finger: Int = 1) {
   tab.finger_down(css("canvas"), x / 2, y / 2, finger: finger)
   wait(200ms)
