@@ -338,6 +338,43 @@ test "holding N down hands over the jar, and leaves the verdict to be read" {
   expect tab.texts(css(".order p")) == ["No sale."]
 }
 
+type Gesture = hold_n | hold_enter | double_click
+
+fn hold_key(tab: BrowserTab, key: Str) {
+  tab.key_down(key)
+  for _ in 0..3 {
+    wait(200ms)
+    tab.key_repeat(key)
+  }
+
+  tab.key_up(key)
+}
+
+test "one gesture takes the sale one step, and the next takes it another" {
+  set_time_limit(8m)
+  gesture = each(Gesture.all)
+  tab = open_stall()
+  scoop_into_jar(tab, 266)
+  for next_step in ["Try again", "Hand over the jar"] {
+    tab.focus(css(".controls .primary"))
+    match gesture {
+      :hold_n => hold_key(tab, "n")
+      :hold_enter => hold_key(tab, "enter")
+      :double_click => {
+        tab.point_at(css(".controls .primary"), 20, 10)
+        for _ in 0..2 {
+          tab.pointer_down()
+          tab.pointer_up()
+          wait(200ms)
+        }
+      }
+    }
+
+    wait(1s)
+    expect tab.texts(css(".controls .primary")) == [next_step]
+  }
+}
+
 fn touch(tab: BrowserTab, x: F64, y: F64, finger: Int = 1) {
   tab.finger_down(css("canvas"), x / 2, y / 2, finger: finger)
   wait(200ms)
