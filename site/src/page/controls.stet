@@ -51,11 +51,7 @@ pub view Controls(on.help) {
 view MainButton() {
   live step = session.report.next_step
 
-  <button
-    class="primary"
-    disabled={@step is none}
-    on.click={if @step is some(command) { session.send(command) }}
-  >
+  <button class="primary" disabled={@step is none} on.click={session.go_on(event.time_stamp)}>
     match @step {
       some(:serve(_)) => "Next customer"
       some(:start_over) => "Try again"

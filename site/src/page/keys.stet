@@ -20,11 +20,12 @@ pub const commands: List<Command<Shortcut>> = [
 var listener = Listener()
 var held_arrows: List<Vec2> = []
 
-// Runs the shortcut that a key stands for, and returns it.
+// Runs the shortcut that a key stands for, and returns it. A key that's held runs it only once.
 pub fn run_shortcut(key: KeyEvent) -> Shortcut? {
   shortcut = try @listener.press(key, commands)
+  if key.repeat { return none }
   match shortcut {
-    :next_step => if session.report.next_step is some(command) { session.send(command) }
+    :next_step => session.go_on(key.time_stamp)
     :show_me => session.send(:show_me)
     :start_over => session.send(:start_over)
     :sweep => session.send(:sweep)

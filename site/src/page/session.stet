@@ -14,6 +14,8 @@ import ./sound
 import ./takings
 import ./words
 
+const double_click_ms = 500.0
+
 // What the page's own text needs to know of the world.
 pub data Report {
   number: OrderNumber = 0,
@@ -35,12 +37,22 @@ pub var pointer_tag: Label? = none
 var screen: HTMLCanvasElement? = none
 var scene: Scene? = none
 var commands: List<Command> = []
+var went_on_at: F64? = none
 
 pub fn attach(canvas: HTMLCanvasElement) { @screen = canvas }
 
 // Commands wait for the next frame, in order, so that a tap between two frames isn't lost.
 pub fn send(command: Command) {
   if @has_gpu == true { @commands.push(command) }
+}
+
+// Takes the sale's next step, unless this is the second half of a double click, which would sweep
+// away the verdict that the first half asked for. `now` is the event's time.
+pub fn go_on(now: F64) {
+  command = @report.next_step else return
+  if @went_on_at is some(before) and now - before < double_click_ms { return }
+  @went_on_at = now
+  send(command)
 }
 
 pub fn follow(event: PointerEvent, is_pressed: Bool) {
