@@ -52,6 +52,21 @@ test "a tap on a sack fills the scoop, and each tap over a pan drops one grain" 
   expect session.stall.load(:right) == 2 * spice.carats
 }
 
+test "a tap on the jar drops its grain into the jar" {
+  var session = Session {}
+  session.fill(:star_anise)
+  session.point(vec2(1104, 600), false, 1)
+  session.hold(vec2(1104, 600), 0.1)
+  expect session.stall.grains.load(:jar) == 20
+}
+
+test "a finger's tap over a pan drops its grain there, though the scoop was far off" {
+  var session = Session {}
+  session.fill(:turmeric)
+  session.hold(vec2(700, 480), 0.1)
+  expect session.stall.load(:right) == 1
+}
+
 test "no order can be filled by counting scoopfuls" {
   for order in orders {
     expect not order.wants.any(want => any n in 1..4 {
