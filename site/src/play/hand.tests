@@ -1,4 +1,6 @@
+import random { Rng }
 import ../motion/audit { agrees_with_ledger }
+import ../motion/vessels { jar_stand, pan }
 import ../rules/orders { orders }
 import ../rules/verdict { is_near_enough }
 import ../rules/spices { Spice }
@@ -34,6 +36,10 @@ fn Session.fill(edit self, spice: Spice) { @hold(Sack.pure(spice).mouth(), 0) }
 
 fn Session.under(self, side: Side) -> Vec2 { @stall.balance.pan_pose(side).to_stage(vec2(0, 20)) }
 
+fn between(low: F32, high: F32, edit rng: Rng) -> F32 { low + F32(rng.float()) * (high - low) }
+
+fn anywhere(edit rng: Rng) -> Vec2 { vec2(between(0, 1440, edit rng), between(0, 900, edit rng)) }
+
 fn with_heap(spice: Spice) -> Session {
   var session = Session {}
   session.fill(spice)
@@ -65,6 +71,48 @@ test "a finger's tap over a pan drops its grain there, though the scoop was far 
   session.fill(:turmeric)
   session.hold(vec2(700, 480), 0.1)
   expect session.stall.load(:right) == 1
+}
+
+// Each grain that's come down, and the vessel that it met first. A round one may roll on from
+// there.
+fn Session.watch(edit self, steps: Int, edit met: Map<Int, Vessel>) {
+  for _ in 0..steps {
+    @wait(1.0 / 59.0)
+    for vessel in Vessel.all.filter(vessel => vessel != :scoop) {
+      for grain in @stall.grains.heap(vessel).rolling {
+        _ = met.get_or_insert(grain.piece.id, vessel)
+      }
+    }
+  }
+}
+
+test "each tap drops one grain where it was made, wherever the pointer was before or goes after" (
+  spice: Spice,
+  seed: u32,
+) {
+  var session = Session {}, rng = random.new(seed), met = Map<Int, Vessel>()
+  session.fill(spice)
+  session.point(anywhere(edit rng), false, 0.5)
+
+  (side, across) = (Side.all[rng.below(2)], between(-1, 1, edit rng))
+  (vessel, at) = if rng.chance(0.4) {
+    (Vessel.jar, jar_stand + vec2(across * 70, -between(20, 300, edit rng)))
+  } else {
+    (pan(side), session.under(side) + vec2(across * 125, -between(65, 150, edit rng)))
+  }
+
+  taps = 1 + rng.below(3)
+  session.point(at, false, if rng.chance(0.5) { 0.5 } else { 0 })
+  for _ in 0..taps {
+    for is_pressed in [true, false] {
+      session.point(at, is_pressed, 0)
+      session.watch(rng.below(6), edit met)
+    }
+  }
+
+  session.point(anywhere(edit rng), false, 0)
+  session.watch(150, edit met)
+  expect met.values() == List.filled(taps, vessel)
 }
 
 test "no order can be filled by counting scoopfuls" {
