@@ -93,14 +93,14 @@ fn Hand.press(edit self, edit stall: Stall, act: Act) {
   match act {
     :nothing => {}
     :fill(sack) => @scoop.fill(edit stall, sack)
-    :flow(flow) => @scoop.start(edit stall, flow)
+    :flow(flow) => @scoop.start(edit stall, flow, @pointer.at)
     :lift_weight(brass) => stall.move_weight(brass, :hand)
     :lift_pan(side) => if @carry is none { @carry = Carry.begin(edit stall, side, @pointer.at) }
   }
 }
 
 fn Hand.release(edit self, edit stall: Stall) {
-  @scoop.let_go()
+  @scoop.let_go(@pointer.at)
   match @last.act {
     :lift_weight(brass) => stall.move_weight(
       brass,

@@ -13,11 +13,17 @@ pub const capacity = 460
 
 const fill_per_step = 20
 
+// The scoop gets to work once its lip is this near to where it's wanted.
+const near: F32 = 45
+
+// A press that's shorter than this is a tap.
+const tap_seconds: F32 = 0.2
+
 pub type Flow = pour | gather(Vessel)
 
-// A flow begins with one grain, so a tap moves no more than that. `credit` is the weight that's due
-// to move, and the flow ends once it's been let go and that first grain has moved.
-data Flowing { flow: Flow, seconds: F32 = 0, credit: F32 = 0.01, is_held: Bool = true }
+// Each press is `owed` one grain, so a tap moves just that. `credit` is the weight that's due to
+// move for holding on. A flow that's been let go stays where it was, until it owes nothing.
+data Flowing { flow: Flow, owed: Size, seconds: F32 = 0, credit: F32 = 0, let_go_at: Vec2? = none }
 
 type Work = idle | filling(Sack) | flowing(Flowing)
 
@@ -41,33 +47,44 @@ pub fn Scoop.fill(edit self, edit stall: Stall, sack: Sack) {
 }
 
 // Leftovers go back to their sack too, or they'd be added to a heap that has been measured.
-pub fn Scoop.start(edit self, edit stall: Stall, flow: Flow) {
+pub fn Scoop.start(edit self, edit stall: Stall, flow: Flow, at: Vec2) {
   if flow != :pour and replace(edit @has_leftovers, false) { stall.grains.sweep(:scoop) }
-  @work = :flowing(Flowing { flow })
+  @work = :flowing(Flowing { flow, owed: @owed_at(flow, at) + 1 })
 }
 
-pub fn Scoop.let_go(edit self) {
-  if edit @work is :flowing(flowing) { flowing.is_held = false }
+// Taps can come more quickly than the scoop does.
+fn Scoop.owed_at(self, flow: Flow, at: Vec2) -> Size {
+  :flowing(earlier) = @work else return 0
+  tapped_at = earlier.let_go_at else return 0
+  if earlier.flow == flow and (at - tapped_at).length() < near { earlier.owed } else { 0 }
 }
 
-// Brings the scoop's lip toward `at`, and gets on with its work.
-pub fn Scoop.step(edit self, edit stall: Stall, at: Vec2, seconds: F32) {
+pub fn Scoop.let_go(edit self, at: Vec2) {
+  if edit @work is :flowing(flowing) and flowing.let_go_at is none { flowing.let_go_at = at }
+}
+
+// Brings the scoop's lip toward the hand, and gets on with its work.
+pub fn Scoop.step(edit self, edit stall: Stall, hand_at: Vec2, seconds: F32) {
+  at = if @work is :flowing(Flowing { let_go_at: some(left_at), .. }) { left_at } else { hand_at }
   goal = @goal(stall, at)
   stall.scoop = Hold {
     ..goal,
     pose: stall.scoop.pose.toward(goal.pose, seconds * 16, about: scoop_lip),
   }
 
-  if (stall.scoop.pose.to_stage(scoop_lip) - goal.pose.to_stage(scoop_lip)).length() > 45 { return }
+  if lips_apart(stall.scoop.pose, goal.pose) > near { return }
+  is_in_place = lips_apart(stall.grains.pose(:scoop), goal.pose) < 6
 
   is_done = match edit @work {
     :idle => false
     :filling(sack) => not add_from(sack, edit stall)
-    :flowing(flowing) => not flowing.run(edit stall, at, seconds)
+    :flowing(flowing) => not flowing.run(edit stall, at, is_in_place, seconds)
   }
 
   if is_done { @work = :idle }
 }
+
+fn lips_apart(a: Pose, b: Pose) -> F32 { (a.to_stage(scoop_lip) - b.to_stage(scoop_lip)).length() }
 
 // The emptier the scoop is, the further it has to tilt to pour.
 fn Scoop.goal(self, stall: Stall, at: Vec2) -> Hold {
@@ -114,10 +131,15 @@ fn add_from(sack: Sack, edit stall: Stall) -> Bool {
 }
 
 // Returns false once the flow has ended.
-fn Flowing.run(edit self, edit stall: Stall, at: Vec2, seconds: F32) -> Bool {
+fn Flowing.run(edit self, edit stall: Stall, at: Vec2, is_in_place: Bool, seconds: F32) -> Bool {
   @seconds += seconds
+
+  // The first grain waits for the lip, or it would fall short. A hand that keeps moving isn't waited
+  // for.
+  if @flow == :pour and @owed > 0 and not is_in_place and @seconds < tap_seconds { return true }
+
   @credit += rate(@seconds, stall, at) * seconds
-  while @credit > 0 {
+  while @owed > 0 or @credit > 0 {
     moved = match @flow {
       :pour => stall.grains.pour()
       :gather(_) if stall.grains.load(:scoop) >= capacity => none
@@ -126,9 +148,10 @@ fn Flowing.run(edit self, edit stall: Stall, at: Vec2, seconds: F32) -> Bool {
     }
 
     @credit -= F32((moved else return false).carats)
+    @owed = max(@owed - 1, 0)
   }
 
-  @is_held
+  @let_go_at is none
 }
 
 // The scoop goes on taking as a heap shrinks away from it, but not once it's been carried off.
@@ -140,7 +163,7 @@ fn is_within_reach(stall: Stall, vessel: Vessel, at: Vec2) -> Bool {
 // In carats a second. It builds up as the press goes on, but a hand eases off as the beam nears
 // level.
 fn rate(held_for: F32, stall: Stall, at: Vec2) -> F32 {
-  steady = smoothstep(0.2, 0.3, held_for) * 20 + smoothstep(0.2, 1.1, held_for) * 230
+  steady = smoothstep(tap_seconds, 0.3, held_for) * 20 + smoothstep(tap_seconds, 1.1, held_for) * 230
   side = stall.pan_under(at) else return steady
   if stall.load(side.other) == 0 { return steady }
   min(steady, 14 + abs(F32(stall.lack(side) - stall.falling())) * 1.7)
