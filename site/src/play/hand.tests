@@ -156,6 +156,16 @@ test "dragging from one heap to the other pan moves only what was taken before l
   expect session.stall.load(:left) == 460 - kept
 }
 
+test "holding on one heap on the counter doesn't take from another across the stall" {
+  var session = Session {}
+  session.fill(:turmeric)
+  session.hold(vec2(1300, 600), 4)
+  session.fill(:chili)
+  session.hold(vec2(590, 600), 0.8)
+  session.hold(vec2(575, 668), 4)
+  expect session.stall.grains.ledger.blend_in(:counter).carats == [0, 460, 0, 0, 0, 0]
+}
+
 test "a heap that grows up to the pointer is still poured on" {
   var session = Session {}
   session.fill(:turmeric)
