@@ -166,6 +166,32 @@ test "holding on one heap on the counter doesn't take from another across the st
   expect session.stall.grains.ledger.blend_in(:counter).carats == [0, 460, 0, 0, 0, 0]
 }
 
+// A pan's width is as far as anyone could think that the scoop reaches.
+test "the scoop only takes grains from the counter that are near the pointer" (
+  spices: [Spice; 3],
+  seed: u32,
+) {
+  var session = Session {}, rng = random.new(seed)
+
+  // Each heap has a stretch of its own, clear of the weights and the jar.
+  stretches: List<(F32, F32)> = [(220, 580), (640, 1010), (1200, 1400)]
+  for k, (left, right) in stretches {
+    session.fill(spices[k])
+    session.hold(vec2(between(left, right, edit rng), 640), between(0.3, 1.2, edit rng))
+  }
+
+  (pose, pile) = (session.stall.grains.pose(:counter), session.stall.grains.heap(:counter).pile)
+  grains = pile.grains().map(it => (it.piece.id, pose.to_stage(vec2(it.x, -it.base))))
+  (_, at) = rng.choice(grains) else panic("nothing was poured")
+  session.hold(at, 3)
+  session.hold(at, 1)
+  for (id, lay_at) in grains {
+    if session.stall.grains.ledger.grains[id].place == :scoop {
+      expect abs(lay_at.x - at.x) < 2 * pan_radius
+    }
+  }
+}
+
 test "a heap that grows up to the pointer is still poured on" {
   var session = Session {}
   session.fill(:turmeric)
