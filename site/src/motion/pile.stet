@@ -179,6 +179,14 @@ fn bulge(position: Int, span: Int) -> F32 {
 
 pub fn Pile.top_grain(self, column: Int) -> Lying? { @stacks[column].last()?.grain }
 
+// Whether any grain lies within this many columns of x.
+pub fn Pile.has_grains_near(self, x: F32, columns: Int) -> Bool {
+  middle = @column_at(x)
+  any column in max(middle - columns, 0)..min(middle + columns + 1, @tops.size) {
+    @top_grain(column) is not none
+  }
+}
+
 // Nothing else is on top, in any column that the grain covers.
 pub spec fn Pile.is_uncovered(self, grain: Lying) -> Bool {
   every column in grain.first..grain.first + habits(grain.piece.spice).span {

@@ -66,12 +66,8 @@ fn is_on_heap(stall: Stall, vessel: Vessel, at: Vec2) -> Bool {
   local = stall.grains.pose(vessel).to_local(at)
   if vessel == :scoop or abs(local.x) >= vessel.half_width { return false }
   pile = stall.grains.heap(vessel).pile
-  column = pile.column_at(local.x)
-  has_grains = any near in max(column - 3, 0)..min(column + 4, pile.tops.size) {
-    pile.top_grain(near) is not none
-  }
-
-  has_grains and vessel.floor(local.x) - 10 < -local.y < pile.level(column - 2, 5) + 12
+  top = pile.level(pile.column_at(local.x) - 2, 5)
+  pile.has_grains_near(local.x, 3) and vessel.floor(local.x) - 10 < -local.y < top + 12
 }
 
 pub fn Hand.point(edit self, edit stall: Stall, pointer: Pointer) {

@@ -16,6 +16,9 @@ const fill_per_step = 20
 // The scoop gets to work once its lip is this near to where it's wanted.
 const near: F32 = 45
 
+// How far to either side it gathers from the counter, which is half of its own length.
+const reach_columns = 20
+
 // A press that's shorter than this is a tap.
 const tap_seconds: F32 = 0.2
 
@@ -154,10 +157,17 @@ fn Flowing.run(edit self, edit stall: Stall, at: Vec2, is_in_place: Bool, second
   @let_go_at is none
 }
 
-// The scoop goes on taking as a heap shrinks away from it, but not once it's been carried off.
+// The scoop goes on taking as a heap shrinks away from it, but not once it's been carried off. A
+// pan or the jar holds one heap, and the counter may hold several.
 fn is_within_reach(stall: Stall, vessel: Vessel, at: Vec2) -> Bool {
-  abs(stall.grains.pose(vessel).to_local(at).x) < vessel.half_width + 10
-    and stall.surface_at(vessel, at.x).y - at.y < 160
+  x = stall.grains.pose(vessel).to_local(at).x
+  is_beside = if vessel == :counter {
+    stall.grains.heap(vessel).pile.has_grains_near(x, reach_columns)
+  } else {
+    abs(x) < vessel.half_width + 10
+  }
+
+  is_beside and stall.surface_at(vessel, at.x).y - at.y < 160
 }
 
 // In carats a second. It builds up as the press goes on, but a hand eases off as the beam nears
