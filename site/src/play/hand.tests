@@ -156,6 +156,16 @@ test "dragging from one heap to the other pan moves only what was taken before l
   expect session.stall.load(:left) == 460 - kept
 }
 
+test "a scoopful that's dragged to the other pan and let go is poured by the next press" {
+  var session = with_heap(:turmeric)
+  session.point(session.stall.surface_at(:right_pan, 825) + vec2(0, 20), true, 1.5)
+  kept = session.stall.load(:right)
+  session.point(vec2(365, 420), true, 0.1)
+  session.point(vec2(365, 420), false, 0.5)
+  session.hold(vec2(365, 420), 12)
+  expect session.stall.load(:right) == kept and session.stall.load(:left) == 460 - kept
+}
+
 test "holding on one heap on the counter doesn't take from another across the stall" {
   var session = Session {}
   session.fill(:turmeric)
