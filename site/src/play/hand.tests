@@ -166,6 +166,49 @@ test "a scoopful that's dragged to the other pan and let go is poured by the nex
   expect session.stall.load(:right) == kept and session.stall.load(:left) == 460 - kept
 }
 
+type Thing =
+  | sack
+  | weight
+  | pan_ring
+  | pan_heap
+  | counter_heap
+  | air_over_pan
+  | air_over_counter
+  | air_under_pan
+
+// Where a thing is, and what a press on it is for. There's a heap in the right pan, and one on the
+// counter.
+fn Session.find(self, thing: Thing) -> (Vec2, Act) {
+  pour: Act = if @stall.grains.load(:scoop) > 0 { :flow(:pour) } else { :nothing }
+  match thing {
+    :sack => (Sack.pure(:chili).mouth(), :fill(:pure(:chili)))
+    :weight => (@stall.weight_pose(:large).at - vec2(0, 30), :lift_weight(:large))
+    :pan_ring => (@under(:right), :lift_pan(:right))
+    :pan_heap => (@stall.surface_at(:right_pan, 825) + vec2(0, 20), :flow(:gather(:right_pan)))
+    :counter_heap => (vec2(1290, 665), :flow(:gather(:counter)))
+    :air_over_pan => (vec2(365, 420), pour)
+    :air_over_counter => (vec2(590, 620), pour)
+    :air_under_pan => (vec2(825, 660), pour)
+  }
+}
+
+test "after a drag from one thing to another, a press is for the thing that it's on" {
+  from = each(Thing.pan_heap, Thing.counter_heap, Thing.air_over_pan, Thing.sack)
+  to = each(Thing.all)
+
+  // A pour that ends on a heap can't be told from a heap that has grown up to it.
+  if from == :air_over_pan and to is :pan_heap | :counter_heap { return }
+
+  var session = with_heap(:turmeric)
+  session.fill(:turmeric)
+  session.hold(vec2(1300, 600), 1.8)
+  session.point(session.find(from).0, true, 0.6)
+  at = session.find(to).0
+  session.point(at, true, 0.1)
+  session.point(at, false, 0.2)
+  expect session.hand.act(session.stall) == session.find(to).1
+}
+
 test "holding on one heap on the counter doesn't take from another across the stall" {
   var session = Session {}
   session.fill(:turmeric)
