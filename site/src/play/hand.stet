@@ -5,7 +5,7 @@ import ../motion/sacks { Sack, sack_at }
 import ../motion/stall { Stall, scoop_rest }
 import ../motion/vessels { Vessel }
 import ../rules/weights { Brass, Side }
-import ./scoop { Flow, Scoop }
+import ./scoop { Flow, Scoop, is_within_reach, vessel_under }
 import ./tipping { Carry }
 
 // A pointer that has moved less than this is taken to be where it was.
@@ -17,7 +17,7 @@ pub type Act = nothing | fill(Sack) | flow(Flow) | lift_weight(Brass) | lift_pan
 
 data Press { act: Act, at: Vec2 }
 
-// `last` is the latest press, whether or not it's over.
+// `last` is the press that's being made, or else the one that the next may repeat.
 pub type Hand {
   pub readonly pointer: Pointer = Pointer { at: scoop_rest },
   pub readonly scoop: Scoop = Scoop.new(),
@@ -38,9 +38,13 @@ pub fn Hand.act(self, stall: Stall) -> Act {
   is_again = (@pointer.at - @last.at).length() < tremor
   match @last.act {
     :flow(:pour) if is_again => if stall.grains.load(:scoop) > 0 { @last.act } else { :nothing }
-    :flow(:gather(vessel)) if is_again and stall.grains.load(vessel) > 0 => @last.act
+    :flow(:gather(vessel)) if is_again and can_take(stall, vessel, @pointer.at) => @last.act
     else => act_at(stall, @pointer.at)
   }
+}
+
+fn can_take(stall: Stall, vessel: Vessel, at: Vec2) -> Bool {
+  stall.grains.load(vessel) > 0 and is_within_reach(stall, vessel, at)
 }
 
 fn act_at(stall: Stall, at: Vec2) -> Act {
@@ -106,7 +110,18 @@ fn Hand.release(edit self, edit stall: Stall) {
     else => {}
   }
 
-  @last.at = @pointer.at
+  @last = Press { act: if @has_moved_on(stall) { :nothing } else { @last.act }, at: @pointer.at }
+}
+
+// Whether the press has been dragged to something else, where the next mustn't repeat it.
+fn Hand.has_moved_on(self, stall: Stall) -> Bool {
+  if (@pointer.at - @last.at).length() < tremor { return false }
+  match (@last.act, act_at(stall, @pointer.at)) {
+    (:flow(:pour), :flow(_) | :nothing) => false
+    (:flow(:gather(vessel)), :flow(:gather(other))) => other != vessel
+    (:flow(:gather(vessel)), :flow(:pour) | :nothing) => vessel_under(stall, @pointer.at) != vessel
+    else => true
+  }
 }
 
 pub fn Hand.step(edit self, edit stall: Stall, seconds: F32) {

@@ -105,17 +105,23 @@ fn Scoop.goal(self, stall: Stall, at: Vec2) -> Hold {
   Hold { pose: Pose.holding(scoop_lip, lip, angle), shake, is_open: false }
 }
 
+// The vessel that a pour from here is meant for. There's none in front of the counter.
+pub fn vessel_under(stall: Stall, at: Vec2) -> Vessel? {
+  if at.y > counter_y + 20 { return none }
+  if abs(at.x - jar_stand.x) < Vessel.jar.half_width + 20 { return :jar }
+  if stall.pan_under(at) is some(side) { pan(side) } else { Vessel.counter }
+}
+
 // Raises a point so that there's room to pour from it.
 fn clear_of_heaps(stall: Stall, at: Vec2) -> Vec2 {
-  if at.y > counter_y + 20 { return at }
-  if abs(at.x - jar_stand.x) < Vessel.jar.half_width + 20 {
+  vessel = vessel_under(stall, at) else return at
+  if vessel == :jar {
     return vec2(
       at.x.clamp(jar_stand.x - 30, jar_stand.x + 55),
       min(at.y, jar_stand.y - jar_height - 24),
     )
   }
 
-  vessel = if stall.pan_under(at) is some(side) { pan(side) } else { Vessel.counter }
   vec2(at.x, min(at.y, stall.surface_at(vessel, at.x).y - 36))
 }
 
@@ -159,7 +165,7 @@ fn Flowing.run(edit self, edit stall: Stall, at: Vec2, is_in_place: Bool, second
 
 // The scoop goes on taking as a heap shrinks away from it, but not once it's been carried off. A
 // pan or the jar holds one heap, and the counter may hold several.
-fn is_within_reach(stall: Stall, vessel: Vessel, at: Vec2) -> Bool {
+pub fn is_within_reach(stall: Stall, vessel: Vessel, at: Vec2) -> Bool {
   x = stall.grains.pose(vessel).to_local(at).x
   is_beside = if vessel == :counter {
     stall.grains.heap(vessel).pile.has_grains_near(x, reach_columns)
