@@ -281,6 +281,16 @@ test "a pan that's dragged to any sack is put back, and one that's let go elsewh
   expect session.stall.grains.ledger.load(:sack) == 24_000
 }
 
+test "a click on the right pan's rim doesn't tip it, when brass has swung it toward the jar" {
+  var session = Session {}
+  session.drag(vec2(88, 650), over_right_pan)
+  session.fill(:turmeric)
+  session.hold(over_right_pan, 1.7)
+  session.hold(session.stall.balance.pan_pose(:right).to_stage(vec2(155, -20)), 0.1)
+  session.wait(5)
+  expect session.stall.grains.load(:jar) == 0
+}
+
 data Gesture { x: u8, y: u8, is_pressed: Bool, ticks: u8 }
 type Gestures = List<Gesture> where it.size <= 12
 
