@@ -291,6 +291,25 @@ test "a click on the right pan's rim doesn't tip it, when brass has swung it tow
   expect session.stall.grains.load(:jar) == 0
 }
 
+test "a pan that's picked up anywhere, and not dragged, keeps its heap however it hung" {
+  (side, brass) = (each(Side.all), each(Brass.all))
+  (heap_x, grip_x, wobble) =
+    (each(F32(-70), 70), each(F32(-165), -80, 0, 80, 165), each(F32(-10), 10))
+  var session = Session {}
+  session.stall.move_weight(brass, :pan(side))
+  session.fill(:turmeric)
+  session.hold(session.under(side) + vec2(heap_x, -170), 1.2)
+  heap = session.stall.grains.load(pan(side))
+
+  at = session.stall.balance.pan_pose(side).to_stage(vec2(grip_x, 20 - pan_floor(grip_x)))
+  session.point(at, false, 0)
+  expect heap > 0 and session.hand.act(session.stall) == :lift_pan(side)
+
+  session.point(at, true, 1)
+  session.point(at + vec2(wobble, 0), false, 4)
+  expect session.stall.grains.load(pan(side)) == heap
+}
+
 data Gesture { x: u8, y: u8, is_pressed: Bool, ticks: u8 }
 type Gestures = List<Gesture> where it.size <= 12
 
