@@ -11,11 +11,12 @@ import ../rules/weights { Brass, Side }
 const lip: Vec2 = vec2(pan_radius, -pan_depth)
 const jar_spout: Vec2 = jar_stand - vec2(42, jar_height + 16)
 
-// `grip` is the point of the pan that's held, and `spout` is where its lip goes to pour. A pan
-// that's let go at a spout is tipped until it's empty.
+// `grip` is the point of the pan that's held, and `from` is where that was picked up. `spout` is
+// where its lip goes to pour. A pan that's let go at a spout is tipped until it's empty.
 pub type Carry {
   pub readonly side: Side,
   grip: Vec2,
+  from: Vec2,
   spout: Vec2? = none,
   tipped_for: F32 = 0,
   pub readonly is_held: Bool = true,
@@ -27,7 +28,7 @@ pub fn Carry.begin(edit stall: Stall, side: Side, at: Vec2) -> Carry {
     if stall.weights.spot(brass) == :pan(side) { stall.move_weight(brass, :rack) }
   }
 
-  Carry { side, grip: stall.balance.pan_pose(side).to_local(at) }
+  Carry { side, grip: stall.balance.pan_pose(side).to_local(at), from: at }
 }
 
 pub fn Carry.let_go(edit self, at: Vec2) {
@@ -38,13 +39,14 @@ pub fn Carry.let_go(edit self, at: Vec2) {
 pub fn Carry.is_at_jar(self) -> Bool { @spout == jar_spout }
 
 fn Carry.aim(edit self, at: Vec2) {
-  spout = spout_for(at)
+  spout = @spout_for(at)
   if spout != @spout { (@spout, @tipped_for) = (spout, 0) }
 }
 
-fn spout_for(at: Vec2) -> Vec2? {
+// A pan can swing so near the jar that it has to be dragged some way, or a click would tip it.
+fn Carry.spout_for(self, at: Vec2) -> Vec2? {
   if sack_at(at) is some(sack) { return vec2(sack.mouth().x - 20, counter_y + 50) }
-  if at.x > jar_stand.x - 105 and at.y < counter_y { jar_spout } else { none }
+  if at.x > max(jar_stand.x - 105, @from.x + 30) and at.y < counter_y { jar_spout } else { none }
 }
 
 // Returns false once the pan is ready to go back in its chains.
