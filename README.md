@@ -8,12 +8,17 @@ Until you step in, the stallkeeper serves the customers herself and says what sh
     stet prove   # proves the claims
     stet test    # runs the tests, of which some need Chromium
 
+## Open questions for the owner
+The spec is silent on both of these.
+- **Should the stallkeeper's weighing cost the player the coins?** Today only her tipping does. So a player can press Show me, take over just before her first tip, and earn three coins for orders 4 and 6 without weighing anything. She could keep the coins from her first pour, but then a newcomer who stepped in during her opening show would have to start over to be paid.
+- **Should the stall ask before it throws work away?** Show me, Start over and each order's number, even the current one's, empty the jar and the pans at once, and so do the keys S and R. Asking first would save a half-filled jar from a slip, at the cost of a second press.
+
 ## Playing
 - **Press a sack** to fill the scoop. **Hold** over a pan, the jar or the counter to pour, or **tap** for one grain.
-- **Hold on a heap** to take some back. Whatever was left in the scoop from a sack goes home first. What you take stays in the scoop until you pour it, or press a sack.
+- **Hold on a heap** to take some back. On the counter, the scoop reaches only the grains around it. Whatever was left in the scoop from a sack goes home first. What you take stays in the scoop until you pour it, or press a sack.
 - **Drag a weight** into either pan. The green jewel lights when the pans agree.
 - **Drag a pan** by its underside to the jar, or to any sack, to tip it.
-- **Hand over the jar.** Exact weights earn three coins. A jar earns two if each spice is within a twentieth, and it has no more than 5 carats of any that wasn't asked for. Grains that are still falling are too late. The browser remembers the best that each order has paid.
+- **Hand over the jar.** Exact weights earn three coins. A jar earns two if each spice is within a twentieth, and it has no more than 5 carats of any that wasn't asked for. Grains that are still falling are too late. A double click or a held key doesn't skip the verdict. The browser remembers the best that each order has paid.
 - **Show me** has the stallkeeper fill the order. Once she has tipped anything into the jar, she keeps the coins.
 
 The arrow keys and Space can stand in for the pointer, and `?` lists the other keys.
@@ -22,7 +27,7 @@ The arrow keys and Space can stand in for the pointer, and `?` lists the other k
 Weights are whole numbers of carats, from 1 for a speck of turmeric to 20 for a star of anise. No grain leaves the world: spills are swept back, and a jar that's sold tops up the sacks once it's out of sight.
 
 **Proved,** for every call that returns:
-- **Each grain is in exactly one place.** The ledger gives it one place, and moving it changes nothing else, so none is made, lost or reweighed. Each heap, and the air, always holds one of every grain that the ledger has there, and nothing more. A grain in a sack is only an entry in the ledger. This is about which grains a heap has, and not where in it they lie.
+- **Each grain is in exactly one place.** The ledger gives it one place, and moving it changes nothing else, so no move makes, loses or reweighs a grain. That the stall starts with its whole supply is only tested. Each heap, and the air, always holds one of every grain that the ledger has there, and nothing more. A grain in a sack is only an entry in the ledger. This is about which grains a heap has, and not where in it they lie.
 - **Weights are true.** What a place weighs, in all or for one spice, is the sum of its grains, and a pan's load is that and its brass.
 - **The jewel is dark unless both pans are hanging with equal loads.** That it then lights is only tested.
 - **A jar is judged by its true contents.** It's exact just when every spice matches the order, and is refused just when some spice is outside the allowance above.
@@ -41,7 +46,9 @@ Weights are whole numbers of carats, from 1 for a speck of turmeric to 20 for a 
 - The first three orders take one weighing against brass for each spice, and no later order can be filled that way.
 - The heavier pan sinks, even by one carat. A lopsided load tilts its pan and rocks the beam, but equal weights end up level.
 - Each spice heaps at an angle of its own, every pair comes to rest, and mustard and chili settle in stripes.
+- Each tap drops one grain where it was made, and the scoop takes only grains that are near it. After a drag, a press is for the thing that it's on, except that a pour which ends on a heap is repeated. A pan that isn't dragged keeps its heap.
 - A finger works as the mouse does, and a second one is ignored. A press ends if the touch is canceled or the GPU is lost.
+- The work in hand outlasts a lost GPU, even in a hidden tab, and one gesture takes a sale only one step.
 - The picture shows each kind of thing where it should be, and the page's words match the order and the jar.
 
 Nothing checks how the sound sounds, the frame rate on a real GPU, or any browser but Chromium.
