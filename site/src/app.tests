@@ -168,7 +168,7 @@ test "the jewel lights when the pans agree, and a mixture shows its stripes" {
   wait(2s)
   look(tab)
   expect clear_air.red + 15 < color_at(tab, 962, 632).red < 190
-  expect color_at(tab, 1004, 664).is_turmeric()
+  expect color_at(tab, 992, 664).is_turmeric()
 
   // Two scoopfuls have lowered the mound in the sack.
   expect color_at(tab, 266, 724).red < 150 and color_at(tab, 266, 770).is_turmeric()
@@ -301,6 +301,9 @@ test "night falls, and the stallkeeper is still serving" {
   look(tab)
   (sky, moon) = (color_at(tab, 420, 200), color_at(tab, 252, 266))
   expect sky.red < 70 and sky.blue < 120 and moon.red > 180
+
+  // The fourth customer comes a few seconds before or after that, as the grains happen to fall.
+  wait(10s)
   expect tab.texts(css(".order small")) == ["Order 4 of 10"]
 }
 
