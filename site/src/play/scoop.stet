@@ -143,8 +143,8 @@ fn add_from(sack: Sack, edit stall: Stall) -> Bool {
 fn Flowing.run(edit self, edit stall: Stall, at: Vec2, is_in_place: Bool, seconds: F32) -> Bool {
   @seconds += seconds
 
-  // The first grain waits for the lip, or it would fall short. A hand that keeps moving isn't waited
-  // for.
+  // The first grain waits for the lip, or it would fall short. A hand that keeps moving isn't
+  // waited for.
   if @flow == :pour and @owed > 0 and not is_in_place and @seconds < tap_seconds { return true }
 
   @credit += rate(@seconds, stall, at) * seconds
@@ -179,7 +179,8 @@ pub fn is_within_reach(stall: Stall, vessel: Vessel, at: Vec2) -> Bool {
 // In carats a second. It builds up as the press goes on, but a hand eases off as the beam nears
 // level.
 fn rate(held_for: F32, stall: Stall, at: Vec2) -> F32 {
-  steady = smoothstep(tap_seconds, 0.3, held_for) * 20 + smoothstep(tap_seconds, 1.1, held_for) * 230
+  steady =
+    smoothstep(tap_seconds, 0.3, held_for) * 20 + smoothstep(tap_seconds, 1.1, held_for) * 230
   side = stall.pan_under(at) else return steady
   if stall.load(side.other) == 0 { return steady }
   min(steady, 14 + abs(F32(stall.lack(side) - stall.falling())) * 1.7)
