@@ -17,9 +17,9 @@ import ./world { World }
 // the stage. It's positive when the right pan is lower.
 data Gauge { needle: Int, is_lit: Bool }
 
-type Player { world: World }
+pub data Player { world: World }
 
-fn Player.wait(edit self, steps: Int) {
+pub fn Player.wait(edit self, steps: Int) {
   for _ in 0..steps { _ = @world.step() }
 }
 
@@ -147,7 +147,7 @@ fn Player.tip(edit self, side: Side, to: Vec2) {
 }
 
 // Returns false if the jewel wouldn't light.
-fn Player.make(edit self, move: Move) -> Bool {
+pub fn Player.make(edit self, move: Move) -> Bool {
   _ = @read_gauge()
   match move {
     :place(brass, side) => @move_weight(brass, @on_pan(side, vec2(0, -120)))
