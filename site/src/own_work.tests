@@ -1,5 +1,7 @@
 // Whose work a jar is, and so who is paid for it.
+import random
 import ./by_eye { Player }
+import ./motion/vessels { Vessel }
 import ./play/market { Sale }
 import ./rules/orders { OrderNumber }
 import ./world { World }
@@ -26,4 +28,49 @@ test "tipping in what the stallkeeper has weighed doesn't earn her coins" {
 
   expect player.make(:sell(:right))
   expect hand_over(edit player) is some(Sale { verdict: :exact, coins: 0, .. })
+}
+
+// Whether any spice is falling, or lies anywhere but in the sacks and the scoop.
+fn shows_pouring(world: World) -> Bool {
+  world.stall.falling() > 0
+    or Vessel.all.any(vessel => vessel != :scoop and world.stall.grains.load(vessel) > 0)
+}
+
+// Someone who pours nothing, so that any grain that they see is the stallkeeper's.
+type Onlooker { player: Player, saw_pouring: Bool = false }
+
+fn Onlooker.watch(edit self, steps: Int) {
+  for _ in 0..steps {
+    @player.wait(1)
+    if shows_pouring(@player.world) { @saw_pouring = true }
+    expect @player.world.is_own_work == not @saw_pouring
+  }
+}
+
+// Whose work it is can't change after that, or the sign would have misled them.
+fn take_over_from(take onlooker: Onlooker) {
+  was_hers = onlooker.saw_pouring
+  onlooker.player.world.obey(:take_over)
+  onlooker.watch(90)
+  expect onlooker.saw_pouring == was_hers
+}
+
+test "whenever the player takes over, the work is hers just if she has poured a grain" (
+  number: OrderNumber,
+  seed: u32,
+) {
+  set_time_limit(3m)
+  var onlooker = Onlooker { player: being_shown(number, seed) }, rng = random.new(seed)
+  while onlooker.player.world.keeper is not none {
+    take_over_from(onlooker)
+
+    // Every step is tried while she's about to pour her first grain.
+    world = onlooker.player.world
+    is_about_to = not onlooker.saw_pouring and world.hand.act(world.stall) == :flow(:pour)
+    onlooker.watch(
+      if is_about_to { 1 } else if onlooker.saw_pouring { 1 + rng.below(400) } else { 20 }
+    )
+  }
+
+  expect onlooker.saw_pouring
 }
