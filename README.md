@@ -9,8 +9,7 @@ Until you step in, the stallkeeper serves the customers herself and says what sh
     stet test    # runs the tests, of which some need Chromium
 
 ## Open questions for the owner
-The spec is silent on both of these.
-- **Should the stallkeeper's weighing cost the player the coins?** Today only her tipping does. So a player can press Show me, take over just before her first tip, and earn three coins for orders 4 and 6 without weighing anything. She could keep the coins from her first pour, but then a newcomer who stepped in during her opening show would have to start over to be paid.
+The spec is silent on this.
 - **Should the stall ask before it throws work away?** Show me, Start over and each order's number, even the current one's, empty the jar and the pans at once, and so do the keys S and R. Asking first would save a half-filled jar from a slip, at the cost of a second press.
 
 ## Playing
@@ -19,7 +18,7 @@ The spec is silent on both of these.
 - **Drag a weight** into either pan. The green jewel lights when the pans agree.
 - **Drag a pan** by its underside to the jar, or to any sack, to tip it.
 - **Hand over the jar.** Exact weights earn three coins. A jar earns two if each spice is within a twentieth, and it has no more than 5 carats of any that wasn't asked for. Grains that are still falling are too late. A double click or a held key doesn't skip the verdict. The browser remembers the best that each order has paid.
-- **Show me** has the stallkeeper fill the order. Once she has tipped anything into the jar, she keeps the coins.
+- **Show me** has the stallkeeper fill the order. From the first grain that she pours for a customer, the work and the coins are hers, until you start over or another customer comes. Placing brass and filling the scoop don't count, and a grain that she hasn't yet let fall when you take over stays in the scoop. If you take over her work, the sign says that the coins are hers for as long as the customer waits.
 
 The arrow keys and Space can stand in for the pointer, and `?` lists the other keys.
 
@@ -43,6 +42,7 @@ Weights are whole numbers of carats, from 1 for a speck of turmeric to 20 for a 
 - The stallkeeper fills every order to the carat with real, rolling grains, using only a player's pointer. She reads what a pan lacks from the ledger.
 - So does a player who knows weights only by the jewel, and by the needle to the nearest pixel of a 1440 by 900 window.
 - After a game of 150 random turns, aimed at the sacks, pans, weights, heaps and jar, every grain comes home and the order can still be filled. Each new customer's jar is empty, and a jar that the stallkeeper has added to isn't the player's own work.
+- Whenever the player takes over after Show me, the work is the stallkeeper's just if she has poured a grain.
 - The first three orders take one weighing against brass for each spice, and no later order can be filled that way.
 - The heavier pan sinks, even by one carat. A lopsided load tilts its pan and rocks the beam, but equal weights end up level.
 - Each spice heaps at an angle of its own, every pair comes to rest, and mustard and chili settle in stripes.

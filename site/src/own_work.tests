@@ -2,8 +2,9 @@
 import random
 import ./by_eye { Player }
 import ./motion/vessels { Vessel }
+import ./page/words { footnote }
 import ./play/market { Sale }
-import ./rules/orders { OrderNumber }
+import ./rules/orders { OrderNumber, orders }
 import ./world { World }
 
 // The player has chosen this order, and pressed Show me.
@@ -28,6 +29,23 @@ test "tipping in what the stallkeeper has weighed doesn't earn her coins" {
 
   expect player.make(:sell(:right))
   expect hand_over(edit player) is some(Sale { verdict: :exact, coins: 0, .. })
+}
+
+test "placing the brass and filling the scoop don't make the work hers" {
+  in_scoop = each(0, 460)
+  var player = being_shown(3)
+  while player.world.stall.load(:left) < 800 or player.world.stall.grains.load(:scoop) < in_scoop {
+    player.wait(1)
+  }
+
+  player.world.obey(:take_over)
+  player.wait(60)
+  expect player.world.stall.load(:left) == 800
+    and player.world.stall.grains.load(:scoop) == in_scoop
+  expect footnote(player.world) is none
+
+  for move in orders[3].method[1..] { expect player.make(move) }
+  expect hand_over(edit player) is some(Sale { verdict: :exact, coins: 3, .. })
 }
 
 // Whether any spice is falling, or lies anywhere but in the sacks and the scoop.

@@ -35,7 +35,7 @@ pub type Command =
 pub data Payment { number: OrderNumber, coins: Coins }
 
 // The stallkeeper `is_minding` the stall until the player first steps in, and serves one customer
-// after another. The jar `is_own_work` if she has put nothing in it.
+// after another. The jar `is_own_work` if she has poured no grain since it was started afresh.
 pub type World {
   pub readonly stall: Stall,
   pub readonly hand: Hand = Hand.new(),
@@ -150,9 +150,9 @@ fn World.dismiss_keeper(edit self) {
   @is_minding = false
   if @keeper.take() is none { return }
 
-  // A pan that she lets go at the jar still tips into it.
+  // A grain that she was about to pour stays in the scoop, or it would pass for the player's.
   @hand.point(edit @stall, Pointer { at: @hand.pointer.at })
-  if @hand.carry?.is_at_jar() == true { @is_own_work = false }
+  @hand.stop_pouring()
 }
 
 // Whatever is still falling is too late for the jar.
@@ -227,15 +227,21 @@ pub fn World.step(edit self) -> List<Landing> {
 
   // Nothing more falls into a jar once it's in the customer's hands.
   @stall.is_jar_open = @market.phase == :waiting
-  @hand.step(edit @stall, step_seconds)
+  @step_hand()
   landings = @stall.step(step_seconds)
   @dust.step(landings, step_seconds)
   landings
 }
 
+// In the hand's step, a grain only leaves the scoop by being poured.
+fn World.step_hand(edit self) {
+  held = @stall.grains.load(:scoop)
+  @hand.step(edit @stall, step_seconds)
+  if @keeper is not none and @stall.grains.load(:scoop) < held { @is_own_work = false }
+}
+
 fn World.step_keeper(edit self) {
   if edit @keeper is some(keeper) {
-    if @hand.carry?.is_at_jar() == true { @is_own_work = false }
     @hand.point(edit @stall, keeper.step(@stall, @hand, step_seconds))
     if keeper.current() is none {
       @keeper = none

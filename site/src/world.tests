@@ -188,7 +188,10 @@ test "grains that spill from a pan after the verdict are too late for the jar" {
 
 test "taking over at the moment when she reaches the jar doesn't earn her coins" {
   var world = World.new(1)
-  while world.hand.carry?.is_at_jar() != true { _ = world.step() }
+  while world.hand.carry is none or world.hand.pointer.at.x <= jar_stand.x - 105 {
+    _ = world.step()
+  }
+
   world.obey(:take_over)
   run(edit world, 6)
   expect jar_of(world) == [400, 0, 0, 0, 0, 0] and not world.is_own_work

@@ -113,6 +113,8 @@ fn Hand.release(edit self, edit stall: Stall) {
   @last = Press { act: if @has_moved_on(stall) { :nothing } else { @last.act }, at: @pointer.at }
 }
 
+pub fn Hand.stop_pouring(edit self) { @scoop.stop_pouring() }
+
 // Whether the press has been dragged to something else, where the next mustn't repeat it.
 fn Hand.has_moved_on(self, stall: Stall) -> Bool {
   if (@pointer.at - @last.at).length() < tremor { return false }

@@ -66,6 +66,11 @@ pub fn Scoop.let_go(edit self, at: Vec2) {
   if edit @work is :flowing(flowing) and flowing.let_go_at is none { flowing.let_go_at = at }
 }
 
+// Unlike letting go, this gives up any grain that's still owed.
+pub fn Scoop.stop_pouring(edit self) {
+  if @work is :flowing(Flowing { flow: :pour, .. }) { @work = :idle }
+}
+
 // Brings the scoop's lip toward the hand, and gets on with its work.
 pub fn Scoop.step(edit self, edit stall: Stall, hand_at: Vec2, seconds: F32) {
   at = if @work is :flowing(Flowing { let_go_at: some(left_at), .. }) { left_at } else { hand_at }

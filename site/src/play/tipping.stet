@@ -36,8 +36,6 @@ pub fn Carry.let_go(edit self, at: Vec2) {
   @is_held = false
 }
 
-pub fn Carry.is_at_jar(self) -> Bool { @spout == jar_spout }
-
 fn Carry.aim(edit self, at: Vec2) {
   spout = @spout_for(at)
   if spout != @spout { (@spout, @tipped_for) = (spout, 0) }
