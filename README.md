@@ -2,7 +2,7 @@
 
 A spice stall in the browser, drawn by WebGPU. Ten customers come in turn, and each wants exact weights of spice in a jar. You pour from a scoop onto the swinging pans of a brass balance. Peppercorns bounce and roll away, damp turmeric stands in cliffs, star anise locks together, and a mixture settles in stripes. There are only three weights, and most orders come with fewer, so you'll have to halve heaps and weigh one spice with another.
 
-Until you step in, the stallkeeper serves the customers herself and says what she's doing, while the afternoon turns to night.
+Until you step in, the stallkeeper serves the customers herself and says what she's doing, while the afternoon turns to night. If a customer is waiting when you first step in, they stay, the stall is cleared as by Start over, and the work is your own. Your press acts on the cleared stall, where a weight can still be caught on its way to the rack. If your first step is to hand over her jar, she takes the coins.
 
     stet run     # serves it at http://127.0.0.1:8080
     stet prove   # proves the claims
@@ -18,7 +18,7 @@ The spec is silent on this.
 - **Drag a weight** into either pan. The green jewel lights when the pans agree.
 - **Drag a pan** by its underside to the jar, or to any sack, to tip it.
 - **Hand over the jar.** Exact weights earn three coins. A jar earns two if each spice is within a twentieth, and it has no more than 5 carats of any that wasn't asked for. Grains that are still falling are too late. A double click or a held key doesn't skip the verdict. The browser remembers the best that each order has paid.
-- **Show me** has the stallkeeper fill the order. From the first grain that she pours for a customer, the work and the coins are hers, until you start over or another customer comes. Placing brass and filling the scoop don't count, and a grain that she hasn't yet let fall when you take over stays in the scoop. If you take over her work, the sign says that the coins are hers for as long as the customer waits.
+- **Show me** has the stallkeeper fill the order. From the first grain that she pours for a customer, the work and the coins are hers, until you start over or another customer comes. Placing brass and filling the scoop don't count, and a grain that she hasn't yet let fall when you take over stays in the scoop. Taking over clears nothing. If you take over her work, the sign says that the coins are hers for as long as the customer waits.
 
 The arrow keys and Space can stand in for the pointer, and `?` lists the other keys.
 
@@ -42,7 +42,7 @@ Weights are whole numbers of carats, from 1 for a speck of turmeric to 20 for a 
 - The stallkeeper fills every order to the carat with real, rolling grains, using only a player's pointer. She reads what a pan lacks from the ledger.
 - So does a player who knows weights only by the jewel, and by the needle to the nearest pixel of a 1440 by 900 window.
 - After a game of 150 random turns, aimed at the sacks, pans, weights, heaps and jar, every grain comes home and the order can still be filled. Each new customer's jar is empty, and a jar that the stallkeeper has added to isn't the player's own work.
-- Whenever the player takes over after Show me, the work is the stallkeeper's just if she has poured a grain.
+- Whenever the player takes over after Show me, the work is the stallkeeper's just if she has poured a grain. Stepping in on her opening show clears the stall.
 - The first three orders take one weighing against brass for each spice, and no later order can be filled that way.
 - The heavier pan sinks, even by one carat. A lopsided load tilts its pan and rocks the beam, but equal weights end up level.
 - Each spice heaps at an angle of its own, every pair comes to rest, and mustard and chili settle in stripes.

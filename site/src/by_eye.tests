@@ -28,7 +28,7 @@ fn Player.point(edit self, at: Vec2, is_pressed: Bool, steps: Int) {
   @wait(steps)
 }
 
-fn Player.hold(edit self, at: Vec2, steps: Int) {
+pub fn Player.hold(edit self, at: Vec2, steps: Int) {
   @point(at, false, 20)
   @point(at, true, steps)
   @point(at, false, 50)

@@ -1,11 +1,15 @@
 // Whose work a jar is, and so who is paid for it.
 import random
+import shading { vec2 }
 import ./by_eye { Player }
+import ./motion/sacks { Sack }
 import ./motion/vessels { Vessel }
 import ./page/words { footnote }
+import ./play/hand { Pointer }
 import ./play/market { Sale }
 import ./rules/orders { OrderNumber, orders }
-import ./world { World }
+import ./rules/weights { Weights }
+import ./world { Command, World }
 
 // The player has chosen this order, and pressed Show me.
 fn being_shown(number: OrderNumber, seed: Int = 1) -> Player {
@@ -91,4 +95,83 @@ test "whenever the player takes over, the work is hers just if she has poured a 
   }
 
   expect onlooker.saw_pouring
+}
+
+fn watching_opening_show(steps: Int, seed: Int = 1) -> Player {
+  var player = Player { world: World.new(seed) }
+  player.wait(steps)
+  player
+}
+
+fn is_fresh_start(world: World) -> Bool {
+  not shows_pouring(world)
+    and world.stall.weights == Weights.new(world.market.order().provided)
+    and world.market.phase == :waiting
+    and world.is_own_work
+    and footnote(world) is none
+}
+
+test "a newcomer's first press acts on a cleared stall, and their jar is paid for" {
+  var player = watching_opening_show(20 * 60)
+  expect player.world.stall.grains.load(:jar) == 400
+  expect player.world.keeper?.current() == :pour(:turmeric, :right)
+
+  player.hold(Sack.pure(:star_anise).mouth(), 1)
+  expect is_fresh_start(player.world) and player.world.market.number == 0
+  expect player.world.stall.grains.ledger.blend_in(:scoop).carats == [0, 0, 460, 0, 0, 0]
+
+  for move in orders[0].method { expect player.make(move) }
+  expect hand_over(edit player) is some(Sale { verdict: :exact, coins: 3, .. })
+}
+
+test "nothing more falls into the jar, once a newcomer has stepped in on her tipping" {
+  var player = watching_opening_show(0)
+  while player.world.stall.grains.load(:jar) == 0 { player.wait(1) }
+  expect player.world.stall.falling() > 0
+
+  player.world.obey(:point(Pointer { at: vec2(600, 100), is_pressed: true }))
+  player.wait(6 * 60)
+  expect is_fresh_start(player.world) and player.world.stall.balance.has_both_pans()
+}
+
+test "however and whenever a newcomer steps in, a waiting customer stays and the stall is cleared" {
+  set_time_limit(3m)
+  seed = each(0..4)
+  var show = watching_opening_show(0, seed), rng = random.new(seed)
+  while show.world.market.number < 9 or show.world.market.last_verdict is none {
+    show.wait(1 + rng.below(4 * 60))
+    if show.world.market.phase != :waiting { continue }
+
+    press = Command.point(Pointer { at: vec2(F32(rng.below(1440)), 20), is_pressed: true })
+    for step in [press, Command.grip(true), Command.nudge(vec2(1, 0)), Command.sweep] {
+      var player = copy show
+      player.world.obey(step)
+      expect is_fresh_start(player.world) and player.world.market.number == show.world.market.number
+    }
+  }
+}
+
+test "a newcomer who first hands over her jar isn't paid for it" {
+  var player = watching_opening_show(0)
+  while player.world.stall.grains.load(:jar) < 1200 or player.world.next_step() is none {
+    player.wait(1)
+  }
+
+  expect player.world.market.phase == :waiting
+  expect hand_over(edit player) is some(Sale { verdict: :exact, coins: 0, .. })
+}
+
+test "stepping in on a verdict leaves it standing, and on a walk lets the next customer come" {
+  var player = watching_opening_show(0)
+  while player.world.market.phase == :waiting { player.wait(1) }
+  var at_verdict = copy player
+  at_verdict.world.obey(:take_over)
+  at_verdict.wait(10 * 60)
+  expect at_verdict.world.market.phase == player.world.market.phase
+
+  while player.world.market.phase is :judged(_) { player.wait(1) }
+  player.world.obey(:take_over)
+  expect player.world.stall.grains.load(:jar) == 1200
+  player.wait(10 * 60)
+  expect is_fresh_start(player.world) and player.world.market.number == 1
 }

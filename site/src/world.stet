@@ -114,7 +114,11 @@ pub fn World.obey(edit self, command: Command) {
   // A pointer that only passes over the stall doesn't interrupt the stallkeeper.
   is_passing = command is :point(Pointer { is_pressed: false, .. }) | :grip(false)
   if is_passing and (@keeper is not none or @is_minding) { return }
+
+  // A newcomer mustn't pay for a show that they never asked for, so they begin on a clear stall.
+  is_stepping_in = @is_minding and @market.phase == :waiting
   @dismiss_keeper()
+  if is_stepping_in and not (command == :hand_over and @can_hand_over()) { @start_over() }
 
   match command {
     :point(pointer) => @point(pointer)

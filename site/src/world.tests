@@ -77,6 +77,7 @@ test "a jar is judged by what's in it, though it never went near the scales" {
 
 test "a jar that the stallkeeper began earns nothing, until the player starts over" {
   var world = World.new(1)
+  world.obey(:show_me)
   while world.stall.grains.load(:jar) < 400 { run(edit world, 1) }
   world.obey(:take_over)
   run(edit world, 3)
@@ -188,6 +189,7 @@ test "grains that spill from a pan after the verdict are too late for the jar" {
 
 test "taking over at the moment when she reaches the jar doesn't earn her coins" {
   var world = World.new(1)
+  world.obey(:show_me)
   while world.hand.carry is none or world.hand.pointer.at.x <= jar_stand.x - 105 {
     _ = world.step()
   }
