@@ -4,7 +4,7 @@ with test_tabs
 
 // The window is half the stage's size, and nothing is drawn until a test looks, since drawing in
 // software is slow.
-fn open_stall(has_touch: Bool = false) -> BrowserTab {
+pub fn open_stall(has_touch: Bool = false) -> BrowserTab {
   tab = open_blank_tab()
   if has_touch { tab.add_touch_screen() }
   tab.add_gpu()
@@ -175,7 +175,7 @@ test "the jewel lights when the pans agree, and a mixture shows its stripes" {
 }
 
 // Holding for this long pours about 400.
-fn scoop_into_jar(tab: BrowserTab, sack_x: F64) {
+pub fn scoop_into_jar(tab: BrowserTab, sack_x: F64) {
   hold(tab, sack_x, 780, 100ms)
   point(tab, 1110, 380)
   hold(tab, 1110, 380, 2200ms)
@@ -404,7 +404,7 @@ fn weight_is_near(tab: BrowserTab, stamp: Str, x: F64, y: F64) -> Bool {
 }
 
 // Hands over the jar, and reads how much turmeric the customer found in it.
-fn turmeric_in_jar(tab: BrowserTab) -> Int? {
+pub fn turmeric_in_jar(tab: BrowserTab) -> Int? {
   tab.click("Hand over the jar")
   wait(300ms)
   tab.texts(css(".order [data-spice=turmeric] b"))[0].to_int()
