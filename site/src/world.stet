@@ -9,6 +9,7 @@ import ./play/hand { Hand, Pointer }
 import ./play/keeper { Keeper }
 import ./play/market { Market, Sale }
 import ./rules/best { Coins }
+import ./rules/ledger { Place }
 import ./rules/orders { OrderNumber }
 import ./rules/weights { Brass }
 
@@ -92,6 +93,11 @@ pub fn World.obey_all(edit self, commands: [Command]) -> List<Payment> {
   payments
 }
 
+// The player has stepped in, and has yet to hand over a jar that's their own work.
+spec fn World.is_players_turn(self) -> Bool {
+  not @is_minding and @is_own_work and @market.phase == :waiting
+}
+
 pub fn World.obey(edit self, command: Command) {
   spec before = old self
   spec was_judged = before.market.phase is :judged(_)
@@ -110,6 +116,13 @@ pub fn World.obey(edit self, command: Command) {
   }
 
   claim @market.number == before.market.number
+
+  // No button or shortcut takes any of the player's own work out of the jar or the pans.
+  claim if before.is_players_turn() and command is not :point(_) | :nudge(_) | :grip(_) {
+    every place in [Place.jar, Place.left_pan, Place.right_pan] {
+      @stall.grains.ledger.load(place) >= before.stall.grains.ledger.load(place)
+    }
+  }
 
   // A pointer that only passes over the stall doesn't interrupt the stallkeeper.
   is_passing = command is :point(Pointer { is_pressed: false, .. }) | :grip(false)
