@@ -8,10 +8,6 @@ Until you step in, the stallkeeper serves the customers herself and says what sh
     stet prove   # proves the claims
     stet test    # runs the tests, of which some need Chromium
 
-## Open questions for the owner
-The spec is silent on this.
-- **Should the stall ask before it throws work away?** Show me, Start over and each order's number, even the current one's, empty the jar and the pans at once, and so do the keys S and R. Asking first would save a half-filled jar from a slip, at the cost of a second press.
-
 ## Playing
 - **Press a sack** to fill the scoop. **Hold** over a pan, the jar or the counter to pour, or **tap** for one grain.
 - **Hold on a heap** to take some back. On the counter, the scoop reaches only the grains around it. Whatever was left in the scoop from a sack goes home first. What you take stays in the scoop until you pour it, or press a sack.
@@ -19,6 +15,7 @@ The spec is silent on this.
 - **Drag a pan** by its underside to the jar, or to any sack, to tip it.
 - **Hand over the jar.** Exact weights earn three coins. A jar earns two if each spice is within a twentieth, and it has no more than 5 carats of any that wasn't asked for. Grains that are still falling are too late. A double click or a held key doesn't skip the verdict. The browser remembers the best that each order has paid.
 - **Show me** has the stallkeeper fill the order. From the first grain that she pours for a customer, the work and the coins are hers, until you start over or another customer comes. Placing brass and filling the scoop don't count, and a grain that she hasn't yet let fall when you take over stays in the scoop. Taking over clears nothing. If you take over her work, the sign says that the coins are hers for as long as the customer waits.
+- **Show me, Start over and each order's number ask first,** as do S and R, just when a customer is waiting, the work is your own, and the jar or either pan holds spice. "Empty them" does what you asked, once, and "Keep working" or Escape leaves the work as it was. A press ends when the question opens, as when a touch is canceled, and nothing works the stall until you answer. Try again, Next customer and sweeping never ask.
 
 The arrow keys and Space can stand in for the pointer, and `?` lists the other keys.
 

@@ -152,5 +152,5 @@ canvas.can-grab:active { cursor: grabbing; }
   .stamp { font-size: calc(27 * var(--unit)); }
 }
 
-.help { color: var(--ink); background: var(--paper); }
+.help, .question { color: var(--ink); background: var(--paper); }
 .help ul { padding-left: 1.2em; }

@@ -6,6 +6,7 @@ import ./page/help { Help }
 import ./page/keys
 import ./page/labels { Labels }
 import ./page/order_card { OrderCard }
+import ./page/question { Question }
 import ./page/session
 
 view Page() {
@@ -26,6 +27,7 @@ view Page() {
         <OrderCard/>
         <Controls on.help={@shows_help = true}/>
       </div>
+      if session.report.is_asking { <Question/> }
     }
     if @shows_help { <Help on.close={@shows_help = false}/> }
     <Tooltips/>
@@ -40,6 +42,13 @@ view Picture() {
     if @pressed_by != event.id { return }
     @pressed_by = none
     session.follow(event, false)
+  }
+
+  // The question ends a press, so a finger that's still down afterward mustn't take it up again.
+  task forget_press {
+    run while session.report.is_asking
+
+    @pressed_by = none
   }
 
   <canvas

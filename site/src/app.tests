@@ -22,12 +22,12 @@ fn look(tab: BrowserTab) {
   tab.set_gpu_drawing(false)
 }
 
-fn point(tab: BrowserTab, x: F64, y: F64) {
+pub fn point(tab: BrowserTab, x: F64, y: F64) {
   tab.point_at(css("canvas"), x / 2, y / 2)
   wait(200ms)
 }
 
-fn hold(tab: BrowserTab, x: F64, y: F64, time: Duration) {
+pub fn hold(tab: BrowserTab, x: F64, y: F64, time: Duration) {
   point(tab, x, y)
   tab.pointer_down()
   wait(time)
@@ -35,7 +35,7 @@ fn hold(tab: BrowserTab, x: F64, y: F64, time: Duration) {
   wait(1s)
 }
 
-fn drag(tab: BrowserTab, from: (F64, F64), to: (F64, F64)) {
+pub fn drag(tab: BrowserTab, from: (F64, F64), to: (F64, F64)) {
   point(tab, from.0, from.1)
   tab.pointer_down()
   point(tab, to.0, to.1)
@@ -399,7 +399,7 @@ fn is_near(tab: BrowserTab, target: Str, x: F64, y: F64) -> Bool {
   (box.x * 2 + box.width - x).abs() < 50 and (box.y * 2 + box.height - y).abs() < 50
 }
 
-fn weight_is_near(tab: BrowserTab, stamp: Str, x: F64, y: F64) -> Bool {
+pub fn weight_is_near(tab: BrowserTab, stamp: Str, x: F64, y: F64) -> Bool {
   is_near(tab, css(".stamp", text: stamp), x, y)
 }
 

@@ -99,6 +99,7 @@ fn Game.take_turn(edit self) {
         Command.show_me,
         Command.serve(number),
       ]))
+      @world.obey(:empty_them)
       @wait(@pick([0, 100, 900]))
     }
   }
@@ -134,6 +135,7 @@ test "after a long game every grain comes home, and the order can still be fille
   game.world.obey(:take_over)
   game.wait(4 * 60)
   game.world.obey(:start_over)
+  game.world.obey(:empty_them)
   game.wait(4 * 60)
   expect game.world.stall.grains.ledger.load(:sack) == 24_000
 

@@ -21,7 +21,8 @@ const reading_seconds: F32 = 4
 // How far to the right the customers come from.
 pub const street_length: F32 = 820
 
-// `nudge` and `grip` move and press the hand from where it is, as keys do.
+// `nudge` and `grip` move and press the hand from where it is, as keys do. `keep_working` and
+// `empty_them` are the answers to the question of whether to empty the jar and the pans.
 pub type Command =
   | point(Pointer)
   | nudge(Vec2)
@@ -32,11 +33,14 @@ pub type Command =
   | show_me
   | take_over
   | serve(OrderNumber)
+  | keep_working
+  | empty_them
 
 pub data Payment { number: OrderNumber, coins: Coins }
 
 // The stallkeeper `is_minding` the stall until the player first steps in, and serves one customer
 // after another. The jar `is_own_work` if she has poured no grain since it was started afresh.
+// While the question is open, `asked_for` is the command that's waiting for a yes.
 pub type World {
   pub readonly stall: Stall,
   pub readonly hand: Hand = Hand.new(),
@@ -46,6 +50,7 @@ pub type World {
   pub readonly time: F64 = 0,
   is_minding: Bool = true,
   pub readonly is_own_work: Bool = true,
+  pub readonly asked_for: Command? = none,
 }
   // The weights that are out, in a pan or anywhere else, are just those that this order provides.
   claim every brass: Brass {
@@ -117,13 +122,35 @@ pub fn World.obey(edit self, command: Command) {
 
   claim @market.number == before.market.number
 
-  // No button or shortcut takes any of the player's own work out of the jar or the pans.
-  claim if before.is_players_turn() and command is not :point(_) | :nudge(_) | :grip(_) {
+  // No button or shortcut takes any of the player's own work out of the jar or the pans, without
+  // their yes.
+  spec is_yes = command == :empty_them and before.asked_for is not none
+  claim if before.is_players_turn()
+      and not is_yes
+      and command is not :point(_) | :nudge(_) | :grip(_) {
     every place in [Place.jar, Place.left_pan, Place.right_pan] {
       @stall.grains.ledger.load(place) >= before.stall.grains.ledger.load(place)
     }
   }
 
+  match command {
+    :keep_working => @asked_for = none
+    :empty_them => if @asked_for.take() is some(asked_for) { @carry_out(asked_for) }
+    _ if @asked_for is not none => {}
+    :start_over | :show_me | :serve(_) if @has_work_to_lose() => {
+      @point(Pointer { at: @hand.pointer.at })
+      @asked_for = command
+    }
+    else => @carry_out(command)
+  }
+}
+
+fn World.has_work_to_lose(self) -> Bool {
+  vessels = [Vessel.jar, Vessel.left_pan, Vessel.right_pan]
+  @market.phase == :waiting and @is_own_work and vessels.any(it => @stall.grains.load(it) > 0)
+}
+
+fn World.carry_out(edit self, command: Command) {
   // A pointer that only passes over the stall doesn't interrupt the stallkeeper.
   is_passing = command is :point(Pointer { is_pressed: false, .. }) | :grip(false)
   if is_passing and (@keeper is not none or @is_minding) { return }
@@ -147,7 +174,7 @@ pub fn World.obey(edit self, command: Command) {
       @start_over()
       @call_keeper()
     }
-    :take_over => {}
+    :take_over | :keep_working | :empty_them => {}
     :serve(number) => @serve(number)
   }
 }

@@ -137,6 +137,7 @@ test "whenever the player breaks in, no grain is lost, and the stallkeeper can s
       :serve(number) => world.obey(:serve(number))
     }
 
+    world.obey(:empty_them)
     for _ in 0..20 { _ = world.step() }
     expect agrees_with_ledger(world.stall.grains)
   }
@@ -145,6 +146,7 @@ test "whenever the player breaks in, no grain is lost, and the stallkeeper can s
   world.obey(:take_over)
   run(edit world, 4)
   world.obey(:show_me)
+  world.obey(:empty_them)
   run_until_judged(edit world)
   expect world.market.last_verdict == :exact
 }

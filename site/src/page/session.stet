@@ -24,6 +24,7 @@ pub data Report {
   caption: Text = "",
   footnote: Text? = none,
   can_grab: Bool = false,
+  is_asking: Bool = false,
 }
 
 // Some words that are shown at a place on the stage.
@@ -53,6 +54,12 @@ pub fn go_on(now: F64) {
   if @went_on_at is some(before) and now - before < double_click_ms { return }
   @went_on_at = now
   send(command)
+}
+
+// The question closes without waiting for the next frame, or it would swallow a quick key.
+pub fn answer(command: Command) {
+  send(command)
+  @report.is_asking = false
 }
 
 pub fn follow(event: PointerEvent, is_pressed: Bool) {
@@ -121,6 +128,7 @@ fn publish(world: World) {
     footnote: words.footnote(world),
     can_grab: world.keeper is none
       and world.hand.act(world.stall) is :lift_weight(_) | :lift_pan(_),
+    is_asking: world.asked_for is not none,
   }
 
   @weight_labels = world.market.order().provided.map(brass => Label {
