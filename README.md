@@ -15,7 +15,7 @@ Until you step in, the stallkeeper serves the customers herself and says what sh
 - **Drag a pan** by its underside to the jar, or to any sack, to tip it.
 - **Hand over the jar.** Exact weights earn three coins. A jar earns two if each spice is within a twentieth, and it has no more than 5 carats of any that wasn't asked for. Grains that are still falling are too late. A double click or a held key doesn't skip the verdict. The browser remembers the best that each order has paid.
 - **Show me** has the stallkeeper fill the order. From the first grain that she pours for a customer, the work and the coins are hers, until you start over or another customer comes. Placing brass and filling the scoop don't count, and a grain that she hasn't yet let fall when you take over stays in the scoop. Taking over clears nothing. If you take over her work, the sign says that the coins are hers for as long as the customer waits.
-- **Show me, Start over and each order's number ask first,** as do S and R, just when a customer is waiting, the work is your own, and the jar or either pan holds spice. "Empty them" does what you asked, once, and "Keep working" or Escape leaves the work as it was. A press ends when the question opens, as when a touch is canceled, and nothing works the stall until you answer. Try again, Next customer and sweeping never ask.
+- **Show me, Start over and each order's number ask first,** as do S and R, just when a customer is waiting, the work is your own, and the jar or either pan holds spice. "Empty them" does what you asked, once, and "Keep working" or Escape leaves the work as it was. A press ends when the question opens, as when a touch is canceled, and nothing works the stall until you answer. The double click or held key that opened it doesn't answer it, and a double click on an answer doesn't press the stall. Try again, Next customer and sweeping never ask.
 
 The arrow keys and Space can stand in for the pointer, and `?` lists the other keys.
 
@@ -46,6 +46,7 @@ Weights are whole numbers of carats, from 1 for a speck of turmeric to 20 for a 
 - Each tap drops one grain where it was made, and the scoop takes only grains that are near it. After a drag, a press is for the thing that it's on, except that a pour which ends on a heap is repeated. A pan that isn't dragged keeps its heap.
 - A finger works as the mouse does, and a second one is ignored. A press ends if the touch is canceled or the GPU is lost.
 - The work in hand outlasts a lost GPU, even in a hidden tab, and one gesture takes a sale only one step.
+- The question opens for each button and key, fits a phone, ends a press, and is answered by mouse, finger or keys, but never by the gesture that opened it.
 - The picture shows each kind of thing where it should be, and the page's words match the order and the jar.
 
 Nothing checks how the sound sounds, the frame rate on a real GPU, or any browser but Chromium.

@@ -58,7 +58,9 @@ view Picture() {
     class.can-grab={session.report.can_grab}
     on.mount={session.attach(element)}
     on.pointerdown={
-      if @pressed_by is not none or event.button != 0 { return }
+      if @pressed_by is not none or event.button != 0 or question.is_rest_of_answer(event) {
+        return
+      }
       @pressed_by = event.id
       session.follow(event, true)
     }

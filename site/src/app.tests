@@ -378,17 +378,17 @@ test "one gesture takes the sale one step, and the next takes it another" {
   }
 }
 
-fn touch(tab: BrowserTab, x: F64, y: F64, finger: Int = 1) {
+pub fn touch(tab: BrowserTab, x: F64, y: F64, finger: Int = 1) {
   tab.finger_down(css("canvas"), x / 2, y / 2, finger: finger)
   wait(200ms)
 }
 
-fn slide(tab: BrowserTab, x: F64, y: F64, finger: Int = 1) {
+pub fn slide(tab: BrowserTab, x: F64, y: F64, finger: Int = 1) {
   tab.finger_move(css("canvas"), x / 2, y / 2, finger: finger)
   wait(500ms)
 }
 
-fn lift(tab: BrowserTab, finger: Int = 1) {
+pub fn lift(tab: BrowserTab, finger: Int = 1) {
   tab.finger_up(finger: finger)
   wait(1s)
 }

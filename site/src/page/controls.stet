@@ -2,6 +2,7 @@
 import icons { Icon }
 import ../rules/orders { order_count }
 import ../rules/verdict { Verdict }
+import ./question
 import ./session
 import ./sound
 import ./takings
@@ -9,7 +10,7 @@ import ./takings
 pub view Controls(on.help) {
   live is_walking = session.report.phase is :arriving | :leaving(_)
 
-  <section class="controls" aria-label="Controls">
+  <section class="controls" aria-label="Controls" on.click={question.note_click_on_controls(event)}>
     <MainButton/>
     <div class="tools">
       <button disabled={@is_walking} on.click={session.send(:show_me)}>"Show me"</button>

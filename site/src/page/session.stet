@@ -14,7 +14,7 @@ import ./sound
 import ./takings
 import ./words
 
-const double_click_ms = 500.0
+pub const double_click_ms = 500.0
 
 // What the page's own text needs to know of the world.
 pub data Report {
