@@ -294,6 +294,38 @@ test "the stallkeeper shows how to halve a heap, and keeps the coins" {
   expect tab.is_visible("Takings: 0 of 30 coins")
 }
 
+// The taps come quickly, and the scoop catches up with them.
+fn count_into_jar(tab: BrowserTab, sack_x: F64, grains: Int) {
+  hold(tab, sack_x, 780, 100ms)
+  point(tab, 1110, 380)
+  for _ in 0..grains {
+    tab.pointer_down()
+    tab.pointer_up()
+  }
+
+  wait(2s)
+}
+
+test "a player who was shown one order is paid for the next" {
+  set_time_limit(8m)
+  tab = open_stall()
+  tab.click("Order 4")
+  wait(4s)
+  tab.click("Show me")
+  expect becomes_true(80s, () => tab.is_visible("The stallkeeper takes the coins."))
+  tab.click("Next customer")
+  wait(4s)
+
+  for (sack_x, grains) in [(266.0, 200), (428.0, 10), (914.0, 20)] {
+    count_into_jar(tab, sack_x, grains)
+  }
+
+  expect tab.count(css(".caption small")) == 0
+  tab.click("Hand over the jar")
+  wait(300ms)
+  expect tab.texts(css(".order p, .takings")) == ["You're paid 3 coins.", "Takings: 3 of 30 coins"]
+}
+
 test "night falls, and the stallkeeper is still serving" {
   set_time_limit(8m)
   tab = open_stall()

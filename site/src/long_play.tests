@@ -14,13 +14,15 @@ import ./world { Command, World }
 
 type Aim = sack | over_pan | under_pan | weight | over_jar | heap | anywhere
 
-// `trips` has each pair of places that some grain has gone between in one turn.
+// `trips` has each pair of places that some grain has gone between in one turn. The work `is_hers`
+// if the stallkeeper has been seen to pour since the jar was started afresh.
 type Game {
   world: World,
   rng: Rng,
   trips: Set<(Place, Place)> = Set(),
   weighed_with: Set<(Brass, Side)> = Set(),
   was_judged: Bool = false,
+  is_hers: Bool = false,
 }
 
 fn Game.pick<T: Copy>(edit self, choices: [T]) -> T { choices[@rng.below(choices.size)] }
@@ -54,7 +56,28 @@ fn Game.wait(edit self, steps: Int) {
     _ = @world.step()
     if was_hers and @world.stall.grains.load(:jar) > jar { expect not @world.is_own_work }
     if @world.market.phase == :arriving { expect @world.stall.grains.load(:jar) == 0 }
+
+    if was_hers and @world.stall.falling() > 0 { @is_hers = true }
+    if @world.market.phase == :arriving { @is_hers = false }
+    expect @world.is_own_work == not @is_hers
   }
+}
+
+// The player says yes to any question, though they may think about it first.
+fn Game.press_button(edit self, command: Command) {
+  phase = copy @world.market.phase
+  has_spice = [Place.jar, :left_pan, :right_pan].any(it => @world.stall.grains.ledger.load(it) > 0)
+  would_empty = command is :start_over | :show_me | :serve(_)
+  should_ask = would_empty and phase == :waiting and not @is_hers and has_spice
+
+  @world.obey(command)
+  expect (@world.asked_for is not none) == should_ask
+  if should_ask {
+    @wait(@pick([0, 30]))
+    @world.obey(:empty_them)
+  }
+
+  if command is :start_over | :show_me and phase is :waiting | :judged(_) { @is_hers = false }
 }
 
 fn Game.point(edit self, aim: Aim, is_pressed: Bool) {
@@ -90,16 +113,15 @@ fn Game.take_turn(edit self) {
       @hold(:over_jar)
       @world.obey(:hand_over)
     }
-    17 => @world.obey(@world.next_step() else Command.sweep)
+    17 => @press_button(@world.next_step() else Command.sweep)
     else => {
       number = @rng.below(order_count)
-      @world.obey(@pick([
+      @press_button(@pick([
         Command.start_over,
         Command.sweep,
         Command.show_me,
         Command.serve(number),
       ]))
-      @world.obey(:empty_them)
       @wait(@pick([0, 100, 900]))
     }
   }
@@ -134,8 +156,7 @@ test "after a long game every grain comes home, and the order can still be fille
   var game = play(seed)
   game.world.obey(:take_over)
   game.wait(4 * 60)
-  game.world.obey(:start_over)
-  game.world.obey(:empty_them)
+  game.press_button(:start_over)
   game.wait(4 * 60)
   expect game.world.stall.grains.ledger.load(:sack) == 24_000
 

@@ -61,6 +61,8 @@ pub type World {
     sale.found == @stall.grains.ledger.blend_in(:jar)
       and sale.coins == if @is_own_work { sale.verdict.coins } else { 0 }
   }
+  // Each new customer's jar begins as the player's own work.
+  claim if @market.phase == :arriving { @is_own_work }
   // Nobody works the stall unless a customer is waiting.
   claim @market.phase == :waiting or (@keeper is none and @hand.is_at_rest())
 
