@@ -294,6 +294,57 @@ test "the stallkeeper shows how to halve a heap, and keeps the coins" {
   expect tab.is_visible("Takings: 0 of 30 coins")
 }
 
+const warning = "The stallkeeper began this jar, so the coins are hers unless you start over."
+
+test "whoever takes over her work is warned, until they start over" {
+  set_time_limit(8m)
+  tab = open_stall()
+  tab.click("Show me")
+  expect becomes_true(40s, () => tab.has_text(css(".caption"), "Pour turmeric"))
+  point(tab, 266, 780)
+  tab.pointer_down()
+  tab.pointer_up()
+  wait(100ms)
+  expect tab.texts(css(".caption small")) == [warning]
+
+  wait(1s)
+  hold(tab, 835, 380, 1s)
+  expect tab.texts(css(".caption small")) == [warning] and tab.is_enabled("Hand over the jar")
+
+  tab.click("Start over")
+  wait(200ms)
+  expect tab.count(css("dialog, .caption small")) == 0 and tab.is_disabled("Hand over the jar")
+}
+
+test "a player who only tips in her weighing is told that she takes the coins" {
+  set_time_limit(8m)
+  tab = open_stall()
+  tab.click("Order 4")
+  wait(4s)
+  tab.click("Show me")
+  point(tab, 600, 100)
+  expect becomes_true(80s, () => tab.has_text(css(".caption"), "Tip the right pan into the jar."))
+  tab.pointer_down()
+  tab.pointer_up()
+  drag(tab, (825.0, 570.0), (1100.0, 500.0))
+  wait(2s)
+  tab.click("Hand over the jar")
+  wait(300ms)
+  expect tab.texts(css(".order h2, .order p, .takings"))
+    == ["True to the last grain!", "The stallkeeper takes the coins.", "Takings: 0 of 30 coins"]
+}
+
+test "a newcomer who steps in on the opening show is neither asked nor warned" {
+  set_time_limit(8m)
+  tab = open_stall()
+  wait(20s)
+  expect tab.has_text(css(".caption"), "Pour turmeric") and tab.is_enabled("Hand over the jar")
+  hold(tab, 428, 780, 100ms)
+  expect tab.texts(css(".caption, .order small, dialog"))
+    == ["Drag a brass weight into a pan.", "Order 1 of 10"]
+  expect tab.is_disabled("Hand over the jar") and weight_is_near(tab, "400", 88, 650)
+}
+
 // The taps come quickly, and the scoop catches up with them.
 fn count_into_jar(tab: BrowserTab, sack_x: F64, grains: Int) {
   hold(tab, sack_x, 780, 100ms)

@@ -4,6 +4,9 @@ import ../play/hand { Act }
 import ../rules/method { Move }
 import ../world { World }
 
+const unpaid_warning =
+  "The stallkeeper began this jar, so the coins are hers unless you start over."
+
 pub fn sack_label(sack: Sack) -> Text {
   match sack {
     :pure(spice) => spice.label
@@ -39,12 +42,16 @@ pub fn caption(world: World) -> Text {
 
 // The small print on the sign.
 pub fn footnote(world: World) -> Text? {
+  // A player who is working for no coins is told so, and nobody else is.
+  claim (result == unpaid_warning)
+    == (world.market.phase == :waiting and world.keeper is none and not world.is_own_work)
+
   if world.keeper is not none {
     return "The stallkeeper is showing you how. Press anywhere to take over."
   }
 
   if world.is_own_work or world.market.phase != :waiting { return none }
-  "The stallkeeper began this jar, so the coins are hers unless you start over."
+  unpaid_warning
 }
 
 fn narrate(move: Move) -> Text {
