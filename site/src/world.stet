@@ -9,7 +9,6 @@ import ./play/hand { Hand, Pointer }
 import ./play/keeper { Keeper }
 import ./play/market { Market, Sale }
 import ./rules/best { Coins }
-import ./rules/ledger { Place }
 import ./rules/orders { OrderNumber }
 import ./rules/weights { Brass }
 
@@ -63,6 +62,8 @@ pub type World {
   }
   // Each new customer's jar begins as the player's own work.
   claim if @market.phase == :arriving { @is_own_work }
+  // Only the commands that would empty the jar wait for a yes.
+  claim @asked_for is none | some(:start_over | :show_me | :serve(_))
   // Nobody works the stall unless a customer is waiting.
   claim @market.phase == :waiting or (@keeper is none and @hand.is_at_rest())
 
@@ -100,9 +101,20 @@ pub fn World.obey_all(edit self, commands: [Command]) -> List<Payment> {
   payments
 }
 
-// The player has stepped in, and has yet to hand over a jar that's their own work.
-spec fn World.is_players_turn(self) -> Bool {
-  not @is_minding and @is_own_work and @market.phase == :waiting
+// The player has stepped in, and has spice of their own that they've yet to hand over.
+spec fn World.holds_players_work(self) -> Bool {
+  ledger = @stall.grains.ledger
+  not @is_minding
+    and @is_own_work
+    and @market.phase == :waiting
+    and (ledger.load(:jar) > 0 or ledger.load(:left_pan) > 0 or ledger.load(:right_pan) > 0)
+}
+
+// The jar and each pan hold as much of every spice as they did.
+spec fn World.has_same_work_as(self, before: World) -> Bool {
+  @stall.grains.in_jar() == before.stall.grains.in_jar()
+    and @stall.grains.ledger.blend_in(:left_pan) == before.stall.grains.ledger.blend_in(:left_pan)
+    and @stall.grains.ledger.blend_in(:right_pan) == before.stall.grains.ledger.blend_in(:right_pan)
 }
 
 pub fn World.obey(edit self, command: Command) {
@@ -114,7 +126,8 @@ pub fn World.obey(edit self, command: Command) {
     (@market.phase is :judged(_))
       == (before.market.phase == :waiting
         and before.stall.grains.ledger.load(:jar) > 0
-        and before.hand.carry is none)
+        and before.hand.carry is none
+        and before.asked_for is none)
   }
 
   claim if @market.phase is :judged(sale) {
@@ -127,12 +140,10 @@ pub fn World.obey(edit self, command: Command) {
   // No button or shortcut takes any of the player's own work out of the jar or the pans, without
   // their yes.
   spec is_yes = command == :empty_them and before.asked_for is not none
-  claim if before.is_players_turn()
+  claim if before.holds_players_work()
       and not is_yes
       and command is not :point(_) | :nudge(_) | :grip(_) {
-    every place in [Place.jar, Place.left_pan, Place.right_pan] {
-      @stall.grains.ledger.load(place) >= before.stall.grains.ledger.load(place)
-    }
+    @has_same_work_as(before)
   }
 
   match command {
@@ -153,14 +164,19 @@ fn World.has_work_to_lose(self) -> Bool {
 }
 
 fn World.carry_out(edit self, command: Command) {
+  claim if not old @is_minding and command is :hand_over | :sweep | :take_over {
+    @has_same_work_as(old self)
+  }
+
   // A pointer that only passes over the stall doesn't interrupt the stallkeeper.
   is_passing = command is :point(Pointer { is_pressed: false, .. }) | :grip(false)
   if is_passing and (@keeper is not none or @is_minding) { return }
+  if command == :hand_over and not @can_hand_over() { return }
 
   // A newcomer mustn't pay for a show that they never asked for, so they begin on a clear stall.
   is_stepping_in = @is_minding and @market.phase == :waiting
   @dismiss_keeper()
-  if is_stepping_in and not (command == :hand_over and @can_hand_over()) { @start_over() }
+  if is_stepping_in and command != :hand_over { @start_over() }
 
   match command {
     :point(pointer) => @point(pointer)
@@ -235,10 +251,11 @@ spec fn World.is_tidied_from(self, before: World) -> Bool {
     and identical(@market, before.market)
     and identical(@keeper, before.keeper)
     and @is_own_work == before.is_own_work
+    and identical(@asked_for, before.asked_for)
 }
 
 fn World.put_down_tools(edit self) {
-  claim @is_tidied_from(old self)
+  claim @is_tidied_from(old self) and @has_same_work_as(old self)
 
   @hand.point(edit @stall, Pointer { at: scoop_rest })
   @hand = Hand.new()

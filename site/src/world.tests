@@ -200,3 +200,21 @@ test "taking over at the moment when she reaches the jar doesn't earn her coins"
   run(edit world, 6)
   expect jar_of(world) == [400, 0, 0, 0, 0, 0] and not world.is_own_work
 }
+
+test "nothing works the stall while the question is open, and a yes counts once" {
+  var world = World.new(1)
+  scoop_into_jar(edit world, [:turmeric])
+  hold(edit world, vec2(1300, 600), 2)
+  world.obey(:show_me)
+  before = copy world.stall.grains.ledger.grains
+  on_sack = Command.point(Pointer { at: Sack.mixed.mouth(), is_pressed: true })
+  expect world.obey_all([on_sack, :grip(true), :hand_over, :sweep, :start_over, :serve(4)]) == []
+  run(edit world, 4)
+  expect world.stall.grains.load(:counter) > 0 and world.stall.grains.ledger.grains == before
+  expect world.market.phase == :waiting and world.asked_for == :show_me
+
+  world.obey(:empty_them)
+  run(edit world, 20)
+  world.obey(:empty_them)
+  expect world.keeper is not none and jar_of(world) == [400, 0, 0, 0, 0, 0]
+}

@@ -21,7 +21,9 @@ pub fn enter(edit ledger: Ledger, piece: Piece, from: Place, to: Place) {
       == entries(old ledger, place, tag) + gain(place, from, to, piece.copies(tag))
   }
 
-  claim if from != :jar and to != :jar { ledger.blend_in(:jar) == (old ledger).blend_in(:jar) }
+  claim every place: Place {
+    place == from or place == to or ledger.blend_in(place) == (old ledger).blend_in(place)
+  }
 
   ledger.move(piece.id, to)
 }
@@ -33,8 +35,10 @@ pub fn enter_all(edit ledger: Ledger, grains: [Rolling], from: Place, to: Place)
       == entries(old ledger, place, tag) + gain(place, from, to, copies_among(grains, tag))
   }
 
-  claim if grains.is_empty() or (from != :jar and to != :jar) {
-    ledger.blend_in(:jar) == (old ledger).blend_in(:jar)
+  claim every place: Place {
+    if grains.is_empty() or (place != from and place != to) {
+      ledger.blend_in(place) == (old ledger).blend_in(place)
+    }
   }
 
   for k, grain in grains {

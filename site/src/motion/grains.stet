@@ -2,7 +2,7 @@
 // tells the ledger each time.
 import random { Rng }
 import shading { Vec2, abs, direction, vec2 }
-import ../rules/ledger { Ledger }
+import ../rules/ledger { Ledger, Place }
 import ../rules/spices { Blend, Spice }
 import ./entries { enter, enter_all, entries }
 import ./flight { Flying }
@@ -225,7 +225,9 @@ pub fn Grains.pour(edit self) -> Spice? {
 
 // Tosses everything in a vessel back to the sacks.
 pub fn Grains.sweep(edit self, vessel: Vessel) {
-  claim if vessel != :jar { @in_jar() == old @in_jar() }
+  claim every place: Place {
+    place == vessel.place or place == :air or @ledger.blend_in(place) == old @ledger.blend_in(place)
+  }
 
   pose = @pose(vessel)
   taken = @heaps[Int(vessel)].take_all()
