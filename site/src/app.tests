@@ -1,4 +1,4 @@
-import test_tabs { BrowserTab, becomes_true, css, open_blank_tab, open_tab, wait }
+import test_tabs { BoundingBox, BrowserTab, becomes_true, css, open_blank_tab, open_tab, wait }
 
 with test_tabs
 
@@ -638,6 +638,25 @@ test "on a phone, the order and the controls stay clear of the scales" {
   controls = tab.bounding_box(css(".controls"))
   expect order.y >= 0 and order.y + order.height < stage.y + stage.height / 10
   expect not controls.overlaps(stage) and not controls.overlaps(tab.bounding_box(css(".caption")))
+}
+
+test "the warning can be read on a phone of any size, and leaves the pans and sacks in sight" {
+  set_time_limit(8m)
+  tab = open_stall()
+  tab.click("Show me")
+  wait(10s)
+  hold(tab, 600, 100, 100ms)
+  for width in [320, 375, 430] {
+    for height in 480..=840 by 60 {
+      tab.resize(width, height)
+      small_print = tab.bounding_box(css(".caption small", text: warning))
+      expect not tab.bounding_boxes(css(".controls, .order")).any(box => box.overlaps(small_print))
+
+      stage = tab.bounding_box(css(".stage"))
+      wares = BoundingBox { ..stage, y: stage.y + stage.height * 0.55, height: stage.height * 0.45 }
+      expect not tab.bounding_box(css(".caption")).overlaps(wares)
+    }
+  }
 }
 
 test "a browser with no GPU is told so" {
