@@ -49,7 +49,7 @@ Weights are whole numbers of carats, from 1 for a speck of turmeric to 20 for a 
 - A finger works as the mouse does, and a second one is ignored. A press ends if the touch is canceled or the GPU is lost.
 - The work in hand outlasts a lost GPU, even in a hidden tab, and one gesture takes a sale only one step.
 - The question opens for each button and key, fits a phone, ends a press, and is answered by mouse, finger or keys, but never by the gesture that opened it.
-- The picture shows each kind of thing where it should be, and the page's words match the order and the jar.
+- The picture shows each kind of thing where it should be, and the page's words match the order and the jar. Neither the buttons nor the order hide the sign's warning on a phone.
 
 Nothing checks how the sound sounds, the frame rate on a real GPU, or any browser but Chromium.
 
@@ -61,4 +61,4 @@ It's all in site/src. Start with world.stet.
 - **look/** has the shaders. There are no images. The mounds in the sacks are a picture of the stock, and the dust weighs nothing.
 - **page/** has the words, the buttons, the keys and the sound.
 
-The page uses Stet's look, icons, dialog, tooltips and shortcuts. It leaves out extra/data_table, since an order is a few lines of speech with nothing to sort, and toasts, since the customer says the verdict.
+The page uses Stet's look, icons, dialog, tooltips and shortcuts. It leaves out extra/data_table, since an order is a few lines of speech with nothing to sort, and toasts, since the customer says the verdict. The question is an AlertDialog and not `dialog.confirm`, since the world opens it a frame after the press, and it has to see the rest of that gesture in order to ignore it.

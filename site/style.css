@@ -38,7 +38,7 @@ canvas.can-grab:active { cursor: grabbing; }
   left: 41%;
   translate: -50%;
   width: max-content;
-  max-width: 78%;
+  max-width: min(78%, 116% - 28em); /* It stops short of the order. */
   margin: 0;
   padding: 0.4em 1.1em;
   font-size: 1.12em;
@@ -142,7 +142,7 @@ canvas.can-grab:active { cursor: grabbing; }
 /* An upright window has room above and below the stage, and too little on it. */
 @media (max-aspect-ratio: 4 / 5) {
   .stage { font-size: max(15px, 18 * var(--unit)); }
-  .caption { top: calc(100% + 2.2em); left: 50%; max-width: 86%; font-size: 0.9em; }
+  .caption { top: min(100% + 2.2em, 50% + 50dvh - 15.3em); left: 50%; max-width: 86%; font-size: 0.9em; }
   .order { right: 3%; bottom: 96%; width: 17em; }
   .order::after { right: calc(110 * var(--unit)); }
   .controls { position: fixed; inset: auto 1em 0.8em; gap: 0.4em; width: auto; font-size: 1em; }
@@ -150,6 +150,12 @@ canvas.can-grab:active { cursor: grabbing; }
   .sack-label small { display: none; }
   .placed:has(.sack-label) { width: 10.5%; }
   .stamp { font-size: calc(27 * var(--unit)); }
+}
+
+/* A short phone has no room for the sign between the stage and the buttons. */
+@media (max-aspect-ratio: 4 / 5) and (max-height: 650px),
+  (max-aspect-ratio: 4 / 5) and (max-height: 690px) and (min-width: 400px) {
+  .caption { top: 5%; max-width: 94%; padding: 0.2em 0.6em; font-size: 0.8em; }
 }
 
 .help, .question { color: var(--ink); background: var(--paper); }

@@ -646,9 +646,10 @@ test "the warning can be read on a phone of any size, and leaves the pans and sa
   tab.click("Show me")
   wait(10s)
   hold(tab, 600, 100, 100ms)
-  for width in [320, 375, 430] {
-    for height in 480..=840 by 60 {
-      tab.resize(width, height)
+  is_upright = each(true, false)
+  for short in [320, 375, 430] {
+    for long in 480..=840 by 60 {
+      if is_upright { tab.resize(short, long) } else { tab.resize(long, short) }
       small_print = tab.bounding_box(css(".caption small", text: warning))
       expect not tab.bounding_boxes(css(".controls, .order")).any(box => box.overlaps(small_print))
 
