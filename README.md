@@ -29,7 +29,7 @@ Weights are whole numbers of carats, from 1 for a speck of turmeric to 20 for a 
 - **A jar is judged by its true contents.** It's exact just when every spice matches the order, and is refused just when some spice is outside the allowance above.
 - **A sale is that verdict, on this customer's order.** Handing over works just when a customer is waiting, the jar has something in it, no pan is being carried and the question isn't open. It leaves the jar as it was, and nothing else makes a sale but the stallkeeper at work. For as long as the sale stands, it isn't judged again, and the jar has just the weights that were judged. It pays the verdict's coins if the jar is the player's own work, and otherwise none. Each new customer arrives with the work the player's own. That it turns hers with her first grain, and only then, is only tested.
 - **The sign's small print is the warning** just when a customer is waiting, the stallkeeper has stepped aside and the work is hers. That the page shows it is only tested.
-- **No button or shortcut takes the player's own work without a yes.** From when they've stepped in until they hand it over, only their hand, or "Empty them" to an open question, is a command that can change their spice in the jar or the pans. When the question opens, and which clicks and keys count as that answer, are only tested.
+- **No button or shortcut takes the player's own work without a yes.** From when they've stepped in until they hand it over, pressing one leaves their spice in the jar and the pans as it was, unless it's "Empty them" and the question is open. That the spice then stays there, when the question opens, and which clicks and keys count as that answer, are only tested.
 - **The card's lines give both weights of each spice** that was asked for or found, and one is marked wrong just when the jar is refused. That the page draws those lines for this sale is only tested.
 - **The weights that are out are just those that the order provides,** so no other ever gets into a pan.
 - **Each of the ten orders can be measured out on paper.** Its method is rehearsed when the program is built, and has to give exactly what was asked for. A rehearsal only places weights that are provided. Selling adds just the tipped heap to the jar, and no other move changes it. Each pour and each halving leaves the pans equal, no grain is split, no heap is over 800, and no pan is tipped with brass in it. With no brass, nothing gets into the jar. That a rehearsal makes every move in turn, and answers with the jar that they leave, is only tested.
