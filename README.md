@@ -1,6 +1,6 @@
 # Heaps on Brass Scales
 
-A spice stall in the browser, drawn by WebGPU. Ten customers come in turn, and each wants exact weights of spice in a jar. You pour from a scoop onto the swinging pans of a brass balance. Peppercorns bounce and roll away, damp turmeric stands in cliffs, star anise locks together, and a mixture settles in stripes. There are only three weights, and most orders come with fewer, so you'll have to halve heaps and weigh one spice with another.
+A spice stall in the browser, drawn by WebGPU. Ten customers come in turn, and each wants exact weights of spice in a jar. You pour from a scoop onto the swinging pans of a brass balance. Peppercorns bounce and roll away, damp turmeric stands in cliffs, star anise locks together, and a mixture settles in stripes. There are only three weights, and most orders come with fewer, so you'll have to halve heaps and weigh one spice with another. After the ten orders comes a year of market days.
 
 Until you step in, the stallkeeper serves the customers herself and says what she's doing, while the afternoon turns to night. If a customer is waiting when you first step in, they stay, the stall is cleared as by Start over, and the work is your own. Your press acts on the cleared stall, where a weight can still be caught on its way to the rack. If your first step is to hand over her jar, she takes the coins.
 
@@ -16,8 +16,26 @@ Until you step in, the stallkeeper serves the customers herself and says what sh
 - **Hand over the jar.** Exact weights earn three coins. A jar earns two if each spice is within a twentieth, and it has no more than 5 carats of any that wasn't asked for. Grains that are still falling are too late. A double click or a held key doesn't skip the verdict. The browser remembers the best that each order has paid.
 - **Show me** has the stallkeeper fill the order. From the first grain that she pours for a customer, the work and the coins are hers, until you start over or another customer comes. Placing brass and filling the scoop don't count, and a grain that she hasn't yet let fall when you take over stays in the scoop. Taking over clears nothing. If you take over her work, the sign says that the coins are hers for as long as the customer waits.
 - **Show me, Start over and each order's number ask first,** as do S and R, just when a customer is waiting, the work is your own, and the jar or either pan holds spice. "Empty them" does what you asked, once, and "Keep working" or Escape leaves the work as it was. A press ends when the question opens, as when a touch is canceled, and nothing works the stall until you answer. The double click or held key that opened it doesn't answer it, and a double click on an answer doesn't press the stall. Try again, Next customer and sweeping never ask.
+- **The sign** gives the first of these that applies: how to drop a pan that the hand is on, "Weigh the next heap, or hand over the jar." when the jar holds spice and neither pan does, whatever brass is in them, and then how to get on with the weighing. When the pans agree, it leaves you to say whether that's a weight you need.
 
-The arrow keys and Space can stand in for the pointer, and `?` lists the other keys.
+The arrow keys and Space can stand in for the pointer, and `?` lists the other keys. An upright phone shows what each grain weighs, and the pointer's label stays inside the window.
+
+## Market days
+There are 365 days of five customers. A day's orders are the same on every visit and in every browser, and no two of the year's ask for the same thing. Each asks for two spices or more, in multiples of 25 carats, at least 50 of each and at most 1,200 in all. As with the ten orders, a scoopful never passes for an amount, so nobody asks for 450 or 475. A day gets harder:
+
+1. Each spice takes one weighing, with brass only in the other pan.
+2. Each takes one weighing, and at least one needs brass in both pans.
+3. It can't be filled without halving a heap.
+4. There's one brass weight and three spices or more. One weighing against brass for each won't do, and the stallkeeper weighs one spice with another.
+5. There's one brass weight and four spices or more, in at least three different amounts. It can't be filled without halving, and she weighs one spice with another.
+
+Hint gives the stallkeeper's own steps, with their numbers. Show me takes at most three minutes, and at most two tips into the jar for each spice. Verdicts, coins and whose work a jar is follow the rules above.
+
+- **Market days** opens the calendar, at the day last played or day 1. It has each day's coins, a star on each that has all 15, and the year's total. The arrow keys, Page Up, Page Down, Home and End move among the days.
+- **While it's open,** no press or shortcut works the stall, and a press that was under way ends as when a touch is canceled. Opening it empties nothing, and the stallkeeper carries on.
+- **Choosing a day** closes the calendar, and brings the day's first customer who has yet to pay three coins, or its first if all have. "The ten orders" brings order 1. Both ask first just when an order's number would, and neither can be chosen while a customer walks.
+- **Next customer** brings the day's next, whatever they've paid. Once the fifth accepts a jar, the card gives the day's coins, and the button reads "Next day" and acts as choosing it. Day 1 follows day 365. After order 10, it acts as choosing the day last played, or day 1. The opening show goes round the ten orders.
+- **The browser remembers** each customer's best, and the day last played. A day counts as played from when one of its customers is sent for, so not if you answer "Keep working". The ten orders have their own takings, which aren't in the year's total.
 
 ## The rules that it keeps
 Weights are whole numbers of carats, from 1 for a speck of turmeric to 20 for a star of anise. No grain leaves the world: spills are swept back, and a jar that's sold tops up the sacks once it's out of sight.
