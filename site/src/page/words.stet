@@ -71,12 +71,17 @@ fn coach(world: World, act: Act) -> Text {
     return "Drop a pan on the jar to tip it in, or on a sack to put it back."
   }
 
-  if left + right == 0 { return "Drag a brass weight into a pan." }
-  if left == right {
-    return "The pans agree. Drag one by its ring to tip it into the jar."
+  grains = world.stall.grains
+  if grains.load(:jar) > 0 and grains.load(:left_pan) + grains.load(:right_pan) == 0 {
+    return "Weigh the next heap, or hand over the jar."
   }
 
-  if world.stall.grains.load(:scoop) == 0 {
+  if left + right == 0 { return "Drag a brass weight into a pan." }
+  if left == right {
+    return "The pans agree. If that's a weight you need, drag its pan to the jar."
+  }
+
+  if grains.load(:scoop) == 0 {
     return "Press a sack to fill the scoop, or hold on a heap to take from it."
   }
 
