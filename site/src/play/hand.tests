@@ -2,6 +2,7 @@ import random { Rng }
 import ../motion/audit { agrees_with_ledger }
 import ../motion/vessels { jar_stand, pan }
 import ../rules/orders { orders }
+import ../rules/year { market_orders }
 import ../rules/verdict { is_near_enough }
 import ../rules/spices { Spice }
 
@@ -116,7 +117,7 @@ test "each tap drops one grain where it was made, wherever the pointer was befor
 }
 
 test "no order can be filled by counting scoopfuls" {
-  for order in orders {
+  for order in orders + market_orders() {
     expect not order.wants.any(want => any n in 1..4 {
       is_near_enough(want.carats, n * scoop.capacity)
     })
