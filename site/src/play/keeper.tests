@@ -1,8 +1,9 @@
 import ../motion/audit { agrees_with_ledger }
-import ../rules/orders { OrderNumber, orders }
+import ../rules/difficulty { Turn }
+import ../rules/orders { Order, OrderNumber, orders }
+import ../rules/year { Day, order_on }
 
-fn fills_exactly(number: OrderNumber, seed: Int) -> Bool {
-  order = orders[number]
+fn fills_exactly(order: Order, seed: Int) -> Bool {
   var stall = Stall.new(order.provided, seed), hand = Hand.new()
   var keeper = Keeper.new(order.method, hand.pointer.at), ticks = 0
   while keeper.current() is not none and ticks < 150 * 60 {
@@ -20,9 +21,24 @@ fn fills_exactly(number: OrderNumber, seed: Int) -> Bool {
 // bounce, and with no more than a pointer.
 test "the stallkeeper fills every order to the carat" (number: OrderNumber, seed: u32) {
   set_time_limit(3m)
-  expect fills_exactly(number, seed)
+  expect fills_exactly(orders[number], seed)
+}
+
+test "she fills each of the year's orders to the carat, in well under three minutes" {
+  set_time_limit(15m)
+  turn = each(0..5)
+  for day in 0..365 { expect fills_exactly(order_on(day, turn), day) }
+}
+
+test "she fills a market order however its grains happen to fall" (
+  day: Day,
+  turn: Turn,
+  seed: u32,
+) {
+  set_time_limit(3m)
+  expect fills_exactly(order_on(day, turn), seed)
 }
 
 test "in halving, she neither picks up the pan at the bottom of a hole, nor pours on a spire" {
-  expect fills_exactly(7, 100) and fills_exactly(7, 9)
+  expect fills_exactly(orders[7], 100) and fills_exactly(orders[7], 9)
 }
