@@ -127,7 +127,7 @@ canvas.can-grab:active { cursor: grabbing; }
 .controls .primary:disabled { opacity: 1; color: #b9957c; background: #4d2217; }
 .tools { display: flex; gap: 0.3em; font-size: 0.9em; }
 .tools button { flex: auto; color: var(--ink); background: var(--paper); border: 0; }
-.controls nav { display: grid; grid-template-columns: repeat(10, 1fr); gap: 0.15em; }
+.controls nav { display: grid; grid-auto-flow: column; grid-auto-columns: 1fr; gap: 0.15em; }
 .controls nav button { height: 1.75em; padding: 0; font-size: 0.76em; text-align: center; color: var(--paper); background: #0006; border-radius: 1em; }
 .controls nav [data-coins="2"] { color: var(--ink); background: #c9ccd1; }
 .controls nav [data-coins="3"] { color: var(--ink); background: #f0bd45; }

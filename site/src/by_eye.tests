@@ -7,10 +7,13 @@ import ./motion/sacks { Sack }
 import ./motion/stall { shape }
 import ./motion/vessels { Vessel, jar_stand, pan }
 import ./play/hand { Pointer }
+import ./rules/customers { Customer }
+import ./rules/difficulty { Turn }
 import ./rules/method { Move }
-import ./rules/orders { OrderNumber, order_count, orders }
+import ./rules/orders { order_count }
 import ./rules/spices { Spice }
 import ./rules/weights { Brass, Side }
+import ./rules/year { Day }
 import ./world { World }
 
 // `needle` is how far its tip is from the middle, in whole pixels of a window that's the size of
@@ -139,10 +142,11 @@ fn Player.move_weight(edit self, brass: Brass, to: Vec2) {
   @drag(@world.stall.weight_pose(brass).to_stage(vec2(0, -2 * shape(brass).size.y - 10)), to)
 }
 
+// They watch the last grain land, since one that's still falling is too late for the jar.
 fn Player.tip(edit self, side: Side, to: Vec2) {
   @drag(@on_pan(side, vec2(0, 22)), to)
   for _ in 0..20 {
-    if not @world.stall.balance.has_both_pans() { @wait(60) }
+    if not @world.stall.balance.has_both_pans() or @world.stall.falling() > 0 { @wait(60) }
   }
 }
 
@@ -161,19 +165,28 @@ pub fn Player.make(edit self, move: Move) -> Bool {
   true
 }
 
-fn fill_by_eye(number: OrderNumber, seed: Int) {
+fn fill_by_eye(customer: Customer, seed: Int) {
   var player = Player { world: World.new(seed) }
-  player.world.obey(:serve(number))
+  player.world.obey(:serve(customer))
   player.wait(4 * 60)
-  for move in orders[number].method { expect player.make(move) }
+  for move in customer.order().method { expect player.make(move) }
 
   player.world.obey(:hand_over)
   expect player.world.market.phase is :judged(sale)
-    and sale.found == orders[number].wanted()
+    and sale.found == customer.order().wanted()
     and sale.coins == 3
 }
 
 test "the needle and the jewel are enough to fill each order to the carat" {
   set_time_limit(3m)
-  fill_by_eye(each(0..order_count), each(0..5))
+  fill_by_eye(:of_ten(each(0..order_count)), each(0..5))
+}
+
+test "they're enough for a market order too" (day: Day, turn: Turn, seed: u32) {
+  set_time_limit(3m)
+  fill_by_eye(:of_day(day, turn), seed)
+}
+
+test "the last peppercorns reach the jar, though the pan is back in its chains before they do" {
+  fill_by_eye(:of_day(61, 1), 306)
 }

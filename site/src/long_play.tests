@@ -7,8 +7,8 @@ import ./motion/sacks { sacks }
 import ./motion/stall { shape }
 import ./motion/vessels { Vessel, jar_stand }
 import ./play/hand { Pointer }
+import ./rules/customers { row_of }
 import ./rules/ledger { Place }
-import ./rules/orders { order_count }
 import ./rules/weights { Brass, Side }
 import ./world { Command, World }
 
@@ -113,14 +113,15 @@ fn Game.take_turn(edit self) {
       @hold(:over_jar)
       @world.obey(:hand_over)
     }
-    17 => @press_button(@world.next_step() else Command.sweep)
+    17 => @press_button(@world.next_step([], 0) else Command.sweep)
     else => {
-      number = @rng.below(order_count)
+      day = @rng.below(365)
+      customer = @pick(row_of(none) + row_of(day))
       @press_button(@pick([
         Command.start_over,
         Command.sweep,
         Command.show_me,
-        Command.serve(number),
+        Command.serve(customer),
       ]))
       @wait(@pick([0, 100, 900]))
     }
@@ -167,7 +168,7 @@ test "after a long game every grain comes home, and the order can still be fille
 
   expect game.world.market.last_verdict == :exact
 
-  game.world.obey(:serve(0))
+  game.world.obey(:serve(:of_ten(0)))
   game.wait(4 * 60)
   expect game.world.stall.grains.ledger.load(:sack) == 24_000
 }

@@ -7,14 +7,15 @@ import ./motion/vessels { Vessel }
 import ./page/words { footnote }
 import ./play/hand { Pointer }
 import ./play/market { Sale }
-import ./rules/orders { OrderNumber, orders }
+import ./rules/customers { Customer }
+import ./rules/orders { orders }
 import ./rules/weights { Weights }
 import ./world { Command, World }
 
-// The player has chosen this order, and pressed Show me.
-fn being_shown(number: OrderNumber, seed: Int = 1) -> Player {
+// The player has chosen this customer, and pressed Show me.
+fn being_shown(customer: Customer, seed: Int = 1) -> Player {
   var player = Player { world: World.new(seed) }
-  player.world.obey(:serve(number))
+  player.world.obey(:serve(customer))
   player.wait(4 * 60)
   player.world.obey(:show_me)
   player
@@ -26,7 +27,7 @@ fn hand_over(edit player: Player) -> Sale? {
 }
 
 test "tipping in what the stallkeeper has weighed doesn't earn her coins" {
-  var player = being_shown(3)
+  var player = being_shown(:of_ten(3))
   while player.world.keeper?.current() != :sell(:right) { player.wait(1) }
   player.world.obey(:take_over)
   expect player.world.stall.load(:left) == 400 and player.world.stall.load(:right) == 400
@@ -37,7 +38,7 @@ test "tipping in what the stallkeeper has weighed doesn't earn her coins" {
 
 test "placing the brass and filling the scoop don't make the work hers" {
   in_scoop = each(0, 460)
-  var player = being_shown(3)
+  var player = being_shown(:of_ten(3))
   while player.world.stall.load(:left) < 800 or player.world.stall.grains.load(:scoop) < in_scoop {
     player.wait(1)
   }
@@ -78,11 +79,11 @@ fn take_over_from(take onlooker: Onlooker) {
 }
 
 test "whenever the player takes over, the work is hers just if she has poured a grain" (
-  number: OrderNumber,
+  customer: Customer,
   seed: u32,
 ) {
   set_time_limit(3m)
-  var onlooker = Onlooker { player: being_shown(number, seed) }, rng = random.new(seed)
+  var onlooker = Onlooker { player: being_shown(customer, seed) }, rng = random.new(seed)
   while onlooker.player.world.keeper is not none {
     take_over_from(onlooker)
 
@@ -105,7 +106,7 @@ fn watching_opening_show(steps: Int, seed: Int = 1) -> Player {
 
 fn is_fresh_start(world: World) -> Bool {
   not shows_pouring(world)
-    and world.stall.weights == Weights.new(world.market.order().provided)
+    and world.stall.weights == Weights.new(world.market.order.provided)
     and world.market.phase == :waiting
     and world.is_own_work
     and footnote(world) is none
@@ -117,7 +118,7 @@ test "a newcomer's first press acts on a cleared stall, and their jar is paid fo
   expect player.world.keeper?.current() == :pour(:turmeric, :right)
 
   player.hold(Sack.pure(:star_anise).mouth(), 1)
-  expect is_fresh_start(player.world) and player.world.market.number == 0
+  expect is_fresh_start(player.world) and player.world.market.customer == :of_ten(0)
   expect player.world.stall.grains.ledger.blend_in(:scoop).carats == [0, 0, 460, 0, 0, 0]
 
   for move in orders[0].method { expect player.make(move) }
@@ -138,7 +139,7 @@ test "however and whenever a newcomer steps in, a waiting customer stays and the
   set_time_limit(3m)
   seed = each(0..4)
   var show = watching_opening_show(0, seed), rng = random.new(seed)
-  while show.world.market.number < 9 or show.world.market.last_verdict is none {
+  while show.world.market.customer != :of_ten(9) or show.world.market.last_verdict is none {
     show.wait(1 + rng.below(4 * 60))
     if show.world.market.phase != :waiting { continue }
 
@@ -146,14 +147,15 @@ test "however and whenever a newcomer steps in, a waiting customer stays and the
     for step in [press, Command.grip(true), Command.nudge(vec2(1, 0)), Command.sweep] {
       var player = copy show
       player.world.obey(step)
-      expect is_fresh_start(player.world) and player.world.market.number == show.world.market.number
+      expect is_fresh_start(player.world)
+        and player.world.market.customer == show.world.market.customer
     }
   }
 }
 
 test "a newcomer who first hands over her jar isn't paid for it" {
   var player = watching_opening_show(0)
-  while player.world.stall.grains.load(:jar) < 1200 or player.world.next_step() is none {
+  while player.world.stall.grains.load(:jar) < 1200 or player.world.next_step([], 0) is none {
     player.wait(1)
   }
 
@@ -173,5 +175,5 @@ test "stepping in on a verdict leaves it standing, and on a walk lets the next c
   player.world.obey(:take_over)
   expect player.world.stall.grains.load(:jar) == 1200
   player.wait(10 * 60)
-  expect is_fresh_start(player.world) and player.world.market.number == 1
+  expect is_fresh_start(player.world) and player.world.market.customer == :of_ten(1)
 }

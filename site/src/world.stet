@@ -8,9 +8,11 @@ import ./motion/vessels { Vessel, jar_stand }
 import ./play/hand { Hand, Pointer }
 import ./play/keeper { Keeper }
 import ./play/market { Market, Sale }
-import ./rules/best { Coins }
-import ./rules/orders { OrderNumber }
+import ./rules/best { Coins, next_after }
+import ./rules/customers { Customer }
+import ./rules/orders
 import ./rules/weights { Brass }
+import ./rules/year { Day }
 
 pub const step_seconds: F32 = 1.0 / 60.0
 
@@ -31,11 +33,11 @@ pub type Command =
   | sweep
   | show_me
   | take_over
-  | serve(OrderNumber)
+  | serve(Customer)
   | keep_working
   | empty_them
 
-pub data Payment { number: OrderNumber, coins: Coins }
+pub data Payment { customer: Customer, coins: Coins }
 
 // The stallkeeper `is_minding` the stall until the player first steps in, and serves one customer
 // after another. The jar `is_own_work` if she has poured no grain since it was started afresh.
@@ -53,7 +55,7 @@ pub type World {
 }
   // The weights that are out, in a pan or anywhere else, are just those that this order provides.
   claim every brass: Brass {
-    (@stall.weights.spot(brass) != :away) == orders.orders[@market.number].provided.has(brass)
+    (@stall.weights.spot(brass) != :away) == @market.order.provided.has(brass)
   }
   // For as long as a sale stands, it shows what's truly in the jar, and pays the verdict's coins.
   claim if @market.phase is :judged(sale) {
@@ -68,7 +70,7 @@ pub type World {
   claim @market.phase == :waiting or (@keeper is none and @hand.is_at_rest())
 
 pub fn World.new(seed: Int) -> World {
-  var world = World { stall: Stall.new(Market.new().order().provided, seed) }
+  var world = World { stall: Stall.new(Market.new().order.provided, seed) }
   world.call_keeper()
   world
 }
@@ -78,10 +80,10 @@ fn World.can_hand_over(self) -> Bool {
 }
 
 // What moves the sale along from here, if anything can.
-pub fn World.next_step(self) -> Command? {
+pub fn World.next_step(self, best: [Coins], last_played: Day) -> Command? {
   match @market.phase {
     :judged(Sale { verdict: :refused, .. }) => :start_over
-    :judged(_) => :serve(orders.next(@market.number))
+    :judged(_) => :serve(next_after(best, @market.customer, last_played))
     else => if @can_hand_over() { :hand_over } else { none }
   }
 }
@@ -94,7 +96,7 @@ pub fn World.obey_all(edit self, commands: [Command]) -> List<Payment> {
     was_waiting = @market.phase == :waiting
     @obey(command)
     if was_waiting and @market.phase is :judged(sale) and sale.coins > 0 {
-      payments.push(Payment { number: @market.number, coins: sale.coins })
+      payments.push(Payment { customer: @market.customer, coins: sale.coins })
     }
   }
 
@@ -135,7 +137,7 @@ pub fn World.obey(edit self, command: Command) {
       and if was_judged { @market.phase == before.market.phase } else { command == :hand_over }
   }
 
-  claim @market.number == before.market.number
+  claim @market.customer == before.market.customer
 
   // No button or shortcut takes any of the player's own work out of the jar or the pans, without
   // their yes.
@@ -193,7 +195,7 @@ fn World.carry_out(edit self, command: Command) {
       @call_keeper()
     }
     :take_over | :keep_working | :empty_them => {}
-    :serve(number) => @serve(number)
+    :serve(customer) => @serve(customer)
   }
 }
 
@@ -203,9 +205,7 @@ fn World.point(edit self, pointer: Pointer) {
 }
 
 fn World.call_keeper(edit self) {
-  if @market.phase == :waiting {
-    @keeper = Keeper.new(@market.order().method, @hand.pointer.at)
-  }
+  if @market.phase == :waiting { @keeper = Keeper.new(@market.order.method, @hand.pointer.at) }
 }
 
 fn World.dismiss_keeper(edit self) {
@@ -235,13 +235,13 @@ fn World.start_over(edit self) {
 }
 
 // A customer only carries away spice that they've accepted.
-fn World.serve(edit self, number: OrderNumber) {
+fn World.serve(edit self, customer: Customer) {
   proved require @keeper is none
 
   if @market.phase is not :waiting | :judged(_) { return }
   @clear_scales()
   if @market.last_verdict is none | some(:refused) { @stall.grains.sweep(:jar) }
-  @market.call_next(number)
+  @market.call_next(customer)
 }
 
 // The hand is at rest, and nothing that bears on the sale has changed.
@@ -268,7 +268,7 @@ fn World.clear_scales(edit self) {
 
   @put_down_tools()
   for vessel in [Vessel.left_pan, Vessel.right_pan, Vessel.counter] { @stall.grains.sweep(vessel) }
-  @stall.provide(@market.order().provided)
+  @stall.provide(@market.order.provided)
 }
 
 // Moves the world on by one step, and returns the grains that landed in it.
@@ -281,7 +281,7 @@ pub fn World.step(edit self) -> List<Landing> {
   @time += step_seconds
   if @market.step(step_seconds) {
     @stall.grains.restock_from(:jar)
-    @stall.provide(@market.order().provided)
+    @stall.provide(@market.order.provided)
     @is_own_work = true
   }
 
@@ -312,8 +312,7 @@ fn World.step_keeper(edit self) {
     }
   } else if @is_minding {
     @call_keeper()
-    if @market.phase is :judged(_) and @market.since > reading_seconds {
-      @serve(orders.next(@market.number))
-    }
+    is_read = @market.phase is :judged(_) and @market.since > reading_seconds
+    if is_read and @market.customer is :of_ten(number) { @serve(:of_ten(orders.next(number))) }
   }
 }

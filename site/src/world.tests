@@ -1,3 +1,4 @@
+import ./by_eye { Player }
 import ./motion/audit { agrees_with_ledger }
 import ./motion/sacks { Sack }
 import ./rules/spices { Spice }
@@ -43,7 +44,7 @@ test "left alone, the stallkeeper serves every customer exactly, and begins agai
   var world = World.new(3)
   for number in 0..=10 {
     run_until_judged(edit world)
-    expect world.market.number == number % 10 and world.market.last_verdict == :exact
+    expect world.market.customer == :of_ten(number % 10) and world.market.last_verdict == :exact
     expect agrees_with_ledger(world.stall.grains) and coins_paid(world) == 0
 
     run(edit world, 7)
@@ -92,10 +93,10 @@ test "a jar that the stallkeeper began earns nothing, until the player starts ov
 }
 
 test "a sale is paid for once, whatever follows it in the same frame" {
-  next = each(Command.hand_over, Command.start_over, Command.show_me, Command.serve(4))
+  next = each(Command.hand_over, Command.start_over, Command.show_me, Command.serve(:of_ten(4)))
   var world = World.new(1)
   scoop_into_jar(edit world, [:peppercorn, :turmeric, :star_anise])
-  expect world.obey_all([:hand_over, next]) == [Payment { number: 0, coins: 2 }]
+  expect world.obey_all([:hand_over, next]) == [Payment { customer: :of_ten(0), coins: 2 }]
   expect world.obey_all([:hand_over]) == []
 }
 
@@ -107,14 +108,14 @@ test "an empty jar can't be handed over" {
 
 test "the next customer has the weights for their own order" {
   var world = World.new(1)
-  world.obey(:serve(3))
+  world.obey(:serve(:of_ten(3)))
   run(edit world, 4)
-  expect world.market.number == 3 and world.market.phase == :waiting
+  expect world.market.customer == :of_ten(3) and world.market.phase == :waiting
   expect world.stall.weight_at(vec2(158, 650)) == :large
     and world.stall.weight_at(vec2(88, 650)) is none
 }
 
-type Turn = wait(u8) | press(u8, u8) | hand_over | start_over | sweep | show_me | serve(OrderNumber)
+type Turn = wait(u8) | press(u8, u8) | hand_over | start_over | sweep | show_me | serve(Customer)
 type Turns = List<Turn> where it.size <= 8
 
 test "whenever the player breaks in, no grain is lost, and the stallkeeper can still fill the order" (
@@ -134,7 +135,7 @@ test "whenever the player breaks in, no grain is lost, and the stallkeeper can s
       :start_over => world.obey(:start_over)
       :sweep => world.obey(:sweep)
       :show_me => world.obey(:show_me)
-      :serve(number) => world.obey(:serve(number))
+      :serve(customer) => world.obey(:serve(customer))
     }
 
     world.obey(:empty_them)
@@ -208,7 +209,8 @@ test "nothing works the stall while the question is open, and a yes counts once"
   world.obey(:show_me)
   before = copy world.stall.grains.ledger.grains
   on_sack = Command.point(Pointer { at: Sack.mixed.mouth(), is_pressed: true })
-  expect world.obey_all([on_sack, :grip(true), :hand_over, :sweep, :start_over, :serve(4)]) == []
+  expect world.obey_all([on_sack, :grip(true), :hand_over, :sweep, :start_over, :serve(:of_ten(4))])
+    == []
   run(edit world, 4)
   expect world.stall.grains.load(:counter) > 0 and world.stall.grains.ledger.grains == before
   expect world.market.phase == :waiting and world.asked_for == :show_me
@@ -217,4 +219,20 @@ test "nothing works the stall while the question is open, and a yes counts once"
   run(edit world, 20)
   world.obey(:empty_them)
   expect world.keeper is not none and jar_of(world) == [400, 0, 0, 0, 0, 0]
+}
+
+test "a market customer has their own brass, is paid for as themselves, and waits for the player" {
+  customer = Customer.of_day(11, each(0..5))
+  var world = World.new(1)
+  run(edit world, 20)
+  world.obey(:serve(customer))
+  run(edit world, 30)
+  expect world.market.customer == customer and world.keeper is none
+  expect world.stall.grains.ledger.load(:sack) == 24_000
+  expect Brass.all.filter(brass => world.stall.weights.spot(brass) == :rack)
+    == customer.order().provided
+
+  var player = Player { world }
+  for move in customer.order().method { expect player.make(move) }
+  expect player.world.obey_all([:hand_over]) == [Payment { customer, coins: 3 }]
 }

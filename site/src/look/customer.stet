@@ -3,6 +3,8 @@ import graphics { RenderPass }
 import shading { Rgb, Vec2, abs, cos, modulo, noise, rgb, sin, smoothstep, vec2 }
 import ../layout { counter_y }
 import ../motion/pose { Pose }
+import ../rules/customers { Customer }
+import ../rules/orders { order_count }
 import ../world { World, street_length }
 import ./light { Light }
 import ./paint { Paint, box, brass, bump, circle, ellipse, outline, stroke }
@@ -23,8 +25,14 @@ const dyes: [Rgb; 7] = [
   rgb(0.2, 0.04, 0.22), rgb(0.6, 0.14, 0.03), rgb(0.16, 0.22, 0.04),
 ]
 
-// The lists have different lengths, so no two of the day's customers are alike.
-fn looks_of(number: Int) -> Looks {
+// The lists have different lengths, so no two of the day's customers are alike. Eleven has no
+// factor in common with those lengths, so each of a day's five looks different the next day.
+fn looks_of(customer: Customer) -> Looks {
+  number = match customer {
+    :of_ten(order) => order
+    :of_day(day, turn) => order_count + day * 11 + turn
+  }
+
   Looks {
     skin: skins[number % 4],
     robe: dyes[(number * 3 + 2) % 7],
@@ -39,7 +47,7 @@ pub fn draw(edit pass: RenderPass, world: World, light: Light) {
   stoop = abs(sin(away * 0.02)) * 12 + sin(light.time * 1.3) * 1.5 + 2
   pose = Pose { at: vec2(1310 + away, counter_y) }
   (looks, face) =
-    (looks_of(world.market.number), face_of(world, pose.at - vec2(0, 200), light.time))
+    (looks_of(world.market.customer), face_of(world, pose.at - vec2(0, 200), light.time))
   light.draw(
     edit pass,
     pose,

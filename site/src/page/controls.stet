@@ -1,11 +1,12 @@
-// The buttons, and the row of orders with what each has earned.
+// The buttons, and the row of customers with what each has paid.
 import icons { Icon }
-import ../rules/orders { order_count }
-import ../rules/verdict { Verdict }
+import ../rules/best { best_for }
+import ../rules/customers { row_of }
 import ./question
 import ./session
 import ./sound
 import ./takings
+import ./words
 
 pub view Controls(on.help) {
   live is_walking = session.report.phase is :arriving | :leaving(_)
@@ -27,26 +28,31 @@ pub view Controls(on.help) {
         <Icon name={icons.circle_question_mark}/>
       </Tool>
     </div>
-    <nav aria-label="Orders">
-      for number in 0..order_count {
-        coins = takings.by_order[number]
-        <button
-          class="plain"
-          aria-label="Order {number + 1}"
-          aria-current={number == session.report.number}
-          data-coins="{coins}"
-          data-tip="Order {number + 1}: {coins.with_noun("coin", "coins")}"
-          disabled={@is_walking}
-          on.click={session.send(:serve(number))}
-        >
-          "{number + 1}"
-        </button>
-      }
-    </nav>
-    <p class="takings">
-      "Takings: {takings.by_order.sum()} of {order_count * Verdict.exact.coins} coins"
-    </p>
+    <Numbers is_disabled={@is_walking}/>
+    <p class="takings">{words.takings(takings.best, session.report.customer.day())}</p>
   </section>
+}
+
+view Numbers(is_disabled: Bool) {
+  live day = session.report.customer.day()
+  live noun = if @day is none { "Order" } else { "Customer" }
+
+  <nav aria-label="{@noun}s">
+    for k, customer in row_of(@day) key k {
+      coins = best_for(takings.best, customer)
+      <button
+        class="plain"
+        aria-label="{@noun} {k + 1}"
+        aria-current={customer == session.report.customer}
+        data-coins="{coins}"
+        data-tip="{@noun} {k + 1}: {coins.with_noun("coin", "coins")}"
+        disabled={is_disabled}
+        on.click={session.send(:serve(customer))}
+      >
+        "{k + 1}"
+      </button>
+    }
+  </nav>
 }
 
 view MainButton() {
@@ -54,6 +60,7 @@ view MainButton() {
 
   <button class="primary" disabled={@step is none} on.click={session.go_on(event.time_stamp)}>
     match @step {
+      some(:serve(_)) if session.report.customer.closes_day() is not none => "Next day"
       some(:serve(_)) => "Next customer"
       some(:start_over) => "Try again"
       else => "Hand over the jar"

@@ -1,18 +1,20 @@
 // What the customer asks for, and what they make of the jar.
 import ../play/market { Sale }
-import ../rules/orders { Order, order_count, orders }
+import ../rules/orders { Order }
 import ../rules/verdict { Line, lines_for }
 import ./session
+import ./words
 
 pub view OrderCard() {
-  live order = orders[session.report.number]
+  live customer = session.report.customer
+  live order = @customer.order()
 
   <section
     class="order"
     aria-label="The order"
     class.away={session.report.phase is :arriving | :leaving(_)}
   >
-    <small>"Order {session.report.number + 1} of {order_count}"</small>
+    <small>{words.heading(@customer)}</small>
     if session.report.phase is :judged(sale) {
       <Judgment order={@order} sale={sale}/>
     } else {
@@ -22,7 +24,7 @@ pub view OrderCard() {
           <li data-spice={want.spice.name}><b>"{want.carats}"</b>" {want.spice.label}"</li>
         }
       </ul>
-      <details key={session.report.number}><summary>"Hint"</summary>{@order.hint}</details>
+      <details key={@customer.position()}><summary>"Hint"</summary>{@order.hint}</details>
     }
   </section>
 }

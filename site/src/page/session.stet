@@ -8,7 +8,7 @@ import ../look/scene { Scene }
 import ../motion/stall { shape }
 import ../play/hand { Pointer }
 import ../play/market { Phase }
-import ../rules/orders { OrderNumber }
+import ../rules/customers { Customer }
 import ../world { Command, World, step_seconds }
 import ./sound
 import ./takings
@@ -18,7 +18,7 @@ pub const double_click_ms = 500.0
 
 // What the page's own text needs to know of the world.
 pub data Report {
-  number: OrderNumber = 0,
+  customer: Customer = :of_ten(0),
   phase: Phase = :waiting,
   next_step: Command? = none,
   caption: Text = "",
@@ -100,7 +100,7 @@ task play {
     // A hidden tab gets no frames, so the gap is limited.
     unspent = min(unspent + elapsed, 6.25 * step_seconds)
     for payment in world.obey_all(replace(edit @commands, [])) {
-      takings.record(payment.number, payment.coins)
+      takings.record(payment.customer, payment.coins)
     }
 
     while unspent >= step_seconds {
@@ -120,10 +120,15 @@ fn publish(world: World) {
     sound.announce(sale.verdict)
   }
 
+  // It's saved only as the sale moves along, so that a tab that's left open doesn't keep saving it.
+  if world.market.phase != @report.phase and world.market.expected().day() is some(day) {
+    takings.note_played(day)
+  }
+
   @report = Report {
-    number: world.market.number,
+    customer: world.market.customer,
     phase: world.market.phase,
-    next_step: world.next_step(),
+    next_step: world.next_step(takings.best, takings.last_played),
     caption: words.caption(world),
     footnote: words.footnote(world),
     can_grab: world.keeper is none
@@ -131,7 +136,7 @@ fn publish(world: World) {
     is_asking: world.asked_for is not none,
   }
 
-  @weight_labels = world.market.order().provided.map(brass => Label {
+  @weight_labels = world.market.order.provided.map(brass => Label {
     text: "{brass.carats}",
     at: world.stall.weight_pose(brass).to_stage(vec2(0, -shape(brass).size.y)),
   })

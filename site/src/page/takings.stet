@@ -1,13 +1,18 @@
-// The most that each order has paid, which the browser keeps. Filling an easy order again earns
-// nothing more.
+// What the browser keeps: the most that each customer has paid, and the day last played. Filling an
+// easy order again earns nothing more.
 import storage
-import ../rules/best { Coins, add_sale, best_for }
-import ../rules/orders { OrderNumber, order_count }
+import ../rules/best { Coins, add_sale }
+import ../rules/customers { Customer }
+import ../rules/year { Day }
 
 live saved = storage.slot("takings", List<Coins>())
+live saved_day = storage.slot("last day", Day(0))
 
-pub live by_order = List.filled_by(order_count, number => best_for(@saved.value, number))
+pub live best = @saved.value
+pub live last_played = @saved_day.value
 
-pub fn record(number: OrderNumber, coins: Coins) {
-  @saved.change(best => add_sale(edit best, number, coins))
+pub fn record(customer: Customer, coins: Coins) {
+  @saved.change(best => add_sale(edit best, customer, coins))
 }
+
+pub fn note_played(day: Day) { @saved_day.set(day) }

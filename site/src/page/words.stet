@@ -1,7 +1,13 @@
 // What the page says about the world.
 import ../motion/sacks { Sack }
 import ../play/hand { Act }
+import ../rules/best { Coins, takings_of }
+import ../rules/customers { Customer, row_of }
+import ../rules/difficulty { customers_a_day }
 import ../rules/method { Move }
+import ../rules/orders { order_count }
+import ../rules/verdict { Verdict }
+import ../rules/year { Day }
 import ../world { World }
 
 const unpaid_warning =
@@ -12,6 +18,18 @@ pub fn sack_label(sack: Sack) -> Text {
     :pure(spice) => spice.label
     :mixed => "mustard & chili"
   }
+}
+
+pub fn heading(customer: Customer) -> Text {
+  match customer {
+    :of_ten(number) => "Order {number + 1} of {order_count}"
+    :of_day(day, turn) => "Day {day + 1}, customer {turn + 1} of {customers_a_day}"
+  }
+}
+
+pub fn takings(best: [Coins], day: Day?) -> Text {
+  name: Text = if day is some(played) { "Day {played + 1}" } else { "Takings" }
+  "{name}: {takings_of(best, day)} of {row_of(day).size * Verdict.exact.coins} coins"
 }
 
 // A word or two beside the pointer, for what a press would do there.

@@ -21,7 +21,7 @@ fn sign_with_hand_on_pan(take player: Player) -> Text {
 
 test "the sign doesn't have a player tip 800 for an order of 400" {
   var player = Player { world: World.new(1) }
-  player.world.obey(:serve(3))
+  player.world.obey(:serve(:of_ten(3)))
   player.wait(4 * 60)
   expect sign_after(edit player, []) == "Drag a brass weight into a pan."
   expect sign_after(edit player, [:place(:large, :left), :pour(:chili, :right)]) == agreement

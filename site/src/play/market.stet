@@ -1,7 +1,8 @@
 // The customers come one at a time, each with an order and a jar.
 import shading { smoothstep }
+import ../rules/customers { Customer }
 import ../rules/ledger { Ledger }
-import ../rules/orders { Order, OrderNumber, orders }
+import ../rules/orders { Order }
 import ../rules/spices { Blend }
 import ../rules/verdict { Verdict, deserved, judge }
 
@@ -10,30 +11,38 @@ const walk_seconds: F32 = 1.5
 // `found` is what was truly in the jar, and `coins` is what the player is paid.
 pub data Sale { verdict: Verdict, found: Blend, coins: Int }
 
-pub type Phase = arriving | waiting | judged(Sale) | leaving(next: OrderNumber)
+pub type Phase = arriving | waiting | judged(Sale) | leaving(next: Customer)
 
 // `since` is how long this phase has lasted. `last_verdict` is remembered while the customer
 // leaves.
 pub type Market {
-  pub readonly number: OrderNumber = 0,
+  pub readonly customer: Customer,
+  pub readonly order: Order,
   pub readonly phase: Phase = :waiting,
   pub readonly since: F32 = 0,
   pub readonly last_verdict: Verdict? = none,
 }
+  claim @order == @customer.order()
   // A sale's verdict is on this customer's order, and the cork and their face go by the same one.
-  claim if @phase is :judged(sale) { is_deserved(sale, @number) and @last_verdict == sale.verdict }
+  claim if @phase is :judged(sale) { is_deserved(sale, @order) and @last_verdict == sale.verdict }
   claim if @phase is :arriving | :waiting { @last_verdict is none }
 
-spec fn is_deserved(sale: Sale, number: OrderNumber) -> Bool {
-  sale.verdict == deserved(orders[number].wanted(), sale.found)
+spec fn is_deserved(sale: Sale, order: Order) -> Bool {
+  sale.verdict == deserved(order.wanted(), sale.found)
 }
 
-pub fn Market.new() -> Market { Market {} }
+pub fn Market.new() -> Market {
+  first = Customer.of_ten(0)
+  Market { customer: first, order: first.order() }
+}
 
-pub fn Market.order(self) -> read Order { orders[@number] }
+// The customer who is here, or the one who has been sent for.
+pub fn Market.expected(self) -> Customer {
+  if @phase is :leaving(next) { next } else { @customer }
+}
 
 fn Market.begin(edit self, phase: Phase) {
-  proved require if phase is :judged(sale) { is_deserved(sale, @number) }
+  proved require if phase is :judged(sale) { is_deserved(sale, @order) }
 
   (@phase, @since) = (phase, 0)
   match phase {
@@ -45,7 +54,7 @@ fn Market.begin(edit self, phase: Phase) {
 
 // A jar that the stallkeeper helped to fill is judged like any other, but earns the player nothing.
 pub fn Market.hand_over(edit self, ledger: Ledger, is_own_work: Bool) {
-  claim @number == old @number
+  claim @customer == old @customer
   claim if old @phase == :waiting {
     @phase is :judged(sale)
       and sale.found == ledger.blend_in(:jar)
@@ -55,7 +64,7 @@ pub fn Market.hand_over(edit self, ledger: Ledger, is_own_work: Bool) {
   }
 
   if @phase != :waiting { return }
-  verdict = judge(@order().wanted(), ledger)
+  verdict = judge(@order.wanted(), ledger)
   coins = if is_own_work { verdict.coins } else { 0 }
   @begin(:judged(Sale { verdict, found: ledger.blend_in(:jar), coins }))
 }
@@ -64,7 +73,7 @@ pub fn Market.try_again(edit self) {
   if @phase is :judged(_) { @begin(:waiting) }
 }
 
-pub fn Market.call_next(edit self, next: OrderNumber) {
+pub fn Market.call_next(edit self, next: Customer) {
   if @phase is :waiting | :judged(_) { @begin(:leaving(next)) }
 }
 
@@ -75,7 +84,7 @@ pub fn Market.step(edit self, seconds: F32) -> Bool {
   match copy @phase {
     :arriving => @begin(:waiting)
     :leaving(next) => {
-      @number = next
+      (@customer, @order) = (next, next.order())
       @begin(:arriving)
       return true
     }
