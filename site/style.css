@@ -126,13 +126,15 @@ canvas.can-grab:active { cursor: grabbing; }
 .controls .primary { height: 2.5em; font-size: 1.1em; }
 .controls .primary:disabled { opacity: 1; color: #b9957c; background: #4d2217; }
 .tools { display: flex; gap: 0.3em; font-size: 0.9em; }
-.tools button { flex: auto; color: var(--ink); background: var(--paper); border: 0; }
+.tools button, .books button { flex: auto; color: var(--ink); background: var(--paper); border: 0; }
 .controls nav { display: grid; grid-auto-flow: column; grid-auto-columns: 1fr; gap: 0.15em; }
 .controls nav button { height: 1.75em; padding: 0; font-size: 0.76em; text-align: center; color: var(--paper); background: #0006; border-radius: 1em; }
 .controls nav [data-coins="2"] { color: var(--ink); background: #c9ccd1; }
 .controls nav [data-coins="3"] { color: var(--ink); background: #f0bd45; }
 .controls nav [aria-current=true] { box-shadow: 0 0 0 0.13em var(--paper); }
-.takings { margin: 0; font-size: 0.86em; text-align: center; color: var(--paper); }
+.books { display: flex; gap: 0.3em; align-items: center; font-size: 0.84em; }
+.books button { flex: none; height: 1.9em; }
+.takings { flex: auto; margin: 0; text-align: center; color: var(--paper); }
 
 /* In a short window, a long order has to grow downward. */
 @media (max-height: 430px) {
@@ -158,5 +160,41 @@ canvas.can-grab:active { cursor: grabbing; }
   .caption { top: 5%; max-width: 94%; padding: 0.2em 0.6em; font-size: 0.8em; }
 }
 
-.help, .question { color: var(--ink); background: var(--paper); }
+.help, .question, .calendar { color: var(--ink); background: var(--paper); }
 .help ul { padding-left: 1.2em; }
+
+/* Only the days scroll, so the total and the buttons are always in sight. */
+.calendar[open] { display: flex; flex-direction: column; gap: 0.5rem; height: min(44rem, 100dvh - 1rem); max-height: none; padding: 0.9rem; }
+.calendar > * { margin: 0; }
+.calendar footer { flex-wrap: nowrap; }
+.calendar footer button { flex: auto; padding-inline: 0.5em; }
+.days { display: grid; flex: 1; grid-template-columns: repeat(7, minmax(0, 1fr)); gap: 3px; padding: 4px; overflow-y: auto; }
+.days button {
+  position: relative;
+  display: grid;
+  place-content: center;
+  min-width: 0;
+  height: 3rem;
+  padding: 0;
+  line-height: 1.15;
+  text-align: center;
+  background: #e8d5ab;
+  border-radius: 0.3em;
+}
+.days small { font-size: 0.78em; color: var(--faded-ink); }
+.days small::before {
+  content: "";
+  display: inline-block;
+  width: 0.65em;
+  height: 0.65em;
+  margin-right: 0.25em;
+  border-radius: 50%;
+  box-shadow: inset 0 0 0 1px #9a7636;
+}
+.days .begun { background: #fffaf0; }
+.days .begun small { color: var(--ink); }
+.days .begun small::before { background: #f0bd45; }
+.days .perfect { background: #f0bd45; }
+.days svg { position: absolute; top: 1px; right: 1px; width: 0.7em; height: 0.7em; color: #9c2f1c; fill: currentColor; }
+.days [aria-current=true] { box-shadow: inset 0 0 0 2px #9c2f1c; }
+.days [aria-disabled=true] { opacity: 0.55; }

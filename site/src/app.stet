@@ -1,6 +1,8 @@
 // The page: the picture, and the words over it.
 import browser
 import widgets/tooltips { Tooltips }
+import ./page/calendar { Calendar }
+import ./page/clicks
 import ./page/controls { Controls }
 import ./page/help { Help }
 import ./page/keys
@@ -27,6 +29,7 @@ view Page() {
         <OrderCard/>
         <Controls on.help={@shows_help = true}/>
       </div>
+      if session.shows_calendar { <Calendar/> }
       if session.report.is_asking { <Question/> }
     }
     if @shows_help { <Help on.close={@shows_help = false}/> }
@@ -44,9 +47,10 @@ view Picture() {
     session.follow(event, false)
   }
 
-  // The question ends a press, so a finger that's still down afterward mustn't take it up again.
+  // The question and the calendar end a press, so a finger that's still down afterward mustn't take
+  // it up again.
   task forget_press {
-    run while session.report.is_asking
+    run while session.report.is_asking or session.shows_calendar
 
     @pressed_by = none
   }
@@ -58,9 +62,7 @@ view Picture() {
     class.can-grab={session.report.can_grab}
     on.mount={session.attach(element)}
     on.pointerdown={
-      if @pressed_by is not none or event.button != 0 or question.is_rest_of_answer(event) {
-        return
-      }
+      if @pressed_by is not none or event.button != 0 or clicks.is_rest_of_closing(event) { return }
       @pressed_by = event.id
       session.follow(event, true)
     }

@@ -4,8 +4,8 @@ with test_tabs
 
 // The window is half the stage's size, and nothing is drawn until a test looks, since drawing in
 // software is slow.
-pub fn open_stall(has_touch: Bool = false) -> BrowserTab {
-  tab = open_blank_tab()
+pub fn open_stall(has_touch: Bool = false, browser: Str = "tab") -> BrowserTab {
+  tab = open_blank_tab(browser: browser)
   if has_touch { tab.add_touch_screen() }
   tab.add_gpu()
   tab.resize(720, 450)

@@ -20,7 +20,7 @@ test "a stray R doesn't empty the jar" {
 }
 
 // Waits for a frame, since that's when the stall hears of a press.
-fn is_asking(tab: BrowserTab) -> Bool {
+pub fn is_asking(tab: BrowserTab) -> Bool {
   wait(200ms)
   tab.is_visible("Empty the jar and the pans?")
 }
@@ -66,17 +66,17 @@ test "each way of emptying the jar asks first, and only a yes empties it" {
   }
 }
 
-fn drop_a_grain_in_a_pan(tab: BrowserTab) {
+pub fn drop_a_grain_in_a_pan(tab: BrowserTab) {
   hold(tab, 266, 780, 100ms)
   hold(tab, 835, 380, 100ms)
 }
 
 // With no brass in them, the sign only says this if they hold no spice.
-fn pans_are_empty(tab: BrowserTab) -> Bool {
+pub fn pans_are_empty(tab: BrowserTab) -> Bool {
   tab.texts(css(".caption")) == ["Drag a brass weight into a pan."]
 }
 
-fn hold_down(tab: BrowserTab, key: Str) {
+pub fn hold_down(tab: BrowserTab, key: Str) {
   tab.key_down(key)
   for _ in 0..10 {
     wait(200ms)
@@ -87,7 +87,7 @@ fn hold_down(tab: BrowserTab, key: Str) {
 }
 
 // There's a frame between the clicks, so the second falls on whatever the first has brought up.
-fn click_twice(tab: BrowserTab, button: Str) {
+pub fn click_twice(tab: BrowserTab, button: Str) {
   box = tab.bounding_box(button)
   tab.point_at(button, box.width / 2, box.height / 2)
   for _ in 0..2 {

@@ -2,23 +2,29 @@
 import icons { Icon }
 import ../rules/best { best_for }
 import ../rules/customers { row_of }
-import ./question
+import ../world { Command }
+import ./clicks
 import ./session
 import ./sound
 import ./takings
 import ./words
 
-pub view Controls(on.help) {
-  live is_walking = session.report.phase is :arriving | :leaving(_)
+// The second half of a double click that closes a dialog may fall on one of these buttons.
+fn press(command: Command, event: PointerEvent) {
+  if not clicks.is_rest_of_closing(event) { session.send(command) }
+}
 
-  <section class="controls" aria-label="Controls" on.click={question.note_click_on_controls(event)}>
+pub view Controls(on.help) {
+  live is_walking = session.report.is_walking()
+
+  <section class="controls" aria-label="Controls" on.click={clicks.note_opening(event)}>
     <MainButton/>
     <div class="tools">
-      <button disabled={@is_walking} on.click={session.send(:show_me)}>"Show me"</button>
-      <Tool label="Start over" disabled={@is_walking} on.click={session.send(:start_over)}>
+      <button disabled={@is_walking} on.click={press(:show_me, event)}>"Show me"</button>
+      <Tool label="Start over" disabled={@is_walking} on.click={press(:start_over, event)}>
         <Icon name={icons.rotate_ccw}/>
       </Tool>
-      <Tool label="Sweep the counter" on.click={session.send(:sweep)}>
+      <Tool label="Sweep the counter" on.click={press(:sweep, event)}>
         <Icon name={icons.brush}/>
       </Tool>
       <Tool label="Sound" aria-pressed={sound.is_on} on.click={sound.toggle()}>
@@ -29,7 +35,16 @@ pub view Controls(on.help) {
       </Tool>
     </div>
     <Numbers is_disabled={@is_walking}/>
-    <p class="takings">{words.takings(takings.best, session.report.customer.day())}</p>
+    <div class="books">
+      <p class="takings">{words.takings(takings.best, session.report.customer.day())}</p>
+      // A key that's held to choose a day mustn't open the calendar again.
+      <button
+        on.click={if not clicks.is_rest_of_closing(event) { session.open_calendar() }}
+        on.keydown.enter={if event.repeat { event.prevent_default() }}
+      >
+        "Market days"
+      </button>
+    </div>
   </section>
 }
 
@@ -47,7 +62,7 @@ view Numbers(is_disabled: Bool) {
         data-coins="{coins}"
         data-tip="{@noun} {k + 1}: {coins.with_noun("coin", "coins")}"
         disabled={is_disabled}
-        on.click={session.send(:serve(customer))}
+        on.click={press(:serve(customer), event)}
       >
         "{k + 1}"
       </button>
@@ -58,7 +73,7 @@ view Numbers(is_disabled: Bool) {
 view MainButton() {
   live step = session.report.next_step
 
-  <button class="primary" disabled={@step is none} on.click={session.go_on(event.time_stamp)}>
+  <button class="primary" disabled={@step is none} on.click={if not clicks.is_rest_of_closing(event) { session.go_on(event.time_stamp) }}>
     match @step {
       some(:serve(_)) if session.report.customer.closes_day() is not none => "Next day"
       some(:serve(_)) => "Next customer"

@@ -19,6 +19,7 @@ pub view Help(on.close) {
       <li>
         <b>"Play."</b>" Pour the mixed sack out on the counter, and watch it settle in stripes."
       </li>
+      <li><b>"Market days."</b>" Choose any day of the year, and serve its five customers."</li>
     </ul>
     <p>"With the picture focused, the arrow keys move your hand, and Space presses."</p>
     <shortcuts.Sheet commands={keys.commands}/>

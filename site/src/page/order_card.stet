@@ -9,11 +9,7 @@ pub view OrderCard() {
   live customer = session.report.customer
   live order = @customer.order()
 
-  <section
-    class="order"
-    aria-label="The order"
-    class.away={session.report.phase is :arriving | :leaving(_)}
-  >
+  <section class="order" aria-label="The order" class.away={session.report.is_walking()}>
     <small>{words.heading(@customer)}</small>
     if session.report.phase is :judged(sale) {
       <Judgment order={@order} sale={sale}/>

@@ -27,6 +27,8 @@ pub data Report {
   is_asking: Bool = false,
 }
 
+pub fn Report.is_walking(self) -> Bool { @phase is :arriving | :leaving(_) }
+
 // Some words that are shown at a place on the stage.
 pub data Label { text: Text, at: Vec2 }
 
@@ -34,6 +36,7 @@ pub var has_gpu: Bool? = none
 pub var report = Report {}
 pub var weight_labels: List<Label> = []
 pub var pointer_tag: Label? = none
+pub var shows_calendar = false
 
 var screen: HTMLCanvasElement? = none
 var scene: Scene? = none
@@ -44,8 +47,16 @@ pub fn attach(canvas: HTMLCanvasElement) { @screen = canvas }
 
 // Commands wait for the next frame, in order, so that a tap between two frames isn't lost.
 pub fn send(command: Command) {
-  if @has_gpu == true { @commands.push(command) }
+  if @has_gpu == true and not @shows_calendar { @commands.push(command) }
 }
+
+// No input is heard while it's open, so a press mustn't outlast its opening.
+pub fn open_calendar() {
+  send(:grip(false))
+  @shows_calendar = true
+}
+
+pub fn close_calendar() { @shows_calendar = false }
 
 // Takes the sale's next step, unless this is the second half of a double click, which would sweep
 // away the verdict that the first half asked for. `now` is the event's time.
@@ -58,7 +69,7 @@ pub fn go_on(now: F64) {
 
 // The question closes without waiting for the next frame, or it would swallow a quick key.
 pub fn answer(command: Command) {
-  send(command)
+  @commands.push(command)
   @report.is_asking = false
 }
 

@@ -35,6 +35,16 @@ pub fn takings_of(best: [Coins], day: Day?) -> Int {
   row_of(day).sum(customer => best_for(best, customer))
 }
 
+pub fn takings_of_year(best: [Coins]) -> Int {
+  List.filled_by(day_count, day => takings_of(best, day)).sum()
+}
+
+pub fn is_perfect(best: [Coins], day: Day) -> Bool {
+  claim result == every turn in 0..5 { best_for(best, :of_day(day, turn)) == 3 }
+
+  takings_of(best, day) == 3 * customers_a_day
+}
+
 // Who comes when a day is chosen.
 pub fn first_on(best: [Coins], day: Day) -> Customer {
   // It's the first who has yet to pay three coins, or the first of all if every one has.
