@@ -104,6 +104,7 @@ canvas.can-grab:active { cursor: grabbing; }
 .order li i { font-size: 0.78em; color: var(--faded-ink); white-space: nowrap; }
 .order .wrong, .order .wrong i { color: #a51d0d; }
 .order p, .order details { margin: 0.45em 0 0; padding: 0; border: 0; font-size: 0.86em; color: var(--faded-ink); }
+.order .end-of-day { margin-top: 0.2em; font-weight: 700; color: var(--ink); }
 .order summary { min-height: 0; margin: 0; padding: 0; font-weight: 700; }
 [data-spice=peppercorn] { --spice: #3a2e29; }
 [data-spice=turmeric] { --spice: #f2a20d; }

@@ -16,7 +16,7 @@ pub fn open_stall(has_touch: Bool = false, browser: Str = "tab") -> BrowserTab {
   tab
 }
 
-fn look(tab: BrowserTab) {
+pub fn look(tab: BrowserTab) {
   tab.set_gpu_drawing(true)
   wait(200ms)
   tab.set_gpu_drawing(false)
@@ -43,10 +43,10 @@ pub fn drag(tab: BrowserTab, from: (F64, F64), to: (F64, F64)) {
   wait(4s)
 }
 
-data Color { red: Int, green: Int, blue: Int }
+pub data Color { red: Int, green: Int, blue: Int }
 
 // The mean color around a place on the stage.
-fn color_at(tab: BrowserTab, x: F64, y: F64) -> Color {
+pub fn color_at(tab: BrowserTab, x: F64, y: F64) -> Color {
   samples = [-2.0, 0.0, 2.0].map(nudge => tab.color_at(css("canvas"), x / 2 + nudge, y / 2))
   Color {
     red: samples.sum(it => Int(it.r)) / 3,
@@ -346,7 +346,7 @@ test "a newcomer who steps in on the opening show is neither asked nor warned" {
 }
 
 // The taps come quickly, and the scoop catches up with them.
-fn count_into_jar(tab: BrowserTab, sack_x: F64, grains: Int) {
+pub fn count_into_jar(tab: BrowserTab, sack_x: F64, grains: Int) {
   hold(tab, sack_x, 780, 100ms)
   point(tab, 1110, 380)
   for _ in 0..grains {

@@ -1,8 +1,11 @@
 // What the customer asks for, and what they make of the jar.
 import ../play/market { Sale }
+import ../rules/best { is_perfect, takings_of }
 import ../rules/orders { Order }
 import ../rules/verdict { Line, lines_for }
+import ../rules/year { Day }
 import ./session
+import ./takings
 import ./words
 
 pub view OrderCard() {
@@ -13,6 +16,7 @@ pub view OrderCard() {
     <small>{words.heading(@customer)}</small>
     if session.report.phase is :judged(sale) {
       <Judgment order={@order} sale={sale}/>
+      if sale.verdict != :refused and @customer.closes_day() is some(day) { <EndOfDay day={day}/> }
     } else {
       <h2>{request(@order)}</h2>
       <ul>
@@ -56,6 +60,11 @@ view Judgment(order: Order, sale: Sale) {
       "The stallkeeper takes the coins."
     }
   </p>
+}
+
+view EndOfDay(day: Day) {
+  <p class="end-of-day">"The day's coins: {takings_of(takings.best, day)}"</p>
+  if is_perfect(takings.best, day) { <p class="end-of-day">"A perfect day!"</p> }
 }
 
 fn discrepancy(wanted: Int, found: Int) -> Text {

@@ -1,0 +1,202 @@
+// Playing the market days, and what the browser remembers of them.
+import json
+import test_tabs { BrowserTab, becomes_true, css, wait }
+import ./app { color_at, count_into_jar, hold, look, open_stall, point }
+import ./calendar { choose, is_open_at, standing }
+import ./motion/sacks { Sack }
+import ./rules/best { Coins, after_sales }
+import ./rules/customers { Customer }
+import ./rules/spices { Spice }
+import ./rules/year { order_on }
+
+with test_tabs
+
+// Pours a scoopful of 460, less some grains that are first tapped onto the counter.
+fn pour_all_but(tab: BrowserTab, sack_x: F64, grains: Int) {
+  hold(tab, sack_x, 780, 100ms)
+  point(tab, 590, 600)
+  for _ in 0..grains {
+    tab.pointer_down()
+    tab.pointer_up()
+  }
+
+  wait(1s)
+  hold(tab, 1110, 380, 3s)
+}
+
+// Fills the jar as the card says, but for some of the lightest grains, and hands it over.
+fn fill(tab: BrowserTab, grains_short: Int = 0) {
+  var short = grains_short
+  for spice in Spice.all.sorted_by(it => it.carats) {
+    asked = tab.texts(css(".order [data-spice={spice.name}] b")).first() else continue
+    (scoopful, sack_x) = (460 / spice.carats, F64(Sack.pure(spice).mouth().x))
+    var grains = (asked.to_int() else panic("no number")) / spice.carats - replace(edit short, 0)
+    while grains > scoopful / 2 {
+      pour_all_but(tab, sack_x, max(scoopful - grains, 0))
+      grains -= scoopful
+    }
+
+    if grains > 0 { count_into_jar(tab, sack_x, grains) }
+  }
+
+  tab.click("Hand over the jar")
+  wait(1s)
+}
+
+fn go_on(tab: BrowserTab, button: Str) {
+  tab.click(button)
+  wait(4s)
+}
+
+fn verdict(tab: BrowserTab) -> List<Text> { tab.texts(css(".order h2, .order p")) }
+
+// Each day that has paid, as its number and its coins, and then the year's total.
+fn open_books(tab: BrowserTab) -> List<Text> {
+  tab.click("Market days")
+  tab.texts(css(".calendar > p")) + tab.texts(css(".days .begun > :is(b, small)"))
+}
+
+fn save(tab: BrowserTab, sales: [(Customer, Coins)]) {
+  tab.store(:local, "takings", json.encode(after_sales(sales)))
+}
+
+test "a day's orders, brass and hints are the same in any browser, whatever was played before" {
+  set_time_limit(8m)
+  for earlier in [false, true] {
+    tab = open_stall(browser: "browser {earlier}")
+    if earlier {
+      go_on(tab, "Order 3")
+      choose(tab, "Day 7")
+    }
+
+    choose(tab, "Day 200")
+    for turn in 0..5 {
+      go_on(tab, "Customer {turn + 1}")
+      expect not tab.is_visible(order_on(199, turn).hint)
+      tab.click("Hint")
+      order = order_on(199, turn)
+      expect standing(tab)[0] == "Day 200, customer {turn + 1} of 5"
+      expect tab.texts(css(".order li")) == order.wants.map(it => "{it.carats} {it.spice.label}")
+      expect tab.texts(css(".stamp")) == order.provided.map(brass => "{brass.carats}")
+      expect tab.has_text(css(".order details"), order.hint)
+    }
+
+    tab.close()
+  }
+}
+
+test "each customer's best and the day last played outlast a reload" {
+  set_time_limit(15m)
+  tab = open_stall()
+  choose(tab, "Day 12")
+  fill(tab)
+  go_on(tab, "Next customer")
+  fill(tab, grains_short: 1)
+  expect standing(tab) == ["Day 12, customer 2 of 5", "Day 12: 5 of 15 coins"]
+  go_on(tab, "Customer 1")
+  fill(tab, grains_short: 1)
+  expect verdict(tab) == ["That's fair measure.", "You're paid 2 coins."]
+  expect standing(tab) == ["Day 12, customer 1 of 5", "Day 12: 5 of 15 coins"]
+  expect List.filled_by(5, k => tab.attribute("Customer {k + 1}", "data-coins") else "none")
+    == ["3", "2", "0", "0", "0"]
+
+  tab.reload()
+  wait(1s)
+  expect standing(tab) == ["Order 1 of 10", "Takings: 0 of 30 coins"]
+  expect open_books(tab) == ["The year's total: 5 coins", "12", "5"] and is_open_at(tab, "Day 12")
+  go_on(tab, "Day 12")
+  expect standing(tab)[0] == "Day 12, customer 2 of 5"
+}
+
+test "the stallkeeper ends the year, and the next day is the first, and the player's own" {
+  set_time_limit(15m)
+  tab = open_stall()
+  choose(tab, "Day 365")
+  go_on(tab, "Customer 5")
+  tab.click("Show me")
+  expect becomes_true(3m, () => tab.is_visible("True to the last grain!"))
+  expect verdict(tab)
+    == ["True to the last grain!", "The stallkeeper takes the coins.", "The day's coins: 0"]
+  expect open_books(tab) == ["The year's total: 0 coins"] and is_open_at(tab, "Day 365")
+  tab.press("escape")
+
+  go_on(tab, "Next day")
+  expect standing(tab) == ["Day 1, customer 1 of 5", "Day 1: 0 of 15 coins"]
+  expect tab.count(css(".caption small")) == 0
+  fill(tab)
+  expect verdict(tab) == ["True to the last grain!", "You're paid 3 coins."]
+}
+
+test "five exact jars make a perfect day, and a refused one says nothing of the day" {
+  set_time_limit(30m)
+  tab = open_stall()
+  choose(tab, "Day 1")
+  for _ in 0..4 {
+    fill(tab)
+    expect verdict(tab) == ["True to the last grain!", "You're paid 3 coins."]
+    go_on(tab, "Next customer")
+  }
+
+  count_into_jar(tab, 266, 1)
+  go_on(tab, "Hand over the jar")
+  expect verdict(tab) == ["That isn't what I asked for.", "No sale."]
+  go_on(tab, "Try again")
+  fill(tab)
+  expect verdict(tab)[1..] == ["You're paid 3 coins.", "The day's coins: 15", "A perfect day!"]
+  expect tab.is_enabled("Next day")
+  expect open_books(tab) == ["The year's total: 15 coins", "1", "15"]
+  expect tab.texts(css(".days button:has(svg) b")) == ["1"]
+  go_on(tab, "Day 1")
+  expect standing(tab) == ["Day 1, customer 1 of 5", "Day 1: 15 of 15 coins"]
+}
+
+test "the ten orders keep the takings that were saved before there were market days" {
+  set_time_limit(15m)
+  tab = open_stall()
+  tab.store(:local, "takings", "[3,0,0,0,0,0,0,0,0,2]")
+  tab.reload()
+  wait(1s)
+  expect standing(tab)[1] == "Takings: 5 of 30 coins"
+  expect open_books(tab) == ["The year's total: 0 coins"]
+  tab.press("escape")
+
+  go_on(tab, "Order 10")
+  fill(tab)
+  go_on(tab, "Next customer")
+  expect standing(tab) == ["Day 1, customer 1 of 5", "Day 1: 0 of 15 coins"]
+  fill(tab)
+  choose(tab, "The ten orders")
+  expect standing(tab) == ["Order 1 of 10", "Takings: 6 of 30 coins"]
+}
+
+test "order 10 leads to the day last played, and a sale keeps what another tab has saved" {
+  set_time_limit(15m)
+  tab = open_stall()
+  choose(tab, "Day 40")
+  choose(tab, "The ten orders")
+  go_on(tab, "Order 10")
+  save(
+    tab,
+    List.filled_by(5, turn => (Customer.of_day(39, turn), if turn == 1 { Coins(2) } else { 3 }))
+      + [(:of_day(364, 4), 3)],
+  )
+  fill(tab)
+  go_on(tab, "Next customer")
+  expect standing(tab) == ["Day 40, customer 2 of 5", "Day 40: 14 of 15 coins"]
+  expect open_books(tab) == ["The year's total: 17 coins", "40", "14", "365", "3"]
+  expect tab.count(css(".days svg")) == 0
+}
+
+test "a day's customer doesn't look like the day before's" {
+  set_time_limit(8m)
+  tab = open_stall()
+  var robes = List<app.Color>()
+  for day in ["Day 1", "Day 2"] {
+    choose(tab, day)
+    look(tab)
+    robes.push(color_at(tab, 1245, 610))
+  }
+
+  // The first is plum, and the second is blue.
+  expect robes[0].red > 2 * robes[0].green and robes[1].red < robes[1].green
+}
