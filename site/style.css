@@ -61,15 +61,32 @@ canvas.can-grab:active { cursor: grabbing; }
   box-shadow: 0 0.1em 0.25em #0009;
   rotate: -1.5deg;
 }
+.sack-label b { font-weight: inherit; }
 .placed:nth-child(odd) .sack-label { rotate: 1.2deg; }
 .stamp { font-size: calc(20 * var(--unit)); font-weight: 700; color: #3d2405; text-shadow: 0 1px #ffe9a8; }
-.tag { padding: 0.15em 0.6em; font-size: 0.88em; color: var(--paper); background: #1c0e08cc; border-radius: 1em; }
 
-/* The order is a speech bubble over the customer's head. */
+/* The pointer's label is centered on a place on the stage, but stays inside the window. */
+.tag {
+  position: fixed;
+  top: 0;
+  left: 0;
+  translate:
+    clamp(2px, 50vw + (var(--x) - 720) * var(--unit) - 50%, 100vw - 100% - 2px)
+    clamp(2px, 50dvh + (var(--y) - 450) * var(--unit) - 50%, 100dvh - 100% - 2px);
+  padding: 0.15em 0.6em;
+  font-size: 0.88em;
+  white-space: nowrap;
+  color: var(--paper);
+  background: #1c0e08cc;
+  border-radius: 1em;
+}
+
+/* The order is a speech bubble over the customer's head. It grows upward while there's room. */
+.speech { position: absolute; inset: 1% 0.8% 59%; display: flex; flex-direction: column; align-items: end; }
 .order {
-  position: absolute;
-  right: 0.8%;
-  bottom: 59%;
+  position: relative;
+  flex: none;
+  margin-top: auto;
   box-sizing: border-box;
   width: 15.6em;
   padding: 0.65em 0.9em 0.7em;
@@ -104,7 +121,7 @@ canvas.can-grab:active { cursor: grabbing; }
 .order li i { font-size: 0.78em; color: var(--faded-ink); white-space: nowrap; }
 .order .wrong, .order .wrong i { color: #a51d0d; }
 .order p, .order details { margin: 0.45em 0 0; padding: 0; border: 0; font-size: 0.86em; color: var(--faded-ink); }
-.order .end-of-day { margin-top: 0.2em; font-weight: 700; color: var(--ink); }
+.order .end-of-day { display: inline-block; margin: 0.2em 0.8em 0 0; font-weight: 700; color: var(--ink); }
 .order summary { min-height: 0; margin: 0; padding: 0; font-weight: 700; }
 [data-spice=peppercorn] { --spice: #3a2e29; }
 [data-spice=turmeric] { --spice: #f2a20d; }
@@ -139,25 +156,34 @@ canvas.can-grab:active { cursor: grabbing; }
 
 /* In a short window, a long order has to grow downward. */
 @media (max-height: 430px) {
-  .order { top: 1%; bottom: auto; }
+  .order { margin-top: 0; }
 }
 
 /* An upright window has room above and below the stage, and too little on it. */
 @media (max-aspect-ratio: 4 / 5) {
   .stage { font-size: max(15px, 18 * var(--unit)); }
   .caption { top: min(100% + 2.2em, 50% + 50dvh - 15.3em); left: 50%; max-width: 86%; font-size: 0.9em; }
-  .order { right: 3%; bottom: 96%; width: 17em; }
+  .speech { inset: calc(50% - 50dvh + 3px) 3% 96%; }
+  .order { width: 17em; font-size: min(1em, (50dvh - 414 * var(--unit)) / 14); } /* Six spices fit above the sign. */
+
+  /* A long hint needs the whole width, and on the smallest phones it has to scroll. */
+  .order:has([open]) { display: flex; flex-direction: column; width: 100%; max-height: 100%; padding-block: 0.4em; font-size: min(0.92em, 3.83vw); }
+  .order:has([open]) h2 { margin-block: 0 0.15em; }
+  .order:has([open]) ul { display: grid; grid-template-columns: auto auto; }
+  .order:has([open]) li { margin: 0; font-size: 1em; }
+  .order [open] { margin-top: 0.15em; overflow-y: auto; }
   .order::after { right: calc(110 * var(--unit)); }
-  .controls { position: fixed; inset: auto 1em 0.8em; gap: 0.4em; width: auto; font-size: 1em; }
-  .sack-label { font-size: calc(23 * var(--unit)); white-space: normal; }
-  .sack-label small { display: none; }
-  .placed:has(.sack-label) { width: 10.5%; }
+  .controls { position: fixed; inset: auto 1em 0.4em; gap: 0.35em; width: auto; font-size: 1em; }
+  .sack-label { padding-inline: 0; font-size: calc(28 * var(--unit)); line-height: 1; white-space: normal; }
+  .sack-label small { font-size: calc(36 * var(--unit)); color: var(--ink); }
+  .sack-label b { font-size: 1.25em; font-weight: 700; }
+  .placed:has(.sack-label) { width: 10.9%; translate: -50% calc(-42 * var(--unit)); }
   .stamp { font-size: calc(27 * var(--unit)); }
 }
 
 /* A short phone has no room for the sign between the stage and the buttons. */
-@media (max-aspect-ratio: 4 / 5) and (max-height: 650px),
-  (max-aspect-ratio: 4 / 5) and (max-height: 690px) and (min-width: 400px) {
+@media (max-aspect-ratio: 4 / 5) and (max-height: 664px),
+  (max-aspect-ratio: 4 / 5) and (max-height: 710px) and (min-width: 400px) {
   .caption { top: 5%; max-width: 94%; padding: 0.2em 0.6em; font-size: 0.8em; }
 }
 

@@ -26,7 +26,7 @@ view Page() {
           if session.report.footnote is some(footnote) { <small>{footnote}</small> }
         </p>
         <Labels/>
-        <OrderCard/>
+        <div class="speech"><OrderCard/></div>
         <Controls on.help={@shows_help = true}/>
       </div>
       if session.shows_calendar { <Calendar/> }

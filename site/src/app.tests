@@ -131,6 +131,10 @@ test "a player weighs out turmeric and tips it into the jar" {
   drag(tab, (825.0, 590.0), (1100.0, 500.0))
   look(tab)
   expect color_at(tab, 1090, 645).red > 190 and not color_at(tab, 825, 500).is_turmeric()
+
+  // The last of a damp powder takes a while to leave the pan.
+  wait(3s)
+  expect tab.texts(css(".caption")) == ["Weigh the next heap, or hand over the jar."]
 }
 
 test "the jewel lights when the pans agree, and a mixture shows its stripes" {

@@ -1,5 +1,5 @@
-// When the first half of a double click opens or closes a dialog, the second falls on something that
-// the player never aimed at.
+// When the first half of a double click opens or closes a dialog, the second falls on something
+// that the player never aimed at.
 import ./session { double_click_ms }
 
 // The two halves of a double tap may be this many pixels apart.

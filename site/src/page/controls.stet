@@ -73,7 +73,11 @@ view Numbers(is_disabled: Bool) {
 view MainButton() {
   live step = session.report.next_step
 
-  <button class="primary" disabled={@step is none} on.click={if not clicks.is_rest_of_closing(event) { session.go_on(event.time_stamp) }}>
+  <button
+    class="primary"
+    disabled={@step is none}
+    on.click={if not clicks.is_rest_of_closing(event) { session.go_on(event.time_stamp) }}
+  >
     match @step {
       some(:serve(_)) if session.report.customer.closes_day() is not none => "Next day"
       some(:serve(_)) => "Next customer"

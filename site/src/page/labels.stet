@@ -10,7 +10,7 @@ pub view Labels() {
       <span class="sack-label">
         {words.sack_label(sack)}
         if sack is :pure(spice) {
-          <small>"{spice.carats} a grain"</small>
+          <small><b>"{spice.carats}"</b>" a grain"</small>
         } else {
           <small>"mixed"</small>
         }
@@ -21,9 +21,10 @@ pub view Labels() {
     <Placed at={label.at}><span class="stamp">{label.text}</span></Placed>
   }
   if session.pointer_tag is some(tag) {
-    <Placed at={tag.at + vec2(-20, -34)}>
-      <span class="tag" aria-hidden="true">{tag.text}</span>
-    </Placed>
+    at = tag.at + vec2(-20, -34)
+    <span class="tag" aria-hidden="true" style.--x="{F64(at.x)}" style.--y="{F64(at.y)}">
+      {tag.text}
+    </span>
   }
 }
 

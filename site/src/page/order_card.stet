@@ -24,7 +24,7 @@ pub view OrderCard() {
           <li data-spice={want.spice.name}><b>"{want.carats}"</b>" {want.spice.label}"</li>
         }
       </ul>
-      <details key={@customer.position()}><summary>"Hint"</summary>{@order.hint}</details>
+      <details key={@customer.position()}><summary>"Hint"</summary><span class="hint">{@order.hint}</span></details>
     }
   </section>
 }
