@@ -24,7 +24,9 @@ pub view OrderCard() {
           <li data-spice={want.spice.name}><b>"{want.carats}"</b>" {want.spice.label}"</li>
         }
       </ul>
-      <details key={@customer.position()}><summary>"Hint"</summary><span class="hint">{@order.hint}</span></details>
+      <details key={@customer.position()}>
+        <summary>"Hint"</summary><span class="hint">{@order.hint}</span>
+      </details>
     }
   </section>
 }

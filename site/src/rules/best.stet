@@ -32,6 +32,13 @@ pub fn add_sale(edit best: List<Coins>, customer: Customer, coins: Coins) {
 
 // What a day has paid, or with no day, the ten orders.
 pub fn takings_of(best: [Coins], day: Day?) -> Int {
+  claim result
+    == if day is some(chosen) {
+      range_list(0, 5).sum(turn => best_for(best, :of_day(chosen, turn)))
+    } else {
+      range_list(0, 10).sum(number => best_for(best, :of_ten(number)))
+    }
+
   row_of(day).sum(customer => best_for(best, customer))
 }
 
@@ -66,6 +73,11 @@ pub fn first_on(best: [Coins], day: Day) -> Customer {
 
 // Who comes when the player moves on from this customer.
 pub fn next_after(best: [Coins], customer: Customer, last_played: Day) -> Customer {
+  // Only a day's fifth customer leads out of the day, and nobody leads back to the ten orders.
+  claim if customer is :of_day(day, turn) {
+    result.day() == if turn < 4 { day } else if day == 364 { 0 } else { day + 1 }
+  }
+
   match customer {
     :of_ten(number) if number + 1 < order_count => :of_ten(number + 1)
     :of_ten(_) => first_on(best, last_played)
