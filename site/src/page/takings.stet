@@ -15,4 +15,6 @@ pub fn record(customer: Customer, coins: Coins) {
   @saved.change(best => add_sale(edit best, customer, coins))
 }
 
-pub fn note_played(day: Day) { @saved_day.set(day) }
+pub fn note_played(day: Day) {
+  if day != @last_played { @saved_day.set(day) }
+}
