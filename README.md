@@ -13,12 +13,12 @@ Until you step in, the stallkeeper serves the customers herself and says what sh
 - **Hold on a heap** to take some back. On the counter, the scoop reaches only the grains around it. Whatever was left in the scoop from a sack goes home first. What you take stays in the scoop until you pour it, or press a sack.
 - **Drag a weight** into either pan. The green jewel lights when the pans agree.
 - **Drag a pan** by its underside to the jar, or to any sack, to tip it.
-- **Hand over the jar.** Exact weights earn three coins. A jar earns two if each spice is within a twentieth, and it has no more than 5 carats of any that wasn't asked for. Grains that are still falling are too late. A double click or a held key doesn't skip the verdict. The browser remembers the best that each order has paid.
+- **Hand over the jar.** Exact weights earn three coins. A jar earns two if each spice is within a twentieth, and it has no more than 5 carats of any that wasn't asked for. Grains that are still falling are too late. A double click or a held key doesn't skip the verdict. The browser remembers the best that each customer has paid.
 - **Show me** has the stallkeeper fill the order. From the first grain that she pours for a customer, the work and the coins are hers, until you start over or another customer comes. Placing brass and filling the scoop don't count, and a grain that she hasn't yet let fall when you take over stays in the scoop. Taking over clears nothing. If you take over her work, the sign says that the coins are hers for as long as the customer waits.
-- **Show me, Start over and each order's number ask first,** as do S and R, just when a customer is waiting, the work is your own, and the jar or either pan holds spice. "Empty them" does what you asked, once, and "Keep working" or Escape leaves the work as it was. A press ends when the question opens, as when a touch is canceled, and nothing works the stall until you answer. The double click or held key that opened it doesn't answer it, and a double click on an answer doesn't press the stall. Try again, Next customer and sweeping never ask.
+- **Show me, Start over and each order's number ask first,** as do S and R, just when a customer is waiting, the work is your own, and the jar or either pan holds spice. "Empty them" does what you asked, once, and "Keep working" or Escape leaves the work as it was. A press ends when the question opens, as when a touch is canceled, and nothing works the stall until you answer. The double click or held key that opened it doesn't answer it, and a double click on an answer doesn't press the stall. Try again, Next customer, Next day and sweeping never ask. Spice that's only on the counter or in the scoop is swept with no question.
 - **The sign** gives the first of these that applies: how to drop a pan that the hand is on, "Weigh the next heap, or hand over the jar." when the jar holds spice and neither pan does, whatever brass is in them, and then how to get on with the weighing. When the pans agree, it leaves you to say whether that's a weight you need.
 
-The arrow keys and Space can stand in for the pointer, and `?` lists the other keys. An upright phone shows what each grain weighs, and the pointer's label stays inside the window.
+The arrow keys and Space can stand in for the pointer, and `?` lists the other keys. An upright phone shows what each grain weighs, and an open hint widens the card there. In a short, wide window, a long hint covers the jar until it's closed. The pointer's label stays inside the window.
 
 ## Market days
 There are 365 days of five customers. A day's orders are the same on every visit and in every browser, and no two of the year's ask for the same thing. Each asks for two spices or more, in multiples of 25 carats, at least 50 of each and at most 1,200 in all. As with the ten orders, a scoopful never passes for an amount, so nobody asks for 450 or 475. A day gets harder:
@@ -29,10 +29,10 @@ There are 365 days of five customers. A day's orders are the same on every visit
 4. There's one brass weight and three spices or more. One weighing against brass for each won't do, and the stallkeeper weighs one spice with another.
 5. There's one brass weight and four spices or more, in at least three different amounts. It can't be filled without halving, and she weighs one spice with another.
 
-Hint gives the stallkeeper's own steps, with their numbers. Show me takes at most three minutes, and at most two tips into the jar for each spice. Verdicts, coins and whose work a jar is follow the rules above.
+The customers' looks vary by day. Hint gives the stallkeeper's own steps, with their numbers. Show me takes at most three minutes, and at most two tips into the jar for each spice. Verdicts, coins and whose work a jar is follow the rules above.
 
 - **Market days** opens the calendar, at the day last played or day 1. It has each day's coins, a star on each that has all 15, and the year's total. The arrow keys, Page Up, Page Down, Home and End move among the days.
-- **While it's open,** no press or shortcut works the stall, and a press that was under way ends as when a touch is canceled. Opening it empties nothing, and the stallkeeper carries on.
+- **While it's open,** no press or shortcut works the stall, and a press that was under way ends as when a touch is canceled. Opening it empties nothing, and the stallkeeper carries on. The double click or held key that opens it doesn't choose a day, and a double click that closes it doesn't press the stall or its buttons.
 - **Choosing a day** closes the calendar, and brings the day's first customer who has yet to pay three coins, or its first if all have. "The ten orders" brings order 1. Both ask first just when an order's number would, and neither can be chosen while a customer walks.
 - **Next customer** brings the day's next, whatever they've paid. Once the fifth accepts a jar, the card gives the day's coins, and the button reads "Next day" and acts as choosing it. Day 1 follows day 365. After order 10, it acts as choosing the day last played, or day 1. The opening show goes round the ten orders.
 - **The browser remembers** each customer's best, and the day last played. A day counts as played from when one of its customers is sent for, so not if you answer "Keep working". The ten orders have their own takings, which aren't in the year's total.
@@ -47,36 +47,40 @@ Weights are whole numbers of carats, from 1 for a speck of turmeric to 20 for a 
 - **A jar is judged by its true contents.** It's exact just when every spice matches the order, and is refused just when some spice is outside the allowance above.
 - **A sale is that verdict, on this customer's order.** Handing over works just when a customer is waiting, the jar has something in it, no pan is being carried and the question isn't open. It leaves the jar as it was, and nothing else makes a sale but the stallkeeper at work. For as long as the sale stands, it isn't judged again, and the jar has just the weights that were judged. It pays the verdict's coins if the jar is the player's own work, and otherwise none. Each new customer arrives with the work the player's own. That it turns hers with her first grain, and only then, is only tested.
 - **The sign's small print is the warning** just when a customer is waiting, the stallkeeper has stepped aside and the work is hers. That the page shows it is only tested.
-- **No button or shortcut takes the player's own work without a yes.** From when they've stepped in until they hand it over, pressing one leaves their spice in the jar and the pans as it was, unless it's "Empty them" and the question is open. That the spice then stays there, when the question opens, and which clicks and keys count as that answer, are only tested.
+- **No button or shortcut takes the player's own work without a yes.** From when they've stepped in until they hand it over, pressing one leaves their spice in the jar and the pans as it was, unless it's "Empty them" and the question is open. That the spice then stays there, when the question opens, and which clicks and keys count as that answer, are only tested. So is all that the calendar does before a day is chosen.
 - **The card's lines give both weights of each spice** that was asked for or found, and one is marked wrong just when the jar is refused. That the page draws those lines for this sale is only tested.
 - **The weights that are out are just those that the order provides,** so no other ever gets into a pan.
-- **Each of the ten orders can be measured out on paper.** Its method is rehearsed when the program is built, and has to give exactly what was asked for. A rehearsal only places weights that are provided. Selling adds just the tipped heap to the jar, and no other move changes it. Each pour and each halving leaves the pans equal, no grain is split, no heap is over 800, and no pan is tipped with brass in it. With no brass, nothing gets into the jar. That a rehearsal makes every move in turn, and answers with the jar that they leave, is only tested.
-- **Recording a sale keeps the better of it and that order's best,** and leaves the other orders alone. That the page records each sale, and that the browser keeps it, is only tested.
+- **Each of the ten orders, and of the year's 1,825, can be measured out on paper.** Its method is rehearsed when the program is built, and has to give exactly what was asked for. A rehearsal only places weights that are provided. Selling adds just the tipped heap to the jar, and no other move changes it. Each pour and each halving leaves the pans equal, no grain is split, no heap is over 800, and no pan is tipped with brass in it. With no brass, nothing gets into the jar. That a rehearsal makes every move in turn, and answers with the jar that they leave, is only tested.
+- **Recording a sale keeps the better of it and that customer's best,** and leaves every other customer alone. What was saved before there were market days counts for the ten orders, and for no day. That the page records each sale under its own customer, and that the browser keeps it, is only tested.
+- **A day's coins are the sum of its five customers' bests,** and it's perfect just when each has paid three. A day's first customer to serve is the first who has yet to pay three, or its first if all have. After a day's fifth comes one of the next day's, and day 1 follows day 365. That the page shows and follows these, the year's total and the day last played are only tested.
 
 **Checked as it runs:** indexes and overflow, and that a grain is never lifted from an empty column of a pile. Nothing proves that a step never panics, or that it ends.
 
 **Only tested:**
-- The stallkeeper fills every order to the carat with real, rolling grains, using only a player's pointer. She reads what a pan lacks from the ledger.
-- So does a player who knows weights only by the jewel, and by the needle to the nearest pixel of a 1440 by 900 window.
+- Every one of the year's orders is within the limits above, is as hard as its place in the day says, and differs from all the others. Doing just what its hint says fills it, and the stallkeeper tips each spice twice at most.
+- The year's orders and their brass are the ones that were first dealt, and day 200's are the same in two browsers.
+- The stallkeeper fills every order to the carat with real, rolling grains, using only a player's pointer, within two and a half minutes. Each of the year's is tried once, and a sample again with the grains falling otherwise. She reads what a pan lacks from the ledger.
+- So does a player who knows weights only by the jewel, and by the needle to the nearest pixel of a 1440 by 900 window. They try the ten orders, and a sample of the year's.
 - After a game of 150 random turns, aimed at the sacks, pans, weights, heaps and jar, every grain comes home and the order can still be filled. Each new customer's jar is empty, the work is the stallkeeper's just if she has poured since it was started afresh, and the question is asked just when it's due.
 - Whenever the player takes over after Show me, the work is the stallkeeper's just if she has poured a grain. Stepping in on her opening show clears the stall.
-- The first three orders take one weighing against brass for each spice, and no later order can be filled that way.
+- The first three of the ten orders take one weighing against brass for each spice, and none of the other seven can be filled that way.
 - The heavier pan sinks, even by one carat. A lopsided load tilts its pan and rocks the beam, but equal weights end up level.
 - Each spice heaps at an angle of its own, every pair comes to rest, and mustard and chili settle in stripes.
 - Each tap drops one grain where it was made, and the scoop takes only grains that are near it. After a drag, a press is for the thing that it's on, except that a pour which ends on a heap is repeated. A pan that isn't dragged keeps its heap.
 - A finger works as the mouse does, and a second one is ignored. A press ends if the touch is canceled or the GPU is lost.
 - The work in hand outlasts a lost GPU, even in a hidden tab, and one gesture takes a sale only one step.
 - The question opens for each button and key, fits a phone, ends a press, and is answered by mouse, finger or keys, but never by the gesture that opened it.
-- The picture shows each kind of thing where it should be, and the page's words match the order and the jar. Neither the buttons nor the order hide the sign's warning on a phone.
+- The calendar fits a phone, works by mouse, finger and keys, leaves the stall alone while it's open, and asks before a choice empties it.
+- The picture shows each kind of thing where it should be, and the page's words match the order and the jar. Neither the buttons nor the order hide the sign's warning on a phone. An upright one shows the grain weights, the pointer's whole label, and the longest order and hint.
 
 Nothing checks how the sound sounds, the frame rate on a real GPU, or any browser but Chromium.
 
 ## The code
 It's all in site/src. Start with world.stet.
-- **rules/** has the spices, the ledger, the orders, the verdict and the takings, in whole numbers.
+- **rules/** has the spices, the ledger, the orders, the verdict and the takings, in whole numbers. The year is dealt from a fixed seed when the program is built, which takes a few seconds: drafting.stet makes up plans, plan.stet writes an order, a method and a hint from each, and year.stet keeps those that difficulty.stet accepts. Players' coins are saved by day and customer, so a test fails if what's dealt ever changes.
 - **motion/** moves the grains and the scales. A heap is columns of resting grains, with others rolling over them one by one. Grains that are moving don't collide. They're taken together as a slide, which lays down one spice at a time, and that's what makes the stripes. The proof that no grain is lost counts copies of it, from pile.stet through heap.stet to grains.stet.
 - **play/** turns a pointer into work, and has the stallkeeper and the customers.
 - **look/** has the shaders. There are no images. The mounds in the sacks are a picture of the stock, and the dust weighs nothing.
-- **page/** has the words, the buttons, the keys and the sound.
+- **page/** has the words, the buttons, the calendar, the keys and the sound.
 
-The page uses Stet's look, icons, dialog, tooltips and shortcuts. It leaves out extra/data_table, since an order is a few lines of speech with nothing to sort, and toasts, since the customer says the verdict. The question is an AlertDialog and not `dialog.confirm`, since the world opens it a frame after the press, and it has to see the rest of that gesture in order to ignore it.
+The page uses Stet's look, icons, dialog, tooltips and shortcuts. It leaves out extra/data_table, since an order is a few lines of speech with nothing to sort and the calendar is a grid of buttons, and toasts, since the customer says the verdict. It leaves out list_keys, which moves along one axis, since the calendar's arrows move along two. The question is an AlertDialog and not `dialog.confirm`, since the world opens it a frame after the press, and it has to see the rest of that gesture in order to ignore it.
