@@ -18,10 +18,19 @@ Until you step in, the stallkeeper serves the customers herself and says what sh
 - **Show me, Start over and each order's number ask first,** as do S and R, just when a customer is waiting, the work is your own, and the jar or either pan holds spice. "Empty them" does what you asked, once, and "Keep working" or Escape leaves the work as it was. A press ends when the question opens, as when a touch is canceled, and nothing works the stall until you answer. The double click or held key that opened it doesn't answer it, and a double click on an answer doesn't press the stall. Try again, Next customer, Next day and sweeping never ask. Spice that's only on the counter or in the scoop is swept with no question.
 - **The sign** gives the first of these that applies: how to drop a pan that the hand is on, "Weigh the next heap, or hand over the jar." when the jar holds spice and neither pan does, whatever brass is in them, and then how to get on with the weighing. When the pans agree, it leaves you to say whether that's a weight you need.
 
-The arrow keys and Space can stand in for the pointer, and `?` lists the other keys. An upright phone shows what each grain weighs, and an open hint widens the card there. In a short, wide window, a long hint covers the jar until it's closed. The pointer's label stays inside the window.
+The arrow keys and Space can stand in for the pointer, and `?` lists the other keys. An upright phone shows what each grain weighs, and an open hint widens the card there. In any other window, it moves the card to the right of the jar. A hint scrolls if there's no room for it. The pointer's label stays inside the window.
+
+## Another spice instead
+While a customer waits, press a spice on their card, by mouse, finger or keys. They ask for the same weight of the next spice that will do, going right along the sacks, and round from cardamom to peppercorns. The line keeps its place, and the brass is the same. If nothing will do, the order stays as it was, and the card says so for three seconds.
+
+- **What won't do** is the mixed sack, a spice that's already in the order, or one whose grains can't make the weight, since every order has to be one that can be measured out. So 550 passes over star anise, at 20 a grain, and nothing else will do on order 8, whose 325 takes turmeric or peppercorns.
+- **Hint, Show me and the verdict go by the changed order.** It pays as usual, toward that customer's best, and may match another customer's. If the stallkeeper's way would have her halve star anise down to 50, she halves another of the order's spices, and weighs the stars against that.
+- **The press asks no question, and moves no grain and no brass.** It takes over from the stallkeeper as a press on the stall does, even if nothing else will do. So she lets go of what she's holding, and stepping in on the opening show clears the stall. A held key swaps once.
+- **A swap lasts until the customer leaves,** through Start over, Try again and Show me. It isn't saved, and every customer arrives with their usual order.
+- **Nothing can be swapped** while a verdict stands, a customer walks, or the question or the calendar is open. A jar is judged against the order that the card showed when it was handed over.
 
 ## Market days
-There are 365 days of five customers. A day's orders are the same on every visit and in every browser, and no two of the year's ask for the same thing. Each asks for two spices or more, in multiples of 25 carats, at least 50 of each and at most 1,200 in all. As with the ten orders, a scoopful never passes for an amount, so nobody asks for 450 or 475. A day gets harder:
+There are 365 days of five customers. A day's orders are the same on every visit and in every browser, and no two of the year's customers arrive asking for the same thing. Each asks for two spices or more, in multiples of 25 carats, at least 50 of each and at most 1,200 in all. As with the ten orders, a scoopful never passes for an amount, so nobody asks for 450 or 475. A day gets harder:
 
 1. Each spice takes one weighing, with brass only in the other pan.
 2. Each takes one weighing, and at least one needs brass in both pans.
@@ -29,7 +38,7 @@ There are 365 days of five customers. A day's orders are the same on every visit
 4. There's one brass weight and three spices or more. One weighing against brass for each won't do, and the stallkeeper weighs one spice with another.
 5. There's one brass weight and four spices or more, in at least three different amounts. It can't be filled without halving, and she weighs one spice with another.
 
-The customers' looks vary by day. Hint gives the stallkeeper's own steps, with their numbers. Show me takes at most three minutes, and at most two tips into the jar for each spice. Verdicts, coins and whose work a jar is follow the rules above.
+The customers' looks vary by day. Hint gives the stallkeeper's own steps, as a numbered list with their weights. Show me takes at most three minutes, and at most two tips into the jar for each spice. Verdicts, coins and whose work a jar is follow the rules above.
 
 - **Market days** opens the calendar, at the day last played or day 1. It has each day's coins, a star on each that has all 15, and the year's total. The arrow keys, Page Up, Page Down, Home and End move among the days.
 - **While it's open,** no press or shortcut works the stall, and a press that was under way ends as when a touch is canceled. Opening it empties nothing, and the stallkeeper carries on. The double click or held key that opens it doesn't choose a day, and a double click that closes it doesn't press the stall or its buttons.
