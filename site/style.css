@@ -107,8 +107,8 @@ canvas.can-grab:active { cursor: grabbing; }
 .order.away { opacity: 0; pointer-events: none; }
 .order h2 { margin: 0.15em 0 0.4em; font-size: 1em; font-style: italic; font-weight: 400; letter-spacing: 0; }
 .order ul { margin: 0; padding: 0; list-style: none; }
-.order li { margin: 0.15em 0; font-size: 1.05em; }
-.order li::before {
+.order ul li { margin: 0.15em 0; font-size: 1.05em; }
+.order ul li::before {
   content: "";
   display: inline-block;
   width: 0.72em;
@@ -123,6 +123,9 @@ canvas.can-grab:active { cursor: grabbing; }
 .order p, .order details { margin: 0.45em 0 0; padding: 0; border: 0; font-size: 0.86em; color: var(--faded-ink); }
 .order .end-of-day { display: inline-block; margin: 0.2em 0.8em 0 0; font-weight: 700; color: var(--ink); }
 .order summary { min-height: 0; margin: 0; padding: 0; font-weight: 700; }
+.order ol { margin: 0; padding: 0; list-style: none; }
+.order ol li { margin: 0.2em 0 0; padding-left: 1em; text-indent: -1em; }
+.order ol b { color: var(--ink); }
 [data-spice=peppercorn] { --spice: #3a2e29; }
 [data-spice=turmeric] { --spice: #f2a20d; }
 [data-spice=star_anise] { --spice: #8a4722; }
@@ -167,11 +170,12 @@ canvas.can-grab:active { cursor: grabbing; }
   .order { width: 17em; font-size: min(1em, (50dvh - 414 * var(--unit)) / 14); } /* Six spices fit above the sign. */
 
   /* A long hint needs the whole width, and on the smallest phones it has to scroll. */
-  .order:has([open]) { display: flex; flex-direction: column; width: 100%; max-height: 100%; padding-block: 0.4em; font-size: min(0.92em, 3.83vw); }
+  .order:has([open]) { display: flex; flex-direction: column; width: 100%; max-height: 100%; padding: 0.4em 0.6em; font-size: min(0.92em, 3.83vw); }
   .order:has([open]) h2 { margin-block: 0 0.15em; }
-  .order:has([open]) ul { display: grid; grid-template-columns: auto auto; }
-  .order:has([open]) li { margin: 0; font-size: 1em; }
+  .order:has([open]) ul { display: grid; grid-template-columns: 1fr 1fr; }
+  .order:has([open]) ul li { margin: 0; font-size: 1em; }
   .order [open] { margin-top: 0.15em; overflow-y: auto; }
+  .order ol li { margin: 0; }
   .order::after { right: calc(110 * var(--unit)); }
   .controls { position: fixed; inset: auto 1em 0.4em; gap: 0.35em; width: auto; font-size: 1em; }
   .sack-label { padding-inline: 0; font-size: calc(28 * var(--unit)); line-height: 1; white-space: normal; }
@@ -185,6 +189,12 @@ canvas.can-grab:active { cursor: grabbing; }
 @media (max-aspect-ratio: 4 / 5) and (max-height: 664px),
   (max-aspect-ratio: 4 / 5) and (max-height: 710px) and (min-width: 400px) {
   .caption { top: 5%; max-width: 94%; padding: 0.2em 0.6em; font-size: 0.8em; }
+}
+
+/* Where the sign can squeeze in above the buttons, a hint's steps may reach down to the needle. */
+@media (max-aspect-ratio: 4 / 7) and (min-height: 568px) and (max-height: 710px) {
+  .order:has([open] ol) { max-height: calc(100% + 162 * var(--unit)); }
+  .stage:has([open] ol) .caption { top: auto; bottom: calc(50% - 50dvh + 11.5em); max-width: 98%; padding: 0.1em 0.3em; font-size: 0.8em; }
 }
 
 .help, .question, .calendar { color: var(--ink); background: var(--paper); }

@@ -6,8 +6,9 @@ import ./calendar { choose, is_open_at, standing }
 import ./motion/sacks { Sack }
 import ./rules/best { Coins, after_sales }
 import ./rules/customers { Customer }
+import ./rules/orders { Order }
 import ./rules/spices { Spice }
-import ./rules/year { order_on }
+import ./rules/year { order_on, steps_of }
 
 with test_tabs
 
@@ -60,6 +61,11 @@ fn save(tab: BrowserTab, sales: [(Customer, Coins)]) {
   tab.store(:local, "takings", json.encode(after_sales(sales)))
 }
 
+pub fn numbered(order: Order) -> List<Text> {
+  steps = steps_of(order)
+  List.filled_by(steps.size, k => "{k + 1}. {steps[k]}")
+}
+
 test "a day's orders, brass and hints are the same in any browser, whatever was played before" {
   set_time_limit(8m)
   for earlier in [false, true] {
@@ -72,13 +78,13 @@ test "a day's orders, brass and hints are the same in any browser, whatever was 
     choose(tab, "Day 200")
     for turn in 0..5 {
       go_on(tab, "Customer {turn + 1}")
-      expect not tab.is_visible(order_on(199, turn).hint)
+      expect not tab.is_visible(css(".order .hint"))
       tab.click("Hint")
       order = order_on(199, turn)
       expect standing(tab)[0] == "Day 200, customer {turn + 1} of 5"
-      expect tab.texts(css(".order li")) == order.wants.map(it => "{it.carats} {it.spice.label}")
+      expect tab.texts(css(".order ul li")) == order.wants.map(it => "{it.carats} {it.spice.label}")
       expect tab.texts(css(".stamp")) == order.provided.map(brass => "{brass.carats}")
-      expect tab.has_text(css(".order details"), order.hint)
+      expect tab.is_visible(css(".order .hint")) and tab.texts(css(".hint li")) == numbered(order)
     }
 
     tab.close()

@@ -1,8 +1,10 @@
 // What can be read on an upright phone.
 import test_tabs { BoundingBox, BrowserTab, css, wait }
-import ./app { open_stall }
+import ./app { hold, open_stall }
 import ./calendar { choose }
-import ./rules/year { order_on }
+import ./market_days { numbered }
+import ./rules/orders { Order }
+import ./rules/year { order_on, steps_of }
 
 with test_tabs
 
@@ -61,24 +63,85 @@ test "the pointer's label stays inside the window, and beside the pointer" {
   }
 }
 
-test "a fifth customer's whole order and hint fit above the sign and the scales" {
+// A part of the stage, given in its units.
+fn on_stage(tab: BrowserTab, x: F64, y: F64, width: F64, height: F64) -> BoundingBox {
+  stage = tab.bounding_box(css(".stage"))
+  unit = stage.width / 1440
+  BoundingBox {
+    x: stage.x + x * unit,
+    y: stage.y + y * unit,
+    width: width * unit,
+    height: height * unit,
+  }
+}
+
+fn is_uncovered(tab: BrowserTab, part: BoundingBox) -> Bool {
+  not tab.bounding_boxes(css(".order, .caption, .controls")).any(box => box.overlaps(part))
+}
+
+fn is_card_whole(tab: BrowserTab, window: BoundingBox) -> Bool {
+  card = tab.bounding_box(css(".order"))
+  is_inside(card, window)
+    and tab.bounding_boxes(css(".order li, .hint")).all(box => is_inside(box, card))
+    and not tab.bounding_boxes(css(".caption, .controls")).any(box => box.overlaps(card))
+}
+
+// That's everything from the top of the needle to the labels on the sacks.
+fn are_scales_in_sight(tab: BrowserTab) -> Bool {
+  is_uncovered(tab, on_stage(tab, 180, 200, 830, 690))
+}
+
+fn open_fifth_hint(tab: BrowserTab, day: Int) {
+  choose(tab, "Day {day + 1}")
+  tab.click("Customer 5")
+  wait(4s)
+  tab.click("Hint")
+}
+
+// The days whose fifth customers need the most room, by one measure or another.
+fn fullest_days() -> List<Int> {
+  days = List.filled_by(365, day => day)
+  [
+    days.max_by(day => (order_on(day, 4).wants.size, letters_in_hint(order_on(day, 4)))),
+    days.max_by(day => letters_in_hint(order_on(day, 4))),
+    days.max_by(day => rows_on_card(order_on(day, 4))),
+  ].filter_map(day => day)
+}
+
+fn letters_in_hint(order: Order) -> Int { steps_of(order).sum(step => step.size) }
+
+// A phone has room for two spices on a row, or about 60 letters of a step.
+fn rows_on_card(order: Order) -> Int {
+  order.wants.size.ceil_div(2) + steps_of(order).sum(step => step.size.ceil_div(60))
+}
+
+test "a fifth customer's whole order and hint fit above the scales, clear of the sign" {
   set_time_limit(8m)
   tab = open_stall()
-  days = List.filled_by(365, day => day)
-  longest = try days.max_by(day => (order_on(day, 4).wants.size, order_on(day, 4).hint.size))
-  wordiest = try days.max_by(day => order_on(day, 4).hint.size)
-  for day in [0, longest, wordiest] {
-    choose(tab, "Day {day + 1}")
-    tab.click("Customer 5")
-    wait(4s)
-    tab.click("Hint")
+  for day in [0] + fullest_days() {
+    open_fifth_hint(tab, day)
+    expect tab.texts(css(".hint li")) == numbered(order_on(day, 4))
     for (width, height) in [(360, 640), (320, 568), (390, 800)] {
       window = phone(tab, width, height)
-      (order, stage) = (tab.bounding_box(css(".order")), tab.bounding_box(css(".stage")))
-      expect is_inside(order, window) and not order.overlaps(tab.bounding_box(css(".caption")))
-      expect order.y + order.height < stage.y + stage.height / 10
-      expect tab.bounding_boxes(css(".order li")).all(box => is_inside(box, order))
-      expect is_inside(tab.bounding_box(css(".order .hint", text: order_on(day, 4).hint)), order)
+      expect is_card_whole(tab, window) and are_scales_in_sight(tab)
+    }
+  }
+}
+
+test "the sign's warning can be read on a phone while a hint's steps are open" {
+  set_time_limit(8m)
+  tab = open_stall()
+  open_fifth_hint(tab, 45)
+  tab.click("Show me")
+  wait(10s)
+  hold(tab, 600, 100, 100ms)
+  expect tab.has_text(css(".caption small"), "the coins are hers")
+  for width in [320, 360, 430] {
+    for height in 480..=840 by 44 {
+      window = phone(tab, width, height)
+      sign = tab.bounding_box(css(".caption"))
+      expect is_inside(sign, window)
+      expect not tab.bounding_boxes(css(".order, .controls")).any(box => box.overlaps(sign))
     }
   }
 }

@@ -25,7 +25,13 @@ pub view OrderCard() {
         }
       </ul>
       <details key={@customer.position()}>
-        <summary>"Hint"</summary><span class="hint">{@order.hint}</span>
+        <summary>"Hint"</summary>
+        match @order.hint {
+          :advice(advice) => <span class="hint">{advice}</span>
+          :steps(steps) => <ol class="hint">
+            for k, step in steps key k { <li><b>"{k + 1}."</b>" {step}"</li> }
+          </ol>
+        }
       </details>
     }
   </section>

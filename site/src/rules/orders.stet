@@ -13,7 +13,10 @@ pub type OrderNumber = Int where 0 <= it < order_count
 
 pub data Want { spice: Spice, carats: Int }
 
-pub data Order { wants: List<Want>, provided: List<Brass>, hint: Text, method: List<Move> }
+// The ten orders give a word of advice, and a market order gives every step.
+pub type Hint = advice(Text) | steps(List<Text>)
+
+pub data Order { wants: List<Want>, provided: List<Brass>, hint: Hint, method: List<Move> }
 
 pub fn Order.wanted(self) -> Blend {
   claim every spice: Spice {
@@ -64,13 +67,13 @@ pub const orders: List<Order> = [
   Order {
     wants: equal_weights(400, [:peppercorn, :turmeric, :star_anise]),
     provided: [:small, :medium, :large],
-    hint: "Put the 400 in one pan, and pour into the other until the needle stands straight.",
+    hint: :advice("Put the 400 in one pan, and pour into the other until the needle stands straight."),
     method: [Move.place(:medium, :left)] + weigh_and_sell([:peppercorn, :turmeric, :star_anise]),
   },
   Order {
     wants: [Want { spice: :mustard, carats: 550 }, Want { spice: :chili, carats: 150 }],
     provided: [:small, :medium, :large],
-    hint: "Two weights can share a pan.",
+    hint: :advice("Two weights can share a pan."),
     method: [Move.place(:small, :left), Move.place(:medium, :left)]
       + weigh_and_sell([:mustard])
       + [Move.lift(:medium)]
@@ -79,7 +82,7 @@ pub const orders: List<Order> = [
   Order {
     wants: equal_weights(250, [:cardamom, :turmeric]),
     provided: [:small, :medium],
-    hint: "A weight on the same side as the spice takes away from the other.",
+    hint: :advice("A weight on the same side as the spice takes away from the other."),
     method: [
       :place(:medium, :left), :place(:small, :right), :pour(:cardamom, :right), :lift(:small),
       :sell(:right), :place(:small, :right), :pour(:turmeric, :right), :lift(:small), :sell(:right),
@@ -88,13 +91,13 @@ pub const orders: List<Order> = [
   Order {
     wants: [Want { spice: :chili, carats: 400 }],
     provided: [:large],
-    hint: "Weigh out 800 and take the brass off. Then share the heap between the pans until they agree.",
+    hint: :advice("Weigh out 800 and take the brass off. Then share the heap between the pans until they agree."),
     method: weigh_and_halve(:chili, :large) + [Move.sell(:right), Move.put_back(:left)],
   },
   Order {
     wants: equal_weights(200, [:turmeric, :star_anise, :cardamom]),
     provided: [:medium],
-    hint: "Once you've halved one spice, keep a half in its pan. It's as good as a brass 200.",
+    hint: :advice("Once you've halved one spice, keep a half in its pan. It's as good as a brass 200."),
     method: weigh_and_halve(:turmeric, :medium)
       + [Move.sell(:right)]
       + weigh_and_sell([:star_anise, :cardamom])
@@ -103,7 +106,7 @@ pub const orders: List<Order> = [
   Order {
     wants: [Want { spice: :star_anise, carats: 300 }, Want { spice: :mustard, carats: 150 }],
     provided: [:small],
-    hint: "No number of stars weighs 150. But 150 of mustard and the brass together make 300.",
+    hint: :advice("No number of stars weighs 150. But 150 of mustard and the brass together make 300."),
     method: [
       :place(:small, :right), :pour(:mustard, :left), :lift(:small), :place(:small, :left),
       :pour(:star_anise, :right), :sell(:right), :lift(:small), :sell(:left),
@@ -112,7 +115,7 @@ pub const orders: List<Order> = [
   Order {
     wants: [Want { spice: :peppercorn, carats: 600 }, Want { spice: :chili, carats: 200 }],
     provided: [:large],
-    hint: "600 is a half and a quarter of 800, and that leaves a quarter to weigh with.",
+    hint: :advice("600 is a half and a quarter of 800, and that leaves a quarter to weigh with."),
     method: weigh_and_halve(:peppercorn, :large)
       + [Move.sell(:right), Move.halve(:left), Move.sell(:right)]
       + weigh_and_sell([:chili])
@@ -121,7 +124,7 @@ pub const orders: List<Order> = [
   Order {
     wants: equal_weights(325, [:turmeric, :peppercorn]),
     provided: [:small, :large],
-    hint: "Twice 325 is 650, and these two weights can make that.",
+    hint: :advice("Twice 325 is 650, and these two weights can make that."),
     method: [
       :place(:large, :left), :place(:small, :right), :pour(:turmeric, :right), :lift(:large),
       :lift(:small), :halve(:right), :sell(:right), :pour(:peppercorn, :right), :sell(:right),
@@ -131,7 +134,7 @@ pub const orders: List<Order> = [
   Order {
     wants: [Want { spice: :cardamom, carats: 350 }, Want { spice: :mustard, carats: 200 }],
     provided: [:small, :medium],
-    hint: "Halve 400 of the mustard. One half is for the jar, and the other can stand beside the 150.",
+    hint: :advice("Halve 400 of the mustard. One half is for the jar, and the other can stand beside the 150."),
     method: weigh_and_halve(:mustard, :medium)
       + [Move.sell(:right), Move.place(:small, :left)]
       + weigh_and_sell([:cardamom])
@@ -140,7 +143,7 @@ pub const orders: List<Order> = [
   Order {
     wants: equal_weights(100, [:chili, :mustard, :cardamom, :turmeric, :peppercorn, :star_anise]),
     provided: [:medium],
-    hint: "Halve, and halve again. Then one small heap can weigh all the rest.",
+    hint: :advice("Halve, and halve again. Then one small heap can weigh all the rest."),
     method: weigh_and_halve(:chili, :medium)
       + halve_again
       + [Move.sell(:right)]

@@ -72,7 +72,7 @@ pub fn Plan.order(self) -> Order {
   Order {
     wants: wants.filter(want => want.carats > 0),
     provided: @provided,
-    hint: draft.hint.join(" "),
+    hint: :steps(draft.hint),
     method: draft.method,
   }
 }

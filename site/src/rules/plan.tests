@@ -6,9 +6,10 @@ test "brass stands in both pans only if one won't do" {
 
   order = plan.order()
   expect order.wanted().carats == [0, 250, 0, 250, 550, 0] and order.can_be_measured()
-  expect order.hint
-    == "Weigh 550 of chili flakes against the 150 and the 400. "
-      + "Weigh 250 each of mustard seed and turmeric against the 400, with the 150 beside the spice."
+  expect order.hint == :steps([
+    "Weigh 550 of chili flakes against the 150 and the 400.",
+    "Weigh 250 each of mustard seed and turmeric against the 400, with the 150 beside the spice.",
+  ])
   expect order.method == [
     :place(:small, :left), :place(:medium, :left), :pour(:chili, :right), :sell(:right),
     :lift(:small), :place(:small, :right), :pour(:mustard, :right), :lift(:small), :sell(:right),
@@ -27,11 +28,13 @@ test "each half of a kept heap can go to the jar, or weigh another spice" {
   ]
   order = Plan { provided: [:medium], steps }.order()
   expect order.wanted().carats == [0, 600, 100, 100, 100, 100] and order.can_be_measured()
-  expect order.hint
-    == "Weigh 400 of chili flakes against the 400, and keep it. Halve it, and put 200 back. "
-      + "Weigh 600 of turmeric against the other 200 and the 400. "
-      + "Halve the other 200, and tip 100 into the jar. "
-      + "Weigh 100 each of star anise, cardamom pods and mustard seed against the other 100."
+  expect order.hint == :steps([
+    "Weigh 400 of chili flakes against the 400, and keep it.",
+    "Halve it, and put 200 back.",
+    "Weigh 600 of turmeric against the other 200 and the 400.",
+    "Halve the other 200, and tip 100 into the jar.",
+    "Weigh 100 each of star anise, cardamom pods and mustard seed against the other 100.",
+  ])
 }
 
 test "a heap that isn't halved can weigh another spice, and then be sold" {
@@ -42,9 +45,11 @@ test "a heap that isn't halved can weigh another spice, and then be sold" {
   ]
   order = Plan { provided: [:small], steps }.order()
   expect order.wanted().carats == [0, 0, 300, 150, 0, 0] and order.can_be_measured()
-  expect order.hint
-    == "Weigh 150 of mustard seed against the 150, and keep it. "
-      + "Weigh 300 of star anise against the kept 150 and the 150. Tip the kept 150 into the jar."
+  expect order.hint == :steps([
+    "Weigh 150 of mustard seed against the 150, and keep it.",
+    "Weigh 300 of star anise against the kept 150 and the 150.",
+    "Tip the kept 150 into the jar.",
+  ])
 }
 
 test "a plan that would split a grain gives an order that can't be measured" {

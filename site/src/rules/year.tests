@@ -165,13 +165,20 @@ fn Reader.weigh(edit self, sentence: Str) {
   }
 }
 
-test "doing just what its hint says fills each order" {
-  for order in market_orders() {
-    var reader = Reader { brass: order.provided.map(brass => brass.carats) }
-    for sentence in order.hint.split('.') {
-      if not sentence.is_blank() { reader.follow(sentence.trim()) }
-    }
+pub fn steps_of(order: Order) -> List<Text> {
+  :steps(steps) = order.hint else panic("a market hint has steps")
+  steps
+}
 
-    expect reader.jar == order.wanted()
+pub fn jar_by_hint(order: Order) -> Blend {
+  var reader = Reader { brass: order.provided.map(brass => brass.carats) }
+  for step in steps_of(order) {
+    reader.follow(step.strip_suffix(".") else panic("no full stop"))
   }
+
+  reader.jar
+}
+
+test "doing just what its hint says fills each order" {
+  for order in market_orders() { expect jar_by_hint(order) == order.wanted() }
 }
