@@ -162,6 +162,18 @@ canvas.can-grab:active { cursor: grabbing; }
   .order { margin-top: 0; }
 }
 
+/* An open hint hangs from the top, so that the lines above it stay put when its length changes. */
+.order:has([open]) { display: flex; flex-direction: column; max-height: 100%; margin-top: 0; }
+.order [open] { overflow-y: auto; }
+
+/* Over the stage, it keeps to the right of the jar and above the buttons. */
+@media not (max-aspect-ratio: 4 / 5) {
+  .speech:has([open]) { --room: calc(50vw - 470 * var(--unit) - 3px); inset: 1% auto 20% calc(1190 * var(--unit)); }
+  .order:has([open]) { width: min(var(--room), 21em); padding: 0.5em 0.6em; }
+  .order:has([open]) :is(h2, ul) { font-size: clamp(9px, var(--room) / 12.5, 1em); }
+  .order:has([open])::after { right: auto; left: calc(80 * var(--unit)); }
+}
+
 /* An upright window has room above and below the stage, and too little on it. */
 @media (max-aspect-ratio: 4 / 5) {
   .stage { font-size: max(15px, 18 * var(--unit)); }
@@ -170,11 +182,11 @@ canvas.can-grab:active { cursor: grabbing; }
   .order { width: 17em; font-size: min(1em, (50dvh - 414 * var(--unit)) / 14); } /* Six spices fit above the sign. */
 
   /* A long hint needs the whole width, and on the smallest phones it has to scroll. */
-  .order:has([open]) { display: flex; flex-direction: column; width: 100%; max-height: 100%; padding: 0.4em 0.6em; font-size: min(0.92em, 3.83vw); }
+  .order:has([open]) { width: 100%; padding: 0.4em 0.6em; font-size: min(0.92em, 3.83vw); }
   .order:has([open]) h2 { margin-block: 0 0.15em; }
   .order:has([open]) ul { display: grid; grid-template-columns: 1fr 1fr; }
   .order:has([open]) ul li { margin: 0; font-size: 1em; }
-  .order [open] { margin-top: 0.15em; overflow-y: auto; }
+  .order [open] { margin-top: 0.15em; }
   .order ol li { margin: 0; }
   .order::after { right: calc(110 * var(--unit)); }
   .controls { position: fixed; inset: auto 1em 0.4em; gap: 0.35em; width: auto; font-size: 1em; }

@@ -1,4 +1,4 @@
-// What can be read on an upright phone.
+// What can be read on a phone.
 import test_tabs { BoundingBox, BrowserTab, css, wait }
 import ./app { hold, open_stall }
 import ./calendar { choose }
@@ -159,5 +159,35 @@ test "the longest order is whole on a short phone, and leaves the sign in sight"
     }
 
     tab.click("Hint")
+  }
+}
+
+// The jar, with its lip.
+fn is_jar_in_sight(tab: BrowserTab) -> Bool {
+  is_uncovered(tab, on_stage(tab, 1022, 430, 164, 244))
+}
+
+test "an open hint leaves the jar in sight, on a phone held sideways or in a larger window" {
+  set_time_limit(8m)
+  tab = open_stall()
+  for day in [none, some(45)] + fullest_days().map(it => some(it)) {
+    if day is some(chosen) {
+      open_fifth_hint(tab, chosen)
+    } else {
+      tab.click("Order 10")
+      wait(4s)
+      tab.click("Hint")
+    }
+
+    for (width, height) in [(568, 320), (640, 360), (800, 360), (932, 430), (1440, 900)] {
+      window = phone(tab, width, height)
+      card = tab.bounding_box(css(".order"))
+      expect is_jar_in_sight(tab) and is_inside(card, window)
+      expect not tab.bounding_boxes(css(".caption, .controls")).any(box => box.overlaps(card))
+      expect tab.bounding_boxes(css(".order ul, .order details")).all(box => is_inside(box, card))
+
+      // The narrower ones have to scroll the hint.
+      if width >= 800 { expect is_card_whole(tab, window) }
+    }
   }
 }
