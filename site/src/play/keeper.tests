@@ -1,6 +1,7 @@
 import ../motion/audit { agrees_with_ledger }
 import ../rules/difficulty { Turn }
 import ../rules/orders { Order, OrderNumber, orders }
+import ../rules/swaps { all_orders_of }
 import ../rules/year { Day, order_on }
 
 fn fills_exactly(order: Order, seed: Int) -> Bool {
@@ -41,4 +42,26 @@ test "she fills a market order however its grains happen to fall" (
 
 test "in halving, she neither picks up the pan at the bottom of a hole, nor pours on a spire" {
   expect fills_exactly(orders[7], 100) and fills_exactly(orders[7], 9)
+}
+
+test "she fills every order that swaps can make of the ten" {
+  set_time_limit(15m)
+  for seed, order in all_orders_of(:of_ten(each(0..10))) { expect fills_exactly(order, seed) }
+}
+
+test "she fills a market order whatever has been swapped" (day: Day, turn: Turn, seed: u32) {
+  set_time_limit(3m)
+  choices = all_orders_of(:of_day(day, turn))
+  expect fills_exactly(choices[seed % choices.size], seed)
+}
+
+// These include each way of weighing stars against another spice's halves.
+test "she fills each fifth customer's order with star anise on any line that can take it" {
+  set_time_limit(15m)
+  line = each(0..5)
+  for day in 0..365 {
+    choices = all_orders_of(:of_day(day, 4))
+    order = choices.first_where(it => it.wants.get(line)?.spice == :star_anise) else continue
+    if order != choices[0] { expect fills_exactly(order, day) }
+  }
 }

@@ -46,6 +46,53 @@ pub fn Plan.add_weighing(edit self, want: Want) {
   }
 }
 
+// A plan for the same weights, with a stand-in for each spice.
+pub fn Plan.with_spices(self, stand_in: fn(Spice) -> Spice) -> Plan {
+  steps = @steps.map(step => match step {
+    :weigh(carats, spices) => Step.weigh(carats, spices.map(spice => stand_in(spice)))
+    :keep(want) => Step.keep(Want { ..want, spice: stand_in(want.spice) })
+    :halve(_) | :tip(_) => step
+  })
+
+  plan = Plan { provided: @provided, steps }
+  if plan.order().can_be_measured() { return plan }
+
+  // The kept heap is now too coarse to halve so often, as 100 of star anise is. But whatever is
+  // weighed against its last half is fine enough.
+  some(:weigh(_, finest)) = steps.last_where(step => step is :weigh(_, _))
+    else panic("nothing is weighed against the heap")
+  plan.with_heap_of(finest[0])
+}
+
+// The two spices trade places: this one is kept and halved, and the one that was is weighed against
+// its halves.
+fn Plan.with_heap_of(self, spice: Spice) -> Plan {
+  var plan = Plan { provided: @provided }, was_kept = Want { spice, carats: 0 }
+  for k, step in @steps {
+    match step {
+      :keep(want) => {
+        was_kept = want
+        plan.steps.push(:keep(Want { ..want, spice }))
+      }
+      :halve(goal) => {
+        was_kept.carats /= 2
+        is_wanted = @steps[k + 1] is :weigh(carats, spices)
+          and carats == was_kept.carats
+          and spices.has(spice)
+        plan.steps.push(:halve(if is_wanted { :jar } else { :sack }))
+        if goal == :jar { plan.add_weighing(was_kept) }
+      }
+      :weigh(carats, spices) => for other in spices {
+        is_in_jar = other == spice and carats == was_kept.carats
+        if not is_in_jar { plan.add_weighing(Want { spice: other, carats }) }
+      }
+      :tip(_) => plan.steps.push(step)
+    }
+  }
+
+  plan
+}
+
 // What the steps so far have come to. The kept heap `is_half` if it's what a halving left.
 type Draft {
   provided: List<Brass>,

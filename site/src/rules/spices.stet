@@ -1,13 +1,13 @@
 // The spices that the stall sells. Every weight is a whole number of carats.
 
-// `carats` is what one grain weighs.
-pub table Spice | label: Str      | carats: Int {
-  peppercorn    | "peppercorns"   | 5
-  turmeric      | "turmeric"      | 1
-  star_anise    | "star anise"    | 20
-  mustard       | "mustard seed"  | 2
-  chili         | "chili flakes"  | 2
-  cardamom      | "cardamom pods" | 10
+// `word` is its name in passing, and `carats` is what one grain weighs.
+pub table Spice | label: Str      | word: Str     | carats: Int {
+  peppercorn    | "peppercorns"   | "peppercorns" | 5
+  turmeric      | "turmeric"      | "turmeric"    | 1
+  star_anise    | "star anise"    | "star anise"  | 20
+  mustard       | "mustard seed"  | "mustard"     | 2
+  chili         | "chili flakes"  | "chili"       | 2
+  cardamom      | "cardamom pods" | "cardamom"    | 10
 }
 
 pub const spice_count = 6

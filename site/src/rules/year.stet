@@ -13,7 +13,9 @@ pub type Day = Int where 0 <= it < day_count
 
 const plans: List<List<Plan>> = deal()
 
-pub fn order_on(day: Day, turn: Turn) -> Order { plans[turn][day].order() }
+pub fn plan_on(day: Day, turn: Turn) -> read Plan { plans[turn][day] }
+
+pub fn order_on(day: Day, turn: Turn) -> Order { plan_on(day, turn).order() }
 
 // The build rehearses every order as the game will get it, after the shuffle.
 const can_measure_all: Bool = every day in 0..day_count {

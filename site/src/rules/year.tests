@@ -69,9 +69,9 @@ fn needs_halving(order: Order) -> Bool {
 }
 
 // `tips` has the spice of each pan that she tips into the jar.
-data Showing { tips: List<Spice> = [], weighs_spice_with_spice: Bool = false }
+pub data Showing { tips: List<Spice> = [], weighs_spice_with_spice: Bool = false }
 
-fn watch(order: Order) -> Showing {
+pub fn watch(order: Order) -> Showing {
   var showing = Showing {}, heaps = Map<weights.Side, Spice>()
   for move in order.method {
     if move is :pour(spice, side) {
