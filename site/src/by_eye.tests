@@ -12,6 +12,7 @@ import ./rules/difficulty { Turn }
 import ./rules/method { Move }
 import ./rules/orders { order_count }
 import ./rules/spices { Spice }
+import ./rules/swaps { after_presses }
 import ./rules/weights { Brass, Side }
 import ./rules/year { Day }
 import ./world { World }
@@ -165,15 +166,17 @@ pub fn Player.make(edit self, move: Move) -> Bool {
   true
 }
 
-fn fill_by_eye(customer: Customer, seed: Int) {
+fn fill_by_eye(customer: Customer, seed: Int, swaps: [Int] = []) {
   var player = Player { world: World.new(seed) }
   player.world.obey(:serve(customer))
   player.wait(4 * 60)
-  for move in customer.order().method { expect player.make(move) }
+  for line in swaps { player.world.obey(:swap(line)) }
+  order = after_presses(customer, swaps)
+  for move in order.method { expect player.make(move) }
 
   player.world.obey(:hand_over)
   expect player.world.market.phase is :judged(sale)
-    and sale.found == customer.order().wanted()
+    and sale.found == order.wanted()
     and sale.coins == 3
 }
 
@@ -189,4 +192,9 @@ test "they're enough for a market order too" (day: Day, turn: Turn, seed: u32) {
 
 test "the last peppercorns reach the jar, though the pan is back in its chains before they do" {
   fill_by_eye(:of_day(61, 1), 306)
+}
+
+test "they're enough whatever has been swapped" (customer: Customer, presses: [u8; 4], seed: u32) {
+  set_time_limit(3m)
+  fill_by_eye(customer, seed, swaps: presses.map(it => it % customer.order().wants.size))
 }

@@ -57,6 +57,10 @@ fn Game.wait(edit self, steps: Int) {
     if was_hers and @world.stall.grains.load(:jar) > jar { expect not @world.is_own_work }
     if @world.market.phase == :arriving { expect @world.stall.grains.load(:jar) == 0 }
 
+    if @world.market.phase == :arriving {
+      expect @world.market.order == @world.market.customer.order()
+    }
+
     if was_hers and @world.stall.falling() > 0 { @is_hers = true }
     if @world.market.phase == :arriving { @is_hers = false }
     expect @world.is_own_work == not @is_hers
@@ -98,7 +102,7 @@ fn Game.drag(edit self, from: Aim, to: [Aim]) {
 }
 
 fn Game.take_turn(edit self) {
-  match @rng.below(20) {
+  match @rng.below(21) {
     0..=5 => {
       @hold(:sack)
       @hold(@pick([Aim.over_pan, Aim.over_pan, Aim.over_jar, Aim.anywhere]))
@@ -114,6 +118,10 @@ fn Game.take_turn(edit self) {
       @world.obey(:hand_over)
     }
     17 => @press_button(@world.next_step([], 0) else Command.sweep)
+    18 => {
+      line = @rng.below(@world.market.order.wants.size)
+      @press_button(:swap(line))
+    }
     else => {
       day = @rng.below(365)
       customer = @pick(row_of(none) + row_of(day))

@@ -13,7 +13,7 @@ import ./rules/weights { Weights }
 import ./world { Command, World }
 
 // The player has chosen this customer, and pressed Show me.
-fn being_shown(customer: Customer, seed: Int = 1) -> Player {
+pub fn being_shown(customer: Customer, seed: Int = 1) -> Player {
   var player = Player { world: World.new(seed) }
   player.world.obey(:serve(customer))
   player.wait(4 * 60)
@@ -21,7 +21,7 @@ fn being_shown(customer: Customer, seed: Int = 1) -> Player {
   player
 }
 
-fn hand_over(edit player: Player) -> Sale? {
+pub fn hand_over(edit player: Player) -> Sale? {
   player.world.obey(:hand_over)
   if player.world.market.phase is :judged(sale) { sale } else { none }
 }
@@ -98,7 +98,7 @@ test "whenever the player takes over, the work is hers just if she has poured a 
   expect onlooker.saw_pouring
 }
 
-fn watching_opening_show(steps: Int, seed: Int = 1) -> Player {
+pub fn watching_opening_show(steps: Int, seed: Int = 1) -> Player {
   var player = Player { world: World.new(seed) }
   player.wait(steps)
   player
@@ -144,7 +144,13 @@ test "however and whenever a newcomer steps in, a waiting customer stays and the
     if show.world.market.phase != :waiting { continue }
 
     press = Command.point(Pointer { at: vec2(F32(rng.below(1440)), 20), is_pressed: true })
-    for step in [press, Command.grip(true), Command.nudge(vec2(1, 0)), Command.sweep] {
+    for step in [
+      press,
+      Command.grip(true),
+      Command.nudge(vec2(1, 0)),
+      Command.sweep,
+      Command.swap(0),
+    ] {
       var player = copy show
       player.world.obey(step)
       expect is_fresh_start(player.world)

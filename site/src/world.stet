@@ -23,7 +23,8 @@ const reading_seconds: F32 = 4
 pub const street_length: F32 = 820
 
 // `nudge` and `grip` move and press the hand from where it is, as keys do. `keep_working` and
-// `empty_them` are the answers to the question of whether to empty the jar and the pans.
+// `empty_them` are the answers to the question of whether to empty the jar and the pans. `swap`
+// offers another spice for a line of the order.
 pub type Command =
   | point(Pointer)
   | nudge(Vec2)
@@ -34,6 +35,7 @@ pub type Command =
   | show_me
   | take_over
   | serve(Customer)
+  | swap(line: Size)
   | keep_working
   | empty_them
 
@@ -139,6 +141,20 @@ pub fn World.obey(edit self, command: Command) {
 
   claim @market.customer == before.market.customer
 
+  // Only a swap changes the order, and only while a customer waits and the question isn't open.
+  claim if command is not :swap(_) or before.market.phase != :waiting or before.asked_for is not none {
+    @market.order == before.market.order
+  }
+
+  // A swap asks nothing. Once the player has stepped in, it moves no grain, and no brass but what
+  // the stallkeeper lets go of.
+  claim if command is :swap(_) { identical(@asked_for, before.asked_for) }
+  claim if command is :swap(_) and not before.is_minding {
+    identical(@stall.grains, before.stall.grains)
+      and @is_own_work == before.is_own_work
+      and if before.keeper is none { @stall.weights == before.stall.weights }
+  }
+
   // No button or shortcut takes any of the player's own work out of the jar or the pans, without
   // their yes.
   spec is_yes = command == :empty_them and before.asked_for is not none
@@ -166,7 +182,7 @@ fn World.has_work_to_lose(self) -> Bool {
 }
 
 fn World.carry_out(edit self, command: Command) {
-  claim if not old @is_minding and command is :hand_over | :sweep | :take_over {
+  claim if not old @is_minding and command is :hand_over | :sweep | :take_over | :swap(_) {
     @has_same_work_as(old self)
   }
 
@@ -174,6 +190,7 @@ fn World.carry_out(edit self, command: Command) {
   is_passing = command is :point(Pointer { is_pressed: false, .. }) | :grip(false)
   if is_passing and (@keeper is not none or @is_minding) { return }
   if command == :hand_over and not @can_hand_over() { return }
+  if command is :swap(_) and @market.phase != :waiting { return }
 
   // A newcomer mustn't pay for a show that they never asked for, so they begin on a clear stall.
   is_stepping_in = @is_minding and @market.phase == :waiting
@@ -196,6 +213,7 @@ fn World.carry_out(edit self, command: Command) {
     }
     :take_over | :keep_working | :empty_them => {}
     :serve(customer) => @serve(customer)
+    :swap(line) => @market.swap(line)
   }
 }
 
@@ -277,6 +295,9 @@ pub fn World.step(edit self) -> List<Landing> {
   claim if @market.phase is :judged(_) {
     @market.phase == old @market.phase or old @keeper is not none
   }
+
+  // The order stays as it is until the next customer brings their own.
+  claim @market.order == old @market.order or @market.phase == :arriving
 
   @time += step_seconds
   if @market.step(step_seconds) {

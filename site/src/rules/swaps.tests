@@ -3,7 +3,7 @@ import ./orders { Hint }
 import ./year { jar_by_hint, steps_of, watch }
 
 // The order after a press on each of these lines in turn.
-pub fn after_presses(customer: Customer, lines: [Size]) -> Order {
+pub fn after_presses(customer: Customer, lines: [Int]) -> Order {
   var order = customer.order()
   for line in lines { order = swapped(customer, order, line) else order }
   order
