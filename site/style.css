@@ -108,7 +108,8 @@ canvas.can-grab:active { cursor: grabbing; }
 .order h2 { margin: 0.15em 0 0.4em; font-size: 1em; font-style: italic; font-weight: 400; letter-spacing: 0; }
 .order ul { margin: 0; padding: 0; list-style: none; }
 .order ul li { margin: 0.15em 0; font-size: 1.05em; }
-.order ul li::before {
+.order ul li:not(:has(button))::before, .order li button::before {
+  flex: none;
   content: "";
   display: inline-block;
   width: 0.72em;
@@ -118,6 +119,31 @@ canvas.can-grab:active { cursor: grabbing; }
   border-radius: 50%;
   box-shadow: 0 0 0 1px #0005;
 }
+.order li button {
+  display: flex;
+  gap: 0;
+  align-items: center;
+  width: calc(100% + 0.6em);
+  min-height: 0;
+  margin: 0 -0.3em;
+  padding: 0 0.3em;
+  font: inherit;
+  background: #fffaf0;
+  border-radius: 0.3em;
+  box-shadow: inset 0 0 0 1px #9a763680;
+  outline-offset: 0;
+  cursor: pointer;
+  touch-action: manipulation;
+}
+.order li button:hover { box-shadow: inset 0 0 0 1px #9c2f1c; }
+.order li button:active { background: #f0bd45; }
+.order li svg { flex: none; width: 0.75em; height: 0.75em; margin-left: auto; color: #9c2f1c; }
+
+/* The refusal is laid over the request, so that the lines stay put. */
+.request { display: grid; }
+.request > * { grid-area: 1 / 1; }
+.request strong { font-weight: 700; color: #a51d0d; }
+.insisting span { visibility: hidden; }
 .order li i { font-size: 0.78em; color: var(--faded-ink); white-space: nowrap; }
 .order .wrong, .order .wrong i { color: #a51d0d; }
 .order p, .order details { margin: 0.45em 0 0; padding: 0; border: 0; font-size: 0.86em; color: var(--faded-ink); }
@@ -171,7 +197,7 @@ canvas.can-grab:active { cursor: grabbing; }
   .speech:has([open]) { --room: calc(50vw - 470 * var(--unit) - 3px); inset: 1% auto 20% calc(1190 * var(--unit)); }
   .order:has([open]) { width: min(var(--room), 21em); padding: 0.5em 0.6em; }
   .order:has([open]) :is(h2, ul) { font-size: clamp(9px, var(--room) / 12.5, 1em); }
-  .order:has([open])::after { right: auto; left: calc(80 * var(--unit)); }
+  .order:has([open])::after { content: none; }
 }
 
 /* An upright window has room above and below the stage, and too little on it. */
@@ -184,7 +210,7 @@ canvas.can-grab:active { cursor: grabbing; }
   /* A long hint needs the whole width, and on the smallest phones it has to scroll. */
   .order:has([open]) { width: 100%; padding: 0.4em 0.6em; font-size: min(0.92em, 3.83vw); }
   .order:has([open]) h2 { margin-block: 0 0.15em; }
-  .order:has([open]) ul { display: grid; grid-template-columns: 1fr 1fr; }
+  .order:has([open]) ul { display: grid; grid-template-columns: 1fr 1fr; gap: 0.15em 0.8em; }
   .order:has([open]) ul li { margin: 0; font-size: 1em; }
   .order [open] { margin-top: 0.15em; }
   .order ol li { margin: 0; }

@@ -229,7 +229,7 @@ test "a wrong jar is refused, and a fair one is corked and paid for" {
 
 // Fills a scoop with 460 of chili, taps some flakes onto the counter, and pours the rest into
 // the jar. Each flake is 2 carats.
-fn fill_with_chili(tab: BrowserTab, flakes_left_out: Int) {
+pub fn fill_with_chili(tab: BrowserTab, flakes_left_out: Int) {
   hold(tab, 752, 780, 100ms)
   point(tab, 590, 600)
   for _ in 0..flakes_left_out {
@@ -298,7 +298,7 @@ test "the stallkeeper shows how to halve a heap, and keeps the coins" {
   expect tab.is_visible("Takings: 0 of 30 coins")
 }
 
-const warning = "The stallkeeper began this jar, so the coins are hers unless you start over."
+pub const warning = "The stallkeeper began this jar, so the coins are hers unless you start over."
 
 test "whoever takes over her work is warned, until they start over" {
   set_time_limit(8m)

@@ -26,7 +26,7 @@ fn pour_all_but(tab: BrowserTab, sack_x: F64, grains: Int) {
 }
 
 // Fills the jar as the card says, but for some of the lightest grains, and hands it over.
-fn fill(tab: BrowserTab, grains_short: Int = 0) {
+pub fn fill(tab: BrowserTab, grains_short: Int = 0) {
   var short = grains_short
   for spice in Spice.all.sorted_by(it => it.carats) {
     asked = tab.texts(css(".order [data-spice={spice.name}] b")).first() else continue
@@ -44,12 +44,12 @@ fn fill(tab: BrowserTab, grains_short: Int = 0) {
   wait(1s)
 }
 
-fn go_on(tab: BrowserTab, button: Str) {
+pub fn go_on(tab: BrowserTab, button: Str) {
   tab.click(button)
   wait(4s)
 }
 
-fn verdict(tab: BrowserTab) -> List<Text> { tab.texts(css(".order h2, .order p")) }
+pub fn verdict(tab: BrowserTab) -> List<Text> { tab.texts(css(".order h2, .order p")) }
 
 // Each day that has paid, as its number and its coins, and then the year's total.
 fn open_books(tab: BrowserTab) -> List<Text> {

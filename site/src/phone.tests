@@ -3,7 +3,9 @@ import test_tabs { BoundingBox, BrowserTab, css, wait }
 import ./app { hold, open_stall }
 import ./calendar { choose }
 import ./market_days { numbered }
+import ./order_card { lines }
 import ./rules/orders { Order }
+import ./rules/swaps { after_presses, all_orders_of }
 import ./rules/year { order_on, steps_of }
 
 with test_tabs
@@ -189,5 +191,59 @@ test "an open hint leaves the jar in sight, on a phone held sideways or in a lar
       // The narrower ones have to scroll the hint.
       if width >= 800 { expect is_card_whole(tab, window) }
     }
+  }
+}
+
+test "a touch swaps a spice on a phone, and the numbered hint stays open and follows it" {
+  set_time_limit(8m)
+  tab = open_stall(has_touch: true)
+  window = phone(tab, 360, 640)
+  open_fifth_hint(tab, 45)
+  expect tab.texts(css(".hint li b")) == ["1.", "2.", "3.", "4.", "5.", "6.", "7.", "8."]
+  box = tab.bounding_box("500 peppercorns")
+  tab.tap("500 peppercorns")
+  wait(200ms)
+  expect lines(tab) == ["500 star anise", "150 turmeric", "250 mustard seed", "100 cardamom pods"]
+  expect tab.bounding_box("500 star anise") == box
+  expect tab.texts(css(".hint li"))[5]
+    == "6. Weigh 500 of star anise against the other 100 and the 400."
+  expect is_card_whole(tab, window) and are_scales_in_sight(tab)
+
+  sideways = phone(tab, 800, 360)
+  expect is_jar_in_sight(tab) and is_card_whole(tab, sideways)
+}
+
+// The fewest presses that lead a day's fifth customer to this order.
+fn presses_for(day: Int, goal: Order) -> List<Int> {
+  var routes: List<List<Int>> = [[]], seen = Set.of([order_on(day, 4).wants]), done = 0
+  while after_presses(:of_day(day, 4), routes[done]) != goal {
+    for line in 0..goal.wants.size {
+      route = routes[done] + [line]
+      wants = after_presses(:of_day(day, 4), route).wants
+      if seen.has(wants) { continue }
+      seen.add(wants)
+      routes.push(route)
+    }
+
+    done += 1
+  }
+
+  routes[done]
+}
+
+test "the fullest card that any swaps can make still fits an upright phone" {
+  set_time_limit(8m)
+  fullest = List.filled_by(365, day => (day, all_orders_of(:of_day(day, 4)).max_by(rows_on_card)))
+  (day, order) = try fullest.max_by(((_, it)) => it.map(rows_on_card) else 0)
+  tab = open_stall()
+  open_fifth_hint(tab, day)
+  for line in presses_for(day, try order) {
+    tab.click(css(".order ul li:nth-child({line + 1}) button"))
+  }
+
+  expect tab.texts(css(".hint li")) == numbered(try order)
+  for (width, height) in [(360, 640), (320, 568), (390, 800)] {
+    window = phone(tab, width, height)
+    expect is_card_whole(tab, window) and are_scales_in_sight(tab)
   }
 }

@@ -142,7 +142,9 @@ pub fn World.obey(edit self, command: Command) {
   claim @market.customer == before.market.customer
 
   // Only a swap changes the order, and only while a customer waits and the question isn't open.
-  claim if command is not :swap(_) or before.market.phase != :waiting or before.asked_for is not none {
+  claim if command is not :swap(_)
+      or before.market.phase != :waiting
+      or before.asked_for is not none {
     @market.order == before.market.order
   }
 

@@ -16,6 +16,7 @@ pub view Help(on.close) {
       <li><b>"Take back."</b>" Hold on a heap to take some of it into the scoop."</li>
       <li><b>"Weigh."</b>" Drag brass into either pan. The green jewel lights when they agree."</li>
       <li><b>"Tip."</b>" Drag a pan by its underside to the jar, or to a sack."</li>
+      <li><b>"Swap."</b>" Press a spice on the card, and the customer takes another instead."</li>
       <li>
         <b>"Play."</b>" Pour the mixed sack out on the counter, and watch it settle in stripes."
       </li>

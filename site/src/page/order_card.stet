@@ -1,16 +1,18 @@
 // What the customer asks for, and what they make of the jar.
+import icons { Icon }
 import ../play/market { Sale }
 import ../rules/best { is_perfect, takings_of }
-import ../rules/orders { Order }
+import ../rules/orders { Order, Want }
 import ../rules/verdict { Line, lines_for }
 import ../rules/year { Day }
+import ./clicks
 import ./session
 import ./takings
 import ./words
 
 pub view OrderCard() {
   live customer = session.report.customer
-  live order = @customer.order()
+  live order = session.report.order
 
   <section class="order" aria-label="The order" class.away={session.report.is_walking()}>
     <small>{words.heading(@customer)}</small>
@@ -18,11 +20,15 @@ pub view OrderCard() {
       <Judgment order={@order} sale={sale}/>
       if sale.verdict != :refused and @customer.closes_day() is some(day) { <EndOfDay day={day}/> }
     } else {
-      <h2>{request(@order)}</h2>
+      <h2 class="request" class.insisting={session.report.is_insisting}>
+        <span>{request(@order)}</span>
+        <strong role="status">
+          if session.report.is_insisting { "Nothing else will do." }
+        </strong>
+      </h2>
       <ul>
-        for want in @order.wants key want.spice {
-          <li data-spice={want.spice.name}><b>"{want.carats}"</b>" {want.spice.label}"</li>
-        }
+        // A line keeps the focus when its spice changes.
+        for line, want in @order.wants key line { <Wanted line={line} want={want}/> }
       </ul>
       <details key={@customer.position()}>
         <summary>"Hint"</summary>
@@ -35,6 +41,22 @@ pub view OrderCard() {
       </details>
     }
   </section>
+}
+
+view Wanted(line: Size, want: Want) {
+  <li data-spice={want.spice.name}>
+    // A key that's held swaps once, and not at all if it was pressed to answer the question.
+    <button
+      class="plain"
+      aria-description="Offer another spice instead"
+      disabled={session.report.is_walking()}
+      on.click={if not clicks.is_rest_of_closing(event) { session.swap(line) }}
+      on.keydown.enter={if event.repeat { event.prevent_default() }}
+    >
+      <span><b>"{want.carats}"</b>" {want.spice.label}"</span>
+      <Icon name={icons.arrow_right_left}/>
+    </button>
+  </li>
 }
 
 fn request(order: Order) -> Text {

@@ -9,6 +9,8 @@ import ../motion/stall { shape }
 import ../play/hand { Pointer }
 import ../play/market { Phase }
 import ../rules/customers { Customer }
+import ../rules/orders { Order, orders }
+import ../rules/swaps { swapped }
 import ../world { Command, World, step_seconds }
 import ./sound
 import ./takings
@@ -19,6 +21,8 @@ pub const double_click_ms = 500.0
 // What the page's own text needs to know of the world.
 pub data Report {
   customer: Customer = :of_ten(0),
+  order: Order = orders[0],
+  is_insisting: Bool = false,
   phase: Phase = :waiting,
   next_step: Command? = none,
   caption: Text = "",
@@ -71,6 +75,13 @@ pub fn go_on(now: F64) {
 pub fn answer(command: Command) {
   @commands.push(command)
   @report.is_asking = false
+}
+
+// The card changes without waiting for the next frame, or a jar that's handed over before then
+// would be judged against an order that the card had yet to show.
+pub fn swap(line: Size) {
+  send(:swap(line))
+  if swapped(@report.customer, @report.order, line) is some(order) { @report.order = order }
 }
 
 pub fn follow(event: PointerEvent, is_pressed: Bool) {
@@ -138,6 +149,8 @@ fn publish(world: World) {
 
   @report = Report {
     customer: world.market.customer,
+    order: world.market.order,
+    is_insisting: world.market.is_insisting(),
     phase: world.market.phase,
     next_step: world.next_step(takings.best, takings.last_played),
     caption: words.caption(world),

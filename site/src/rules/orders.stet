@@ -77,14 +77,19 @@ pub fn orders_with(stand_in: fn(Spice) -> Spice) -> List<Order> {
   (peppercorn, turmeric) = (stand_in(:peppercorn), stand_in(:turmeric))
   (star_anise, mustard) = (stand_in(:star_anise), stand_in(:mustard))
   (chili, cardamom) = (stand_in(:chili), stand_in(:cardamom))
-  why_not_brass_alone =
-    if star_anise == :star_anise { "No number of stars weighs 150. But " } else { "" }
+  why_not_brass_alone = if star_anise == :star_anise {
+    "No number of stars weighs 150. But "
+  } else {
+    ""
+  }
 
   [
     Order {
       wants: equal_weights(400, [peppercorn, turmeric, star_anise]),
       provided: [:small, :medium, :large],
-      hint: :advice("Put the 400 in one pan, and pour into the other until the needle stands straight."),
+      hint: :advice(
+        "Put the 400 in one pan, and pour into the other until the needle stands straight."
+      ),
       method: [Move.place(:medium, :left)] + weigh_and_sell([peppercorn, turmeric, star_anise]),
     },
     Order {
@@ -101,20 +106,31 @@ pub fn orders_with(stand_in: fn(Spice) -> Spice) -> List<Order> {
       provided: [:small, :medium],
       hint: :advice("A weight on the same side as the spice takes away from the other."),
       method: [
-        :place(:medium, :left), :place(:small, :right), :pour(cardamom, :right), :lift(:small),
-        :sell(:right), :place(:small, :right), :pour(turmeric, :right), :lift(:small), :sell(:right),
+        :place(:medium, :left),
+        :place(:small, :right),
+        :pour(cardamom, :right),
+        :lift(:small),
+        :sell(:right),
+        :place(:small, :right),
+        :pour(turmeric, :right),
+        :lift(:small),
+        :sell(:right),
       ],
     },
     Order {
       wants: [Want { spice: chili, carats: 400 }],
       provided: [:large],
-      hint: :advice("Weigh out 800 and take the brass off. Then share the heap between the pans until they agree."),
+      hint: :advice(
+        "Weigh out 800 and take the brass off. Then share the heap between the pans until they agree."
+      ),
       method: weigh_and_halve(chili, :large) + [Move.sell(:right), Move.put_back(:left)],
     },
     Order {
       wants: equal_weights(200, [turmeric, star_anise, cardamom]),
       provided: [:medium],
-      hint: :advice("Once you've halved one spice, keep a half in its pan. It's as good as a brass 200."),
+      hint: :advice(
+        "Once you've halved one spice, keep a half in its pan. It's as good as a brass 200."
+      ),
       method: weigh_and_halve(turmeric, :medium)
         + [Move.sell(:right)]
         + weigh_and_sell([star_anise, cardamom])
@@ -151,7 +167,9 @@ pub fn orders_with(stand_in: fn(Spice) -> Spice) -> List<Order> {
     Order {
       wants: [Want { spice: cardamom, carats: 350 }, Want { spice: mustard, carats: 200 }],
       provided: [:small, :medium],
-      hint: :advice("Halve 400 of the {mustard.word}. One half is for the jar, and the other can stand beside the 150."),
+      hint: :advice(
+        "Halve 400 of the {mustard.word}. One half is for the jar, and the other can stand beside the 150."
+      ),
       method: weigh_and_halve(mustard, :medium)
         + [Move.sell(:right), Move.place(:small, :left)]
         + weigh_and_sell([cardamom])

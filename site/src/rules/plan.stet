@@ -59,8 +59,8 @@ pub fn Plan.with_spices(self, stand_in: fn(Spice) -> Spice) -> Plan {
 
   // The kept heap is now too coarse to halve so often, as 100 of star anise is. But whatever is
   // weighed against its last half is fine enough.
-  some(:weigh(_, finest)) = steps.last_where(step => step is :weigh(_, _))
-    else panic("nothing is weighed against the heap")
+  some(:weigh(_, finest)) =
+    steps.last_where(step => step is :weigh(_, _)) else panic("nothing is weighed against the heap")
   plan.with_heap_of(finest[0])
 }
 
