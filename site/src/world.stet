@@ -11,6 +11,7 @@ import ./play/market { Market, Sale }
 import ./rules/best { Coins, next_after }
 import ./rules/customers { Customer }
 import ./rules/orders
+import ./rules/swaps { swapped }
 import ./rules/weights { Brass }
 import ./rules/year { Day }
 
@@ -141,10 +142,12 @@ pub fn World.obey(edit self, command: Command) {
 
   claim @market.customer == before.market.customer
 
-  // Only a swap changes the order, and only while a customer waits and the question isn't open.
-  claim if command is not :swap(_)
-      or before.market.phase != :waiting
-      or before.asked_for is not none {
+  // A swap is made just when a customer waits and the question isn't open, and nothing else changes
+  // the order.
+  spec can_swap = before.market.phase == :waiting and before.asked_for is none
+  claim if command is :swap(line) and can_swap {
+    @market.order == (swapped(@market.customer, before.market.order, line) else before.market.order)
+  } else {
     @market.order == before.market.order
   }
 

@@ -15,8 +15,9 @@ pub data Sale { verdict: Verdict, found: Blend, coins: Int }
 
 pub type Phase = arriving | waiting | judged(Sale) | leaving(next: Customer)
 
-// `since` is how long this phase has lasted. `last_verdict` is remembered while the customer
-// leaves. They go on saying that nothing else will do until `insists_for` runs out.
+// `order` is the customer's, with any swaps. `since` is how long this phase has lasted.
+// `last_verdict` is remembered while the customer leaves. They go on saying that nothing else will
+// do until `insists_for` runs out.
 pub type Market {
   pub readonly customer: Customer,
   pub readonly order: Order,
