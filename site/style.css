@@ -190,11 +190,21 @@ canvas.can-grab:active { cursor: grabbing; }
 
 /* An open hint hangs from the top, so that the lines above it stay put when its length changes. */
 .order:has([open]) { display: flex; flex-direction: column; max-height: 100%; margin-top: 0; }
-.order [open] { overflow-y: auto; }
+
+/* A shadow shows that there's more to scroll to, and the paper covers it at the hint's end. */
+.order [open] {
+  overflow-y: auto;
+  background:
+    linear-gradient(var(--paper), var(--paper)) bottom / 100% 1em no-repeat local,
+    linear-gradient(#6d523400, #6d523480) bottom / 100% 0.9em no-repeat;
+}
 
 /* Over the stage, it keeps to the right of the jar and above the buttons. */
 @media not (max-aspect-ratio: 4 / 5) {
-  .speech:has([open]) { --room: calc(50vw - 470 * var(--unit) - 3px); inset: 1% auto 20% calc(1190 * var(--unit)); }
+  .speech:has([open]) {
+    --room: calc(50vw - 470 * var(--unit) - 3px);
+    inset: max(50% - 50dvh + 3px, -10em) auto 20% calc(1190 * var(--unit));
+  }
   .order:has([open]) { width: min(var(--room), 21em); padding: 0.5em 0.6em; }
   .order:has([open]) :is(h2, ul) { font-size: clamp(9px, var(--room) / 12.5, 1em); }
   .order:has([open])::after { content: none; }
