@@ -18,7 +18,7 @@ Until you step in, the stallkeeper serves the customers herself and says what sh
 - **Show me, Start over and each order's number ask first,** as do S and R, just when a customer is waiting, the work is your own, and the jar or either pan holds spice. "Empty them" does what you asked, once, and "Keep working" or Escape leaves the work as it was. A press ends when the question opens, as when a touch is canceled, and nothing works the stall until you answer. The double click or held key that opened it doesn't answer it, and a double click on an answer doesn't press the stall. Try again, Next customer, Next day and sweeping never ask. Spice that's only on the counter or in the scoop is swept with no question.
 - **The sign** gives the first of these that applies: how to drop a pan that the hand is on, "Weigh the next heap, or hand over the jar." when the jar holds spice and neither pan does, whatever brass is in them, and then how to get on with the weighing. When the pans agree, it leaves you to say whether that's a weight you need.
 
-The arrow keys and Space can stand in for the pointer, and `?` lists the other keys. An upright phone shows what each grain weighs, and an open hint widens the card there. In any other window, it moves the card to the right of the jar. A hint scrolls if there's no room for it. The pointer's label stays inside the window.
+The arrow keys and Space can stand in for the pointer, and `?` lists the other keys. An upright phone shows what each grain weighs, and an open hint widens the card there. On a short one, a market hint moves the sign down to the buttons. In any other window, it moves the card to the right of the jar. A hint scrolls if there's no room for it. The pointer's label stays inside the window.
 
 ## Another spice instead
 While a customer waits, press a spice on their card, by mouse, finger or keys. They ask for the same weight of the next spice that will do, going right along the sacks, and round from cardamom to peppercorns. The line keeps its place, and the brass is the same. If nothing will do, the order stays as it was, and the card says so for three seconds.
@@ -58,19 +58,23 @@ Weights are whole numbers of carats, from 1 for a speck of turmeric to 20 for a 
 - **The sign's small print is the warning** just when a customer is waiting, the stallkeeper has stepped aside and the work is hers. That the page shows it is only tested.
 - **No button or shortcut takes the player's own work without a yes.** From when they've stepped in until they hand it over, pressing one leaves their spice in the jar and the pans as it was, unless it's "Empty them" and the question is open. That the spice then stays there, when the question opens, and which clicks and keys count as that answer, are only tested. So is all that the calendar does before a day is chosen.
 - **The card's lines give both weights of each spice** that was asked for or found, and one is marked wrong just when the jar is refused. That the page draws those lines for this sale is only tested.
+- **A swap gives one line the next spice that will do,** as set out above, and changes no other line, no weight and none of the order's brass. The order stays as it was just when nothing will do. A swap is made just when a customer is waiting and the question isn't open, and nothing else changes a customer's order. That the calendar stops it too is only tested.
+- **Every customer arrives with their usual order,** and a jar is judged against the order as it stood when it was handed over. That the card shows that order, from the moment of a press, is only tested.
+- **A swap never opens the question.** Once the player has stepped in, it moves no grain, and doesn't change whose work the jar is. It moves no brass either, unless the stallkeeper is at work. That she then only lets go of what she's holding is only tested.
 - **The weights that are out are just those that the order provides,** so no other ever gets into a pan.
 - **Each of the ten orders, and of the year's 1,825, can be measured out on paper.** Its method is rehearsed when the program is built, and has to give exactly what was asked for. A rehearsal only places weights that are provided. Selling adds just the tipped heap to the jar, and no other move changes it. Each pour and each halving leaves the pans equal, no grain is split, no heap is over 800, and no pan is tipped with brass in it. With no brass, nothing gets into the jar. That a rehearsal makes every move in turn, and answers with the jar that they leave, is only tested.
 - **Recording a sale keeps the better of it and that customer's best,** and leaves every other customer alone. What was saved before there were market days counts for the ten orders, and for no day. That the page records each sale under its own customer, and that the browser keeps it, is only tested.
 - **A day's coins are the sum of its five customers' bests,** and it's perfect just when each has paid three. A day's first customer to serve is the first who has yet to pay three, or its first if all have. After a day's fifth comes one of the next day's, and day 1 follows day 365. That the page shows and follows these, the year's total and the day last played are only tested.
 
-**Checked as it runs:** indexes and overflow, and that a grain is never lifted from an empty column of a pile. Nothing proves that a step never panics, or that it ends.
+**Checked as it runs:** indexes and overflow, that a grain is never lifted from an empty column of a pile, and, on every swap, that the changed order's method fills it on paper. Nothing proves that a step never panics, or that it ends.
 
 **Only tested:**
 - Every one of the year's orders is within the limits above, is as hard as its place in the day says, and differs from all the others. Doing just what its hint says fills it, and the stallkeeper tips each spice twice at most.
+- For every order that any swaps can make, the method fills it on paper with two tips of each spice at most, the hint names no spice that isn't in it, and doing just what a market hint says fills it.
 - The year's orders and their brass are the ones that were first dealt, and day 200's are the same in two browsers.
-- The stallkeeper fills every order to the carat with real, rolling grains, using only a player's pointer, within two and a half minutes. Each of the year's is tried once, and a sample again with the grains falling otherwise. She reads what a pan lacks from the ledger.
-- So does a player who knows weights only by the jewel, and by the needle to the nearest pixel of a 1440 by 900 window. They try the ten orders, and a sample of the year's.
-- After a game of 150 random turns, aimed at the sacks, pans, weights, heaps and jar, every grain comes home and the order can still be filled. Each new customer's jar is empty, the work is the stallkeeper's just if she has poured since it was started afresh, and the question is asked just when it's due.
+- The stallkeeper fills every order to the carat with real, rolling grains, using only a player's pointer, within two and a half minutes. Each of the year's is tried once, and a sample again with the grains falling otherwise. Of the orders that swaps can make, she tries all that come from the ten, and a sample of the year's. She reads what a pan lacks from the ledger.
+- So does a player who knows weights only by the jewel, and by the needle to the nearest pixel of a 1440 by 900 window. They try the ten orders, and a sample of the year's and of swapped ones.
+- After a game of 150 random turns, aimed at the sacks, pans, weights, heaps, jar and card, every grain comes home and the order can still be filled. Each new customer's jar is empty, the work is the stallkeeper's just if she has poured since it was started afresh, and the question is asked just when it's due.
 - Whenever the player takes over after Show me, the work is the stallkeeper's just if she has poured a grain. Stepping in on her opening show clears the stall.
 - The first three of the ten orders take one weighing against brass for each spice, and none of the other seven can be filled that way.
 - The heavier pan sinks, even by one carat. A lopsided load tilts its pan and rocks the beam, but equal weights end up level.
@@ -79,14 +83,15 @@ Weights are whole numbers of carats, from 1 for a speck of turmeric to 20 for a 
 - A finger works as the mouse does, and a second one is ignored. A press ends if the touch is canceled or the GPU is lost.
 - The work in hand outlasts a lost GPU, even in a hidden tab, and one gesture takes a sale only one step.
 - The question opens for each button and key, fits a phone, ends a press, and is answered by mouse, finger or keys, but never by the gesture that opened it.
+- A spice on the card can be pressed by mouse, finger or keys, and keeps its place and the focus. The changed order is paid for under its own customer, and is gone after a reload.
 - The calendar fits a phone, works by mouse, finger and keys, leaves the stall alone while it's open, and asks before a choice empties it.
-- The picture shows each kind of thing where it should be, and the page's words match the order and the jar. Neither the buttons nor the order hide the sign's warning on a phone. An upright one shows the grain weights, the pointer's whole label, and the longest order and hint.
+- The picture shows each kind of thing where it should be, and the page's words match the order and the jar. Neither the buttons nor the order hide the sign's warning on a phone. An upright one shows the grain weights, the pointer's whole label, and the longest order and hint, with the needle and the pans in sight. Held sideways, an open hint leaves the jar in sight.
 
 Nothing checks how the sound sounds, the frame rate on a real GPU, or any browser but Chromium.
 
 ## The code
 It's all in site/src. Start with world.stet.
-- **rules/** has the spices, the ledger, the orders, the verdict and the takings, in whole numbers. The year is dealt from a fixed seed when the program is built, which takes a few seconds: drafting.stet makes up plans, plan.stet writes an order, a method and a hint from each, and year.stet keeps those that difficulty.stet accepts. Players' coins are saved by day and customer, so a test fails if what's dealt ever changes.
+- **rules/** has the spices, the ledger, the orders, the verdict and the takings, in whole numbers. The year is dealt from a fixed seed when the program is built, which takes a few seconds: drafting.stet makes up plans, plan.stet writes an order, a method and a hint from each, and year.stet keeps those that difficulty.stet accepts. swaps.stet writes an order again with other spices. Players' coins are saved by day and customer, so a test fails if what's dealt ever changes.
 - **motion/** moves the grains and the scales. A heap is columns of resting grains, with others rolling over them one by one. Grains that are moving don't collide. They're taken together as a slide, which lays down one spice at a time, and that's what makes the stripes. The proof that no grain is lost counts copies of it, from pile.stet through heap.stet to grains.stet.
 - **play/** turns a pointer into work, and has the stallkeeper and the customers.
 - **look/** has the shaders. There are no images. The mounds in the sacks are a picture of the stock, and the dust weighs nothing.
