@@ -49,22 +49,27 @@ The customers' looks vary by day. Hint gives the stallkeeper's own steps, as a n
 ## The rules that it keeps
 Weights are whole numbers of carats, from 1 for a speck of turmeric to 20 for a star of anise. No grain leaves the world: spills are swept back, and a jar that's sold tops up the sacks once it's out of sight.
 
-**Proved,** for every call that returns:
-- **Each grain is in exactly one place.** The ledger gives it one place, and moving it changes nothing else, so no move makes, loses or reweighs a grain. That the stall starts with its whole supply is only tested. Each heap, and the air, always holds one of every grain that the ledger has there, and nothing more. A grain in a sack is only an entry in the ledger. This is about which grains a heap has, and not where in it they lie.
-- **Weights are true.** What a place weighs, in all or for one spice, is the sum of its grains, and a pan's load is that and its brass.
+The proofs are about the world and its rules, and stop at the page. That the page passes on each press, shows the right order, verdict, sign and coins, and saves each sale under its own customer is only tested. So is all that the calendar does, apart from the sums and the choice of customer below.
+
+**Proved:**
+- **Each grain is in exactly one place.** No move makes a grain, loses one or changes its weight. A ledger says where each one is, and every heap, and the air, holds just the grains that the ledger says. Where a grain lies in its heap isn't proved, and that the stall starts with its whole supply is only tested.
+- **Weights are true.** What a place weighs, in all or for one spice, is the sum of its grains. A pan's load is its grains and its brass.
 - **The jewel is dark unless both pans are hanging with equal loads.** That it then lights is only tested.
-- **A jar is judged by its true contents.** It's exact just when every spice matches the order, and is refused just when some spice is outside the allowance above.
-- **A sale is that verdict, on this customer's order.** Handing over works just when a customer is waiting, the jar has something in it, no pan is being carried and the question isn't open. It leaves the jar as it was, and nothing else makes a sale but the stallkeeper at work. For as long as the sale stands, it isn't judged again, and the jar has just the weights that were judged. It pays the verdict's coins if the jar is the player's own work, and otherwise none. Each new customer arrives with the work the player's own. That it turns hers with her first grain, and only then, is only tested.
-- **The sign's small print is the warning** just when a customer is waiting, the stallkeeper has stepped aside and the work is hers. That the page shows it is only tested.
-- **No button or shortcut takes the player's own work without a yes.** From when they've stepped in until they hand it over, pressing one leaves their spice in the jar and the pans as it was, unless it's "Empty them" and the question is open. That the spice then stays there, when the question opens, and which clicks and keys count as that answer, are only tested. So is all that the calendar does before a day is chosen.
-- **The card's lines give both weights of each spice** that was asked for or found, and one is marked wrong just when the jar is refused. That the page draws those lines for this sale is only tested.
-- **A swap gives one line the next spice that will do,** as set out above, and changes no other line, no weight and none of the order's brass. The order stays as it was just when nothing will do. A swap is made just when a customer is waiting and the question isn't open, and nothing else changes a customer's order. That the calendar stops it too is only tested.
-- **Every customer arrives with their usual order,** and a jar is judged against the order as it stood when it was handed over. That the card shows that order, from the moment of a press, is only tested.
-- **A swap never opens the question.** Once the player has stepped in, it moves no grain, and doesn't change whose work the jar is. It moves no brass either, unless the stallkeeper is at work. That she then only lets go of what she's holding is only tested.
-- **The weights that are out are just those that the order provides,** so no other ever gets into a pan.
-- **Each of the ten orders, and of the year's 1,825, can be measured out on paper.** Its method is rehearsed when the program is built, and has to give exactly what was asked for. A rehearsal only places weights that are provided. Selling adds just the tipped heap to the jar, and no other move changes it. Each pour and each halving leaves the pans equal, no grain is split, no heap is over 800, and no pan is tipped with brass in it. With no brass, nothing gets into the jar. That a rehearsal makes every move in turn, and answers with the jar that they leave, is only tested.
-- **Recording a sale keeps the better of it and that customer's best,** and leaves every other customer alone. What was saved before there were market days counts for the ten orders, and for no day. That the page records each sale under its own customer, and that the browser keeps it, is only tested.
-- **A day's coins are the sum of its five customers' bests,** and it's perfect just when each has paid three. A day's first customer to serve is the first who has yet to pay three, or its first if all have. After a day's fifth comes one of the next day's, and day 1 follows day 365. That the page shows and follows these, the year's total and the day last played are only tested.
+- **Only the order's own brass is out,** so no other weight gets into a pan.
+- **Each of the ten orders, and of the year's 1,825, can be measured out on paper,** where nothing spills. The build rehearses each order's method, which has to give exactly what was asked for.
+- **Each move of a rehearsal is fair.** It uses only the order's brass, splits no grain, makes no heap over 800, and tips no pan that has brass in it. Each pour and each halving leaves the pans equal, and the jar gains just what's tipped into it. With no brass, it gains nothing. That a rehearsal makes all of its moves in turn, and reports the jar that they leave, is only tested.
+- **A jar is judged by its true contents,** against this customer's order as it stood when the jar was handed over. It's exact just when every spice matches, and refused just when some spice is outside the allowance under "Playing". While the verdict stands, neither it nor the jar's weights change.
+- **The verdict explains itself.** It has a line for each spice that was asked for or found, with the true weights. A refused jar has at least one line marked wrong, and an accepted jar has none.
+- **You can hand over the jar** just when a customer is waiting, the jar isn't empty, no pan is being carried and the question isn't open. Nothing else makes a sale, except the stallkeeper while she's at work.
+- **You're paid the verdict's coins if the jar is your own work,** and otherwise nothing. Each new customer's jar begins as yours. That it turns hers with her first grain, and only then, and stays hers until you start over, is only tested.
+- **The sign warns that the coins are hers** just when a customer is waiting, the work is hers, and she has stepped aside.
+- **No button or shortcut empties your own work without a yes,** from when you step in until you hand over the jar. Only "Empty them", with the question open, takes your spice from the jar or the pans. This covers the moment of the press. What happens just after it, when the question opens, and which clicks and keys answer it are only tested. Handing over doesn't ask, and a refused jar can't be taken back.
+- **A swap gives one line the next spice that will do,** and leaves the other lines, the amounts and the order's brass alone. If nothing will do, the order stays as it was. You can swap just when a customer is waiting and the question isn't open.
+- **Every customer arrives with their usual order,** and only a swap changes it.
+- **A swap never opens the question.** Once you've stepped in, the press moves no grain, and doesn't change whose work the jar is. It moves no brass either, unless the stallkeeper is at work. That she then only lets go of what she's holding is only tested. A pan that she lets go of at the jar or a sack is tipped into it.
+- **A sale never lowers a customer's best.** It keeps the better of the two, and leaves every other customer alone. Coins that were saved before there were market days count for the ten orders, and for no day.
+- **A day's coins are the sum of its five customers' bests,** and it's perfect just when each has paid three. The year's total and the day last played are only tested.
+- **A day begins with its first customer who has yet to pay three,** or with its first if all have. After its fifth comes one of the next day's, and day 1 follows day 365.
 
 **Checked as it runs:** indexes and overflow, that a grain is never lifted from an empty column of a pile, and, on every swap, that the changed order's method fills it on paper. Nothing proves that a step never panics, or that it ends.
 
