@@ -1,9 +1,17 @@
 // The jar is handed over only once its spice has landed.
+import random { Rng }
+import shading { Vec2, vec2 }
 import test_tabs { BrowserTab, becomes_true, css, wait }
 import ./app { hold, open_stall, point }
+import ./by_eye { Player }
 import ./market_days { go_on, verdict }
 import ./motion/sacks { Sack }
+import ./motion/vessels { jar_stand }
+import ./own_work { hand_over }
+import ./play/hand { Pointer }
 import ./rules/spices { Spice }
+import ./rules/weights { Side }
+import ./world { World }
 
 // Chooses order 4, and presses its line until it asks for 400 of this spice.
 pub fn ask_for(tab: BrowserTab, spice: Spice) {
@@ -76,4 +84,80 @@ test "an N that's pressed while grains are falling makes no sale, then or later"
   tab.press("n")
   wait(200ms)
   expect tab.texts(css(".order li")) == ["405 peppercorns 5 over"]
+}
+
+fn is_lit(player: Player) -> Bool { player.world.next_step([], 0) == :hand_over }
+
+fn press(edit player: Player, at: Vec2, steps: Int) {
+  player.world.obey(:point(Pointer { at, is_pressed: true }))
+  player.wait(steps)
+}
+
+fn between(low: F32, high: F32, edit rng: Rng) -> F32 { low + F32(rng.float()) * (high - low) }
+
+// There's a grain in the jar already, so that the button is lit, and the scoop is full.
+fn with_jar_begun(spice: Spice, seed: Int) -> Player {
+  var player = Player { world: World.new(seed) }
+  for at in [Sack.pure(spice).mouth(), vec2(1110, 400), Sack.pure(spice).mouth()] {
+    player.hold(at, 1)
+  }
+
+  player
+}
+
+type Way = tap | pour | tip | tip_and_pull_away
+
+// Sends some spice toward the jar, and lets go. A pour may be from beside it, and drift in or miss.
+fn send_to_jar(edit player: Player, way: Way, edit rng: Rng) {
+  above = jar_stand + vec2(between(-100, 120, edit rng), -between(250, 900, edit rng))
+  match way {
+    :tap => press(edit player, above, rng.below(8))
+    :pour => press(edit player, above, 15 + rng.below(90))
+    :tip | :tip_and_pull_away => {
+      pan = player.world.stall.balance.pan_pose(Side.all[rng.below(2)])
+      player.hold(pan.to_stage(vec2(10, -130)), 20 + rng.below(120))
+      press(edit player, pan.to_stage(vec2(0, 35)), 1)
+      press(edit player, vec2(1100, 500), rng.below(150))
+      if way == :tip_and_pull_away { press(edit player, vec2(990, 300), rng.below(10)) }
+    }
+  }
+
+  player.world.obey(:grip(false))
+}
+
+test "however spice is sent to the jar, the button lights just when the last of it has landed" (
+  spice: Spice,
+  way: Way,
+  seed: u32,
+) {
+  set_time_limit(3m)
+  var player = with_jar_begun(spice, seed), rng = random.new(seed)
+  send_to_jar(edit player, way, edit rng)
+  while not is_lit(player) {
+    stall = player.world.stall
+    expect stall.falling() > 0
+      or not player.world.hand.scoop.is_idle()
+      or player.world.hand.carry is not none
+    player.wait(1)
+  }
+
+  var patient = copy player
+  patient.wait(4 * 60)
+  expect hand_over(edit player)?.found == patient.world.stall.grains.ledger.blend_in(:jar)
+}
+
+test "pouring into a pan, or sweeping the counter, doesn't dim the button" (
+  spice: Spice,
+  side: Side,
+  seed: u32,
+) {
+  var player = with_jar_begun(spice, seed), rng = random.new(seed)
+  player.hold(vec2(1300, 640), 30)
+  player.world.obey(:sweep)
+  local = vec2(between(-155, 155, edit rng), -between(80, 300, edit rng))
+  press(edit player, player.world.stall.balance.pan_pose(side).to_stage(local), 0)
+  for _ in 0..3 * 60 {
+    expect is_lit(player)
+    player.wait(1)
+  }
 }

@@ -244,6 +244,11 @@ fn World.dismiss_keeper(edit self) {
 fn World.hand_over(edit self) {
   proved require @keeper is none
 
+  // No jar is judged while a grain is falling inside it.
+  claim if @market.phase != old @market.phase {
+    every grain in old @stall.grains.flying { grain.course != :in_jar }
+  }
+
   if not @can_hand_over() { return }
   @put_down_tools()
   @market.hand_over(@stall.grains.ledger, @is_own_work)
