@@ -13,7 +13,7 @@ Until you step in, the stallkeeper serves the customers herself and says what sh
 - **Hold on a heap** to take some back. On the counter, the scoop reaches only the grains around it. Whatever was left in the scoop from a sack goes home first. What you take stays in the scoop until you pour it, or press a sack.
 - **Drag a weight** into either pan. The green jewel lights when the pans agree.
 - **Drag a pan** by its underside to the jar, or to any sack, to tip it.
-- **Hand over the jar.** Exact weights earn three coins. A jar earns two if each spice is within a twentieth, and it has no more than 5 carats of any that wasn't asked for. Grains that are still falling are too late. A double click or a held key doesn't skip the verdict. The browser remembers the best that each customer has paid.
+- **Hand over the jar.** Exact weights earn three coins. A jar earns two if each spice is within a twentieth, and it has no more than 5 carats of any that wasn't asked for. The button is dark, and N does nothing, until every grain that's been tipped, poured or tapped over the jar has landed. Pouring into a pan doesn't dim it. A double click or a held key doesn't skip the verdict. The browser remembers the best that each customer has paid.
 - **Show me** has the stallkeeper fill the order. From the first grain that she pours for a customer, the work and the coins are hers, until you start over or another customer comes. Placing brass and filling the scoop don't count, and a grain that she hasn't yet let fall when you take over stays in the scoop. Taking over clears nothing. If you take over her work, the sign says that the coins are hers for as long as the customer waits.
 - **Show me, Start over and each order's number ask first,** as do S and R, just when a customer is waiting, the work is your own, and the jar or either pan holds spice. "Empty them" does what you asked, once, and "Keep working" or Escape leaves the work as it was. A press ends when the question opens, as when a touch is canceled, and nothing works the stall until you answer. The double click or held key that opened it doesn't answer it, and a double click on an answer doesn't press the stall. Try again, Next customer, Next day and sweeping never ask. Spice that's only on the counter or in the scoop is swept with no question.
 - **The sign** gives the first of these that applies: how to drop a pan that the hand is on, "Weigh the next heap, or hand over the jar." when the jar holds spice and neither pan does, whatever brass is in them, and then how to get on with the weighing. When the pans agree, it leaves you to say whether that's a weight you need.
@@ -60,7 +60,7 @@ The proofs are about the world and its rules, and stop at the page. That the pag
 - **Each move of a rehearsal is fair.** It uses only the order's brass, splits no grain, makes no heap over 800, and tips no pan that has brass in it. Each pour and each halving leaves the pans equal, and the jar gains just what's tipped into it. With no brass, it gains nothing. That a rehearsal makes all of its moves in turn, and reports the jar that they leave, is only tested.
 - **A jar is judged by its true contents,** against this customer's order as it stood when the jar was handed over. It's exact just when every spice matches, and refused just when some spice is outside the allowance under "Playing". While the verdict stands, neither it nor the jar's weights change.
 - **The verdict explains itself.** It has a line for each spice that was asked for or found, with the true weights. A refused jar has at least one line marked wrong, and an accepted jar has none.
-- **You can hand over the jar** just when a customer is waiting, the jar isn't empty, no pan is being carried and the question isn't open. Nothing else makes a sale, except the stallkeeper while she's at work.
+- **You can hand over the jar** just when a customer is waiting, the jar isn't empty, no spice is found to be on its way into it, no pan is being carried and the question isn't open. Nothing else makes a sale, except the stallkeeper while she's at work. No jar is judged while a grain is falling inside it. Finding those that are still above it, or about to leave the scoop, is only tested.
 - **You're paid the verdict's coins if the jar is your own work,** and otherwise nothing. Each new customer's jar begins as yours. That it turns hers with her first grain, and only then, and stays hers until you start over, is only tested.
 - **The sign warns that the coins are hers** just when a customer is waiting, the work is hers, and she has stepped aside.
 - **No button or shortcut empties your own work without a yes,** from when you step in until you hand over the jar. Only "Empty them", with the question open, takes your spice from the jar or the pans. This covers the moment of the press. What happens just after it, when the question opens, and which clicks and keys answer it are only tested. Handing over doesn't ask, and a refused jar can't be taken back.
@@ -81,6 +81,7 @@ The proofs are about the world and its rules, and stop at the page. That the pag
 - So does a player who knows weights only by the jewel, and by the needle to the nearest pixel of a 1440 by 900 window. They try the ten orders, and a sample of the year's and of swapped ones.
 - After a game of 150 random turns, aimed at the sacks, pans, weights, heaps, jar and card, every grain comes home and the order can still be filled. Each new customer's jar is empty, the work is the stallkeeper's just if she has poured since it was started afresh, and the question is asked just when it's due.
 - Whenever the player takes over after Show me, the work is the stallkeeper's just if she has poured a grain. Stepping in on her opening show clears the stall.
+- However spice is tapped, poured or tipped toward the jar, a verdict that's asked for as soon as the button lights counts all of it. The button is lit once it has landed, and while a pan is poured into.
 - The first three of the ten orders take one weighing against brass for each spice, and none of the other seven can be filled that way.
 - The heavier pan sinks, even by one carat. A lopsided load tilts its pan and rocks the beam, but equal weights end up level.
 - Each spice heaps at an angle of its own, every pair comes to rest, and mustard and chili settle in stripes.

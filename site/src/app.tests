@@ -515,7 +515,7 @@ test "a finger moves a weight, fills the scoop, pours, and tips a pan into the j
   slide(tab, 1100, 500)
   lift(tab)
 
-  // Grains that were still falling would be too late for the jar.
+  // The jar can't be handed over until the grains have landed.
   wait(5s)
   expect turmeric_in_jar(tab) == 460
 }

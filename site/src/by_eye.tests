@@ -143,7 +143,7 @@ fn Player.move_weight(edit self, brass: Brass, to: Vec2) {
   @drag(@world.stall.weight_pose(brass).to_stage(vec2(0, -2 * shape(brass).size.y - 10)), to)
 }
 
-// They watch the last grain land, since one that's still falling is too late for the jar.
+// They watch the last grain land, since the jar can't be handed over until then.
 fn Player.tip(edit self, side: Side, to: Vec2) {
   @drag(@on_pan(side, vec2(0, 22)), to)
   for _ in 0..20 {

@@ -107,9 +107,10 @@ fn with_jar_begun(spice: Spice, seed: Int) -> Player {
 
 type Way = tap | pour | tip | tip_and_pull_away
 
-// Sends some spice toward the jar, and lets go. A pour may be from beside it, and drift in or miss.
+// Sends some spice toward the jar, and lets go. A pour may be from the counter's side of it, and
+// drift in or miss. The other side is the right pan's.
 fn send_to_jar(edit player: Player, way: Way, edit rng: Rng) {
-  above = jar_stand + vec2(between(-100, 120, edit rng), -between(250, 900, edit rng))
+  above = jar_stand + vec2(between(-85, 120, edit rng), -between(250, 900, edit rng))
   match way {
     :tap => press(edit player, above, rng.below(8))
     :pour => press(edit player, above, 15 + rng.below(90))
@@ -125,6 +126,26 @@ fn send_to_jar(edit player: Player, way: Way, edit rng: Rng) {
   player.world.obey(:grip(false))
 }
 
+fn is_anything_under_way(world: World) -> Bool {
+  in_pans = world.stall.grains.load(:left_pan) + world.stall.grains.load(:right_pan)
+  world.stall.falling() > 0
+    or not world.hand.scoop.is_idle()
+    or world.hand.carry is not none
+    or (in_pans > 0 and not world.stall.balance.has_both_pans())
+}
+
+// Hands over as soon as the button lights, and has to lose nothing by not waiting.
+fn hurry(take player: Player) {
+  while not is_lit(player) {
+    expect is_anything_under_way(player.world)
+    player.wait(1)
+  }
+
+  var patient = copy player
+  patient.wait(4 * 60)
+  expect hand_over(edit player)?.found == patient.world.stall.grains.ledger.blend_in(:jar)
+}
+
 test "however spice is sent to the jar, the button lights just when the last of it has landed" (
   spice: Spice,
   way: Way,
@@ -133,17 +154,20 @@ test "however spice is sent to the jar, the button lights just when the last of 
   set_time_limit(3m)
   var player = with_jar_begun(spice, seed), rng = random.new(seed)
   send_to_jar(edit player, way, edit rng)
-  while not is_lit(player) {
-    stall = player.world.stall
-    expect stall.falling() > 0
-      or not player.world.hand.scoop.is_idle()
-      or player.world.hand.carry is not none
-    player.wait(1)
-  }
+  hurry(player)
+}
 
-  var patient = copy player
-  patient.wait(4 * 60)
-  expect hand_over(edit player)?.found == patient.world.stall.grains.ledger.blend_in(:jar)
+test "a grain that's tapped from beside the jar, and may drift in, is waited for" {
+  var player = with_jar_begun(:chili, each(0..5))
+  press(edit player, vec2(each(F32(1195), 1210), -200), 0)
+  player.world.obey(:grip(false))
+  hurry(player)
+}
+
+test "a pan that's pulled away just as it begins to spill is waited for" {
+  var player = with_jar_begun(:turmeric, 354), rng = random.new(354)
+  send_to_jar(edit player, :tip_and_pull_away, edit rng)
+  hurry(player)
 }
 
 test "pouring into a pan, or sweeping the counter, doesn't dim the button" (

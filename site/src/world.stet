@@ -8,11 +8,12 @@ import ./motion/vessels { Vessel, jar_stand }
 import ./play/hand { Hand, Pointer }
 import ./play/keeper { Keeper }
 import ./play/market { Market, Sale }
+import ./play/tipping { may_spill_into_jar }
 import ./rules/best { Coins, next_after }
 import ./rules/customers { Customer }
 import ./rules/orders
 import ./rules/swaps { swapped }
-import ./rules/weights { Brass }
+import ./rules/weights { Brass, Side }
 import ./rules/year { Day }
 
 pub const step_seconds: F32 = 1.0 / 60.0
@@ -79,7 +80,17 @@ pub fn World.new(seed: Int) -> World {
 }
 
 fn World.can_hand_over(self) -> Bool {
-  @market.phase == :waiting and @stall.grains.load(:jar) > 0 and @hand.carry is none
+  @market.phase == :waiting
+    and @stall.grains.load(:jar) > 0
+    and @hand.carry is none
+    and not @is_jar_filling()
+}
+
+// Some spice is on its way into the jar, from the scoop, from a pan or through the air.
+fn World.is_jar_filling(self) -> Bool {
+  @hand.scoop.is_pouring_into_jar(@stall, @hand.pointer.at)
+    or Side.all.any(side => may_spill_into_jar(@stall, side))
+    or @stall.grains.flying.any(grain => grain.is_bound_for_jar())
 }
 
 // What moves the sale along from here, if anything can.
@@ -132,6 +143,7 @@ pub fn World.obey(edit self, command: Command) {
       == (before.market.phase == :waiting
         and before.stall.grains.ledger.load(:jar) > 0
         and before.hand.carry is none
+        and not before.is_jar_filling()
         and before.asked_for is none)
   }
 
@@ -240,7 +252,6 @@ fn World.dismiss_keeper(edit self) {
   @hand.stop_pouring()
 }
 
-// Whatever is still falling is too late for the jar.
 fn World.hand_over(edit self) {
   proved require @keeper is none
 

@@ -173,7 +173,7 @@ fn point(edit world: World, at: Vec2, is_pressed: Bool, steps: Int) {
   for _ in 0..steps { _ = world.step() }
 }
 
-test "grains that spill from a pan after the verdict are too late for the jar" {
+test "a pan that's pulled away from the jar spills nothing into it after the verdict" {
   var world = World.new(1)
   scoop_into_jar(edit world, [:turmeric])
   hold(edit world, Sack.pure(:mustard).mouth(), 1)
@@ -183,6 +183,7 @@ test "grains that spill from a pan after the verdict are too late for the jar" {
   point(edit world, world.stall.balance.pan_pose(:right).to_stage(vec2(0, 20)), true, 5)
   point(edit world, vec2(1100, 500), true, each(90, 120))
   point(edit world, vec2(990, each(F32(100), 300)), false, 1)
+  while not world.can_hand_over() { _ = world.step() }
   world.obey(:hand_over)
   judged = jar_of(world)
   run(edit world, 3)

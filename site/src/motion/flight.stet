@@ -37,6 +37,18 @@ fn Flying.keep_within(edit self, middle: F32, half_width: F32) {
   @velocity.x *= -0.3
 }
 
+// Whether it's in the jar or over its mouth, or will be by the time that it comes down that far.
+pub fn Flying.is_bound_for_jar(self) -> Bool {
+  if @course != :loose { return @course == :in_jar }
+  height = jar_stand.y - jar_height - @at.y
+  speed_squared = @velocity.y * @velocity.y + 2 * gravity * height
+  if height < 0 and (@velocity.y >= 0 or speed_squared < 0) { return false }
+
+  // The slack is for the step in which it passes the mouth.
+  down_at = @at.x + @velocity.x * (speed_squared.sqrt() - @velocity.y) / gravity
+  min(abs(@at.x - jar_stand.x), abs(down_at - jar_stand.x)) < Vessel.jar.half_width + 12
+}
+
 pub fn Flying.is_down_among_sacks(self) -> Bool { @at.y >= mouth_y and @velocity.y > 0 }
 
 pub fn Flying.is_over_own_sack(self) -> Bool {

@@ -63,10 +63,12 @@ pub fn open_calendar() {
 pub fn close_calendar() { @shows_calendar = false }
 
 // Takes the sale's next step, unless this is the second half of a double click, which would sweep
-// away the verdict that the first half asked for. `now` is the event's time.
+// away the verdict that the first half asked for. Handing over sweeps nothing away, and may follow
+// a press that the world refused as too early. `now` is the event's time.
 pub fn go_on(now: F64) {
   command = @report.next_step else return
-  if @went_on_at is some(before) and now - before < double_click_ms { return }
+  is_second_half = @went_on_at is some(before) and now - before < double_click_ms
+  if is_second_half and command != :hand_over { return }
   @went_on_at = now
   send(command)
 }

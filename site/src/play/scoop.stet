@@ -16,6 +16,9 @@ const fill_per_step = 20
 // The scoop gets to work once its lip is this near to where it's wanted.
 const near: F32 = 45
 
+// A grain that's poured from high up may come down this much further to the left.
+const drift: F32 = 50
+
 // How far to either side it gathers from the counter, which is half of its own length.
 const reach_columns = 20
 
@@ -69,6 +72,14 @@ pub fn Scoop.let_go(edit self, at: Vec2) {
 // Unlike letting go, this gives up any grain that's still owed.
 pub fn Scoop.stop_pouring(edit self) {
   if @work is :flowing(Flowing { flow: :pour, .. }) { @work = :idle }
+}
+
+// A grain is about to leave the scoop for the jar.
+pub fn Scoop.is_pouring_into_jar(self, stall: Stall, hand_at: Vec2) -> Bool {
+  :flowing(Flowing { flow: :pour, let_go_at, .. }) = @work else return false
+  at = let_go_at else hand_at
+  stall.grains.load(:scoop) > 0
+    and (vessel_under(stall, at) == :jar or vessel_under(stall, at - vec2(drift, 0)) == :jar)
 }
 
 // Brings the scoop's lip toward the hand, and gets on with its work.

@@ -11,6 +11,9 @@ import ../rules/weights { Brass, Side }
 const lip: Vec2 = vec2(pan_radius, -pan_depth)
 const jar_spout: Vec2 = jar_stand - vec2(42, jar_height + 16)
 
+// Anything to the right of this is at the jar.
+const jar_side: F32 = jar_stand.x - 105
+
 // `grip` is the point of the pan that's held, and `from` is where that was picked up. `spout` is
 // where its lip goes to pour. A pan that's let go at a spout is tipped until it's empty.
 pub type Carry {
@@ -41,10 +44,16 @@ fn Carry.aim(edit self, at: Vec2) {
   if spout != @spout { (@spout, @tipped_for) = (spout, 0) }
 }
 
+// A pan that's pulled away from the jar in mid-tip may go on spilling, until its lip is clear.
+pub fn may_spill_into_jar(stall: Stall, side: Side) -> Bool {
+  pose = stall.balance.pans[Int(side)].lifted else return false
+  stall.grains.load(pan(side)) > 0 and pose.to_stage(lip).x > jar_side
+}
+
 // A pan can swing so near the jar that it has to be dragged some way, or a click would tip it.
 fn Carry.spout_for(self, at: Vec2) -> Vec2? {
   if sack_at(at) is some(sack) { return vec2(sack.mouth().x - 20, counter_y + 50) }
-  if at.x > max(jar_stand.x - 105, @from.x + 30) and at.y < counter_y { jar_spout } else { none }
+  if at.x > max(jar_side, @from.x + 30) and at.y < counter_y { jar_spout } else { none }
 }
 
 // Returns false once the pan is ready to go back in its chains.
