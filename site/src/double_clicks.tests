@@ -1,4 +1,5 @@
 // A click may move things, and then the rest of a double click falls on something else.
+import random { Rng }
 import test_tabs { BrowserTab, becomes_true, css, wait }
 import ./app { hold, open_stall }
 import ./calendar { choose }
@@ -9,10 +10,12 @@ with test_tabs
 
 // Presses whatever is at this place in the window.
 pub fn press_at(tab: BrowserTab, x: F64, y: F64, by_touch: Bool, time: Duration = 0ms) {
+  front = css(if tab.count(css("dialog")) > 0 { "dialog" } else { "html" })
+  corner = tab.bounding_box(front)
   if by_touch {
-    tab.finger_down(css("html"), x, y)
+    tab.finger_down(front, x - corner.x, y - corner.y)
   } else {
-    tab.point_at(css("html"), x, y)
+    tab.point_at(front, x - corner.x, y - corner.y)
     tab.pointer_down()
   }
 
@@ -71,4 +74,75 @@ test "a double click on an open Hint swaps no spice" {
   wait(1s)
   press_hint_twice(tab, 150)
   expect not is_hint_open(tab) and lines(tab) == before and before.has("100 peppercorns")
+}
+
+// Anywhere on the target. The second half may be early or late, long or short, and a little astray.
+fn double_click(tab: BrowserTab, target: Str, by_touch: Bool, edit rng: Rng) {
+  box = tab.bounding_box(target)
+  (x, y) = (box.x + box.width * (0.05 + rng.float() * 0.9), box.y + box.height / 2)
+  stray = if by_touch { 24.0 } else { 4.0 }
+  press_at(tab, x, y, by_touch)
+  wait(100ms * rng.below(5))
+  (across, down) = ((rng.float() - 0.5) * stray, (rng.float() - 0.5) * stray)
+  press_at(tab, x + across, y + down, by_touch, time: 100ms * rng.below(3))
+  wait(600ms)
+}
+
+// Any press on the stall or on a spice would take over from the stallkeeper, and the other buttons
+// would bring a dialog, another customer or the sound.
+fn is_undisturbed(tab: BrowserTab) -> Bool {
+  tab.has_text(css(".caption"), "The stallkeeper is showing you how.")
+    and tab.count(css("dialog, [aria-pressed=true], canvas:focus")) == 0
+}
+
+const windows: List<(Int, Int)> = [(1440, 900), (800, 360), (568, 320), (360, 640), (768, 1024)]
+
+test "in any window, a double click anywhere on Hint opens or closes it once, and does no more" {
+  set_time_limit(8m)
+  (by_touch, is_market) = (each(false, true), each(false, true))
+  tab = open_stall(has_touch: by_touch)
+  if is_market { choose(tab, "Day 18") }
+  go_on(tab, if is_market { "Customer 5" } else { "Order 10" })
+  go_on(tab, "Show me")
+  var rng = random.new(1)
+  for (width, height) in windows {
+    tab.resize(width, height)
+    for is_open in [true, false, true, false, true, false] {
+      double_click(tab, css("summary"), by_touch, edit rng)
+      expect is_hint_open(tab) == is_open and is_undisturbed(tab)
+    }
+  }
+}
+
+test "in any window, a double click opens or closes a dialog once, and does no more" {
+  set_time_limit(8m)
+  (by_touch, opener) = (each(false, true), each("How to play", "Market days"))
+  tab = open_stall(has_touch: by_touch)
+  go_on(tab, "Order 10")
+  go_on(tab, "Show me")
+  var rng = random.new(1)
+  for (width, height) in windows {
+    tab.resize(width, height)
+    double_click(tab, opener, by_touch, edit rng)
+    expect tab.count(css("dialog")) == 1
+    tab.focus("Back to the stall")
+    double_click(tab, "Back to the stall", by_touch, edit rng)
+    expect is_undisturbed(tab) and not is_hint_open(tab)
+  }
+}
+
+test "a press somewhere else, or a second after a click on Hint, works as usual" {
+  set_time_limit(8m)
+  is_later = each(false, true)
+  tab = open_stall()
+  go_on(tab, "Order 2")
+  hold(tab, 428, 780, 100ms)
+  tab.resize(1440, 900)
+  box = tab.bounding_box(css("summary"))
+  press_at(tab, box.x + 22, box.y + 8, false)
+  if is_later { wait(1s) }
+  press_at(tab, box.x + if is_later { 22 } else { -20 }, box.y + 8, false)
+  wait(2s)
+  go_on(tab, "Hand over the jar")
+  expect tab.texts(css(".order [data-spice=star_anise] b")) == ["20"]
 }
