@@ -16,6 +16,7 @@ Until you step in, the stallkeeper serves the customers herself and says what sh
 - **Hand over the jar.** Exact weights earn three coins. A jar earns two if each spice is within a twentieth, and it has no more than 5 carats of any that wasn't asked for. The button is dark, and N does nothing, until every grain that's been tipped, poured or tapped over the jar has landed. Pouring into a pan doesn't dim it. A double click or a held key doesn't skip the verdict. The browser remembers the best that each customer has paid.
 - **Show me** has the stallkeeper fill the order. From the first grain that she pours for a customer, the work and the coins are hers, until you start over or another customer comes. Placing brass and filling the scoop don't count, and a grain that she hasn't yet let fall when you take over stays in the scoop. Taking over clears nothing. If you take over her work, the sign says that the coins are hers for as long as the customer waits.
 - **Show me, Start over and each order's number ask first,** as do S and R, just when a customer is waiting, the work is your own, and the jar or either pan holds spice. "Empty them" does what you asked, once, and "Keep working" or Escape leaves the work as it was. A press ends when the question opens, as when a touch is canceled, and nothing works the stall until you answer. The double click or held key that opened it doesn't answer it, and a double click on an answer doesn't press the stall. Try again, Next customer, Next day and sweeping never ask. Spice that's only on the counter or in the scoop is swept with no question.
+- **Opening or closing Hint** changes nothing on the stall or in the order, and doesn't interrupt the stallkeeper. A double click or double tap on it counts once, as it does on the way into or out of How to play. Its second half is any press that begins within half a second and 30 pixels of the first.
 - **The sign** gives the first of these that applies: how to drop a pan that the hand is on, "Weigh the next heap, or hand over the jar." when the jar holds spice and neither pan does, whatever brass is in them, and then how to get on with the weighing. When the pans agree, it leaves you to say whether that's a weight you need.
 
 The arrow keys and Space can stand in for the pointer, and `?` lists the other keys. An upright phone shows what each grain weighs, and an open hint widens the card there. On a short one, a market hint moves the sign down to the buttons. In any other window, it moves the card to the right of the jar. A hint scrolls if there's no room for it. The pointer's label stays inside the window.
@@ -90,6 +91,7 @@ The proofs are about the world and its rules, and stop at the page. That the pag
 - The work in hand outlasts a lost GPU, even in a hidden tab, and one gesture takes a sale only one step.
 - The question opens for each button and key, fits a phone, ends a press, and is answered by mouse, finger or keys, but never by the gesture that opened it.
 - A spice on the card can be pressed by mouse, finger or keys, and keeps its place and the focus. The changed order is paid for under its own customer, and is gone after a reload.
+- A double click or double tap opens or closes the hint, How to play or the calendar once, and presses nothing else, in windows of five shapes.
 - The calendar fits a phone, works by mouse, finger and keys, leaves the stall alone while it's open, and asks before a choice empties it.
 - The picture shows each kind of thing where it should be, and the page's words match the order and the jar. Neither the buttons nor the order hide the sign's warning on a phone. An upright one shows the grain weights, the pointer's whole label, and the longest order and hint, with the needle and the pans in sight. Held sideways, an open hint leaves the jar in sight.
 

@@ -148,7 +148,7 @@ canvas.can-grab:active { cursor: grabbing; }
 .order .wrong, .order .wrong i { color: #a51d0d; }
 .order p, .order details { margin: 0.45em 0 0; padding: 0; border: 0; font-size: 0.86em; color: var(--faded-ink); }
 .order .end-of-day { display: inline-block; margin: 0.2em 0.8em 0 0; font-weight: 700; color: var(--ink); }
-.order summary { min-height: 0; margin: 0; padding: 0; font-weight: 700; }
+.order summary { min-height: 0; margin: 0; padding: 0; font-weight: 700; touch-action: manipulation; }
 .order ol { margin: 0; padding: 0; list-style: none; }
 .order ol li { margin: 0.2em 0 0; padding-left: 1em; text-indent: -1em; }
 .order ol b { color: var(--ink); }

@@ -14,7 +14,12 @@ import ./page/session
 view Page() {
   var shows_help = false
 
-  <main class="light" on.keydown={if keys.run_shortcut(event) == :help { @shows_help = true }}>
+  <main
+    class="light"
+    on.keydown={if keys.run_shortcut(event) == :help { @shows_help = true }}
+    on.pointerdown={clicks.note_press(event)}
+    on.mousedown={if clicks.is_rest_of_shift(event) { event.prevent_default() }}
+  >
     <h1 class="sr-only">"Heaps on Brass Scales"</h1>
     <Picture/>
     if session.has_gpu == false {
@@ -62,7 +67,7 @@ view Picture() {
     class.can-grab={session.report.can_grab}
     on.mount={session.attach(element)}
     on.pointerdown={
-      if @pressed_by is not none or event.button != 0 or clicks.is_rest_of_closing(event) { return }
+      if @pressed_by is not none or event.button != 0 or clicks.is_rest_of_shift(event) { return }
       @pressed_by = event.id
       session.follow(event, true)
     }

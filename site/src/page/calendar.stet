@@ -53,7 +53,7 @@ pub view Calendar() {
     on.close={close()}
     on.pointerdown={@is_press_unmeant = clicks.is_rest_of_opening(event)}
     on.mousedown={if @is_press_unmeant { event.prevent_default() }}
-    on.click={clicks.note_closing(event)}
+    on.click={clicks.note_shift(event)}
     on.keydown={
       @is_press_unmeant = false
       if event.repeat and event.key == "Enter" { event.prevent_default() }

@@ -9,9 +9,9 @@ import ./sound
 import ./takings
 import ./words
 
-// The second half of a double click that closes a dialog may fall on one of these buttons.
+// The second half of a double click that closes a dialog, or moves the card, may fall on one of these buttons.
 fn press(command: Command, event: PointerEvent) {
-  if not clicks.is_rest_of_closing(event) { session.send(command) }
+  if not clicks.is_rest_of_shift(event) { session.send(command) }
 }
 
 pub view Controls(on.help) {
@@ -27,10 +27,10 @@ pub view Controls(on.help) {
       <Tool label="Sweep the counter" on.click={press(:sweep, event)}>
         <Icon name={icons.brush}/>
       </Tool>
-      <Tool label="Sound" aria-pressed={sound.is_on} on.click={sound.toggle()}>
+      <Tool label="Sound" aria-pressed={sound.is_on} on.click={if not clicks.is_rest_of_shift(event) { sound.toggle() }}>
         <Icon name={if sound.is_on { icons.volume_2 } else { icons.volume_x }}/>
       </Tool>
-      <Tool label="How to play" on.click={on.help()}>
+      <Tool label="How to play" on.click={if not clicks.is_rest_of_shift(event) { on.help() }}>
         <Icon name={icons.circle_question_mark}/>
       </Tool>
     </div>
@@ -39,7 +39,7 @@ pub view Controls(on.help) {
       <p class="takings">{words.takings(takings.best, session.report.customer.day())}</p>
       // A key that's held to choose a day mustn't open the calendar again.
       <button
-        on.click={if not clicks.is_rest_of_closing(event) { session.open_calendar() }}
+        on.click={if not clicks.is_rest_of_shift(event) { session.open_calendar() }}
         on.keydown.enter={if event.repeat { event.prevent_default() }}
       >
         "Market days"
@@ -76,7 +76,7 @@ view MainButton() {
   <button
     class="primary"
     disabled={@step is none}
-    on.click={if not clicks.is_rest_of_closing(event) { session.go_on(event.time_stamp) }}
+    on.click={if not clicks.is_rest_of_shift(event) { session.go_on(event.time_stamp) }}
   >
     match @step {
       some(:serve(_)) if session.report.customer.closes_day() is not none => "Next day"

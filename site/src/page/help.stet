@@ -1,10 +1,25 @@
 // How to play.
 import widgets/dialog { Dialog }
 import widgets/shortcuts
+import ./clicks
 import ./keys
 
 pub view Help(on.close) {
-  <Dialog aria-label="How to play" class="help" on.close={on.close()}>
+  var is_press_unmeant = false
+
+  fn close() {
+    if not @is_press_unmeant { on.close() }
+  }
+
+  // What's left of the double click that opened it mustn't close it.
+  <Dialog
+    aria-label="How to play"
+    class="help"
+    on.close={close()}
+    on.pointerdown={@is_press_unmeant = clicks.is_rest_of_opening(event)}
+    on.click={clicks.note_shift(event)}
+    on.keydown={@is_press_unmeant = false}
+  >
     <h2>"Heaps on Brass Scales"</h2>
     <p>
       "Fill each customer's jar. Exact weights earn three coins, and weights within a twentieth earn two."
@@ -24,6 +39,6 @@ pub view Help(on.close) {
     </ul>
     <p>"With the picture focused, the arrow keys move your hand, and Space presses."</p>
     <shortcuts.Sheet commands={keys.commands}/>
-    <footer><button class="primary" on.click={on.close()}>"Back to the stall"</button></footer>
+    <footer><button class="primary" on.click={close()}>"Back to the stall"</button></footer>
   </Dialog>
 }

@@ -31,7 +31,7 @@ pub view OrderCard() {
         for line, want in @order.wants key line { <Wanted line={line} want={want}/> }
       </ul>
       <details key={@customer.position()}>
-        <summary>"Hint"</summary>
+        <summary on.click={press_hint(event)}>"Hint"</summary>
         match @order.hint {
           :advice(advice) => <span class="hint">{advice}</span>
           :steps(steps) => <ol class="hint">
@@ -43,6 +43,11 @@ pub view OrderCard() {
   </section>
 }
 
+// The card moves as its hint opens or closes, and a double click does that just once.
+fn press_hint(event: PointerEvent) {
+  if clicks.is_rest_of_shift(event) { event.prevent_default() } else { clicks.note_shift(event) }
+}
+
 view Wanted(line: Size, want: Want) {
   <li data-spice={want.spice.name}>
     // A key that's held swaps once, and not at all if it was pressed to answer the question.
@@ -50,7 +55,7 @@ view Wanted(line: Size, want: Want) {
       class="plain"
       aria-description="Offer another spice instead"
       disabled={session.report.is_walking()}
-      on.click={if not clicks.is_rest_of_closing(event) { session.swap(line) }}
+      on.click={if not clicks.is_rest_of_shift(event) { session.swap(line) }}
       on.keydown.enter={if event.repeat { event.prevent_default() }}
     >
       <span><b>"{want.carats}"</b>" {want.spice.label}"</span>

@@ -7,7 +7,7 @@ import ./session
 // In a small window, an answer can come up under the double click that opened the question.
 fn answer(command: Command, event: PointerEvent) {
   if clicks.is_rest_of_opening(event) { return }
-  clicks.note_closing(event)
+  clicks.note_shift(event)
   session.answer(command)
 }
 
