@@ -116,6 +116,66 @@ test "each tap drops one grain where it was made, wherever the pointer was befor
   expect met.values() == List.filled(taps, vessel)
 }
 
+// Notes how far across the stage each grain was let fall, in turn.
+fn Session.watch_drops(edit self, steps: Int, edit drops: Map<Int, F32>) {
+  for _ in 0..steps {
+    @wait(1.0 / 59.0)
+    for grain in @stall.grains.flying.filter(grain => grain.course != :homeward) {
+      _ = drops.get_or_insert(grain.piece.id, grain.at.x)
+    }
+  }
+}
+
+// A place to pour at, which may be so low that the heap grows up to it.
+fn Session.pouring_place(self, edit rng: Rng) -> Vec2 {
+  up = between(0, 1, edit rng).powi(3) * 250
+  match rng.below(4) {
+    0 => jar_stand + vec2(between(-30, 55, edit rng), -55 - up)
+    1 => vec2(between(1220, 1400, edit rng), 615 - up)
+    k => @under(Side.all[k - 2]) + vec2(between(-60, 60, edit rng), -95 - up)
+  }
+}
+
+test "at up to ten a second, each tap drops one grain where it was made, whatever is pressed next" (
+  spice: Spice,
+  seed: u32,
+) {
+  set_time_limit(3m)
+  var session = Session {}, rng = random.new(seed), drops = Map<Int, F32>()
+  places = List.filled_by(1 + rng.below(3), _ => session.pouring_place(edit rng))
+  taps = List.filled_by(1 + rng.below(23), k => places[k % places.size])
+  period = 6 + rng.below(if rng.chance(0.7) { 4 } else { 25 })
+  next = [Sack.mixed.mouth(), vec2(88, 650), session.under(:left)][rng.below(3)]
+  for at in [Sack.pure(spice).mouth()] + taps + [next] {
+    held = rng.below(min(period, 11))
+    session.point(at, true, 0)
+    session.watch_drops(held, edit drops)
+    session.point(at, false, 0)
+    session.watch_drops(period - held, edit drops)
+  }
+
+  session.watch_drops(60, edit drops)
+  expect drops.size == taps.size
+  for k, x in drops.values() { expect abs(x - taps[k].x) < 15 }
+}
+
+test "each quick tap on a heap takes one grain from that heap" {
+  period = each(6, 8, 15)
+  var session = with_heap(:turmeric)
+  session.fill(:turmeric)
+  session.hold(vec2(365, 420), 10)
+  for _ in 0..10 {
+    for side in Side.all {
+      at = session.under(side) - vec2(0, 50)
+      session.point(at, true, 0.05)
+      session.point(at, false, F32(period - 3) / 59)
+    }
+  }
+
+  session.wait(1)
+  expect session.stall.load(:left) == 450 and session.stall.load(:right) == 450
+}
+
 test "no order can be filled by counting scoopfuls" {
   for order in orders + market_orders() {
     expect not order.wants.any(want => any n in 1..4 {
