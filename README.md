@@ -9,7 +9,7 @@ Until you step in, the stallkeeper serves the customers herself and says what sh
     stet test    # runs the tests, of which some need Chromium
 
 ## Playing
-- **Press a sack** to fill the scoop. **Hold** over a pan, the jar or the counter to pour, or **tap** for one grain.
+- **Press a sack** to fill the scoop. **Hold** over a pan, the jar or the counter to pour, or **tap** for one grain. Each tap drops its grain where it was made, however quick the taps and however far apart, and a press that comes while the scoop is filling finds it full. A heap that grows up to the place that you're pouring at is still poured on, and so is one that grows up to any place that you poured at in the last two seconds.
 - **Hold on a heap** to take some back. On the counter, the scoop reaches only the grains around it. Whatever was left in the scoop from a sack goes home first. What you take stays in the scoop until you pour it, or press a sack.
 - **Drag a weight** into either pan. The green jewel lights when the pans agree.
 - **Drag a pan** by its underside to the jar, or to any sack, to tip it.
@@ -86,7 +86,7 @@ The proofs are about the world and its rules, and stop at the page. That the pag
 - The first three of the ten orders take one weighing against brass for each spice, and none of the other seven can be filled that way.
 - The heavier pan sinks, even by one carat. A lopsided load tilts its pan and rocks the beam, but equal weights end up level.
 - Each spice heaps at an angle of its own, every pair comes to rest, and mustard and chili settle in stripes.
-- Each tap drops one grain where it was made, and the scoop takes only grains that are near it. After a drag, a press is for the thing that it's on, except that a pour which ends on a heap is repeated. A pan that isn't dragged keeps its heap.
+- Each tap drops one grain where it was made, at up to ten a second and whatever is pressed next. The scoop takes only grains that are near it. After a drag, a press is for the thing that it's on, except that a pour which ends on a heap is repeated. A pan that isn't dragged keeps its heap.
 - A finger works as the mouse does, and a second one is ignored. A press ends if the touch is canceled or the GPU is lost.
 - The work in hand outlasts a lost GPU, even in a hidden tab, and one gesture takes a sale only one step.
 - The question opens for each button and key, fits a phone, ends a press, and is answered by mouse, finger or keys, but never by the gesture that opened it.

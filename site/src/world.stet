@@ -328,19 +328,20 @@ pub fn World.step(edit self) -> List<Landing> {
   }
 
   @stall.jar_at = jar_stand + vec2(@market.distance() * street_length, 0)
+  in_scoop = @stall.grains.load(:scoop)
   @step_keeper()
 
   // Nothing more falls into a jar once it's in the customer's hands.
   @stall.is_jar_open = @market.phase == :waiting
-  @step_hand()
+  @step_hand(in_scoop)
   landings = @stall.step(step_seconds)
   @dust.step(landings, step_seconds)
   landings
 }
 
-// In the hand's step, a grain only leaves the scoop by being poured.
-fn World.step_hand(edit self) {
-  held = @stall.grains.load(:scoop)
+// `held` is what was in the scoop before the stallkeeper's pointer moved. She begins with it empty,
+// and the first grain to leave it is one that she has poured.
+fn World.step_hand(edit self, held: Int) {
   @hand.step(edit @stall, step_seconds)
   if @keeper is not none and @stall.grains.load(:scoop) < held { @is_own_work = false }
 }

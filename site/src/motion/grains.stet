@@ -211,6 +211,9 @@ fn drop_in(edit scoop: Heap, piece: Piece, edit rng: Rng) {
   scoop.add(Rolling { piece, x, base: scoop.pile.surface(x, piece.spice), speed: 0 })
 }
 
+// Puts the scoop somewhere else, without waiting for the next step.
+pub fn Grains.hold_scoop(edit self, hold: Hold) { @holds[Int(Vessel.scoop)] = hold }
+
 // Lets one grain fall from the scoop's lip, and says what it was.
 pub fn Grains.pour(edit self) -> Spice? {
   // It comes from anywhere in the front of the scoop, so that a mixture comes out mixed.

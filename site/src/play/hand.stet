@@ -11,11 +11,17 @@ import ./tipping { Carry }
 // A pointer that has moved less than this is taken to be where it was.
 const tremor: F32 = 14
 
+// For this long, a place that was poured at is poured at again, though others were in between.
+const recent_seconds: F32 = 2
+
 pub data Pointer { at: Vec2, is_pressed: Bool = false }
 
 pub type Act = nothing | fill(Sack) | flow(Flow) | lift_weight(Brass) | lift_pan(Side)
 
 data Press { act: Act, at: Vec2 }
+
+// `age` is how long ago it began.
+data Pour { at: Vec2, age: F32 = 0 }
 
 // `last` is the press that's being made, or else the one that the next may repeat.
 pub type Hand {
@@ -23,6 +29,7 @@ pub type Hand {
   pub readonly scoop: Scoop = Scoop.new(),
   pub readonly carry: Carry? = none,
   last: Press = Press { act: :nothing, at: Vec2.zero() },
+  recent_pours: List<Pour> = [],
   still_for: F32 = 0,
 }
 
@@ -36,8 +43,13 @@ pub fn Hand.act(self, stall: Stall) -> Act {
 
   // A heap grows and shrinks under the pointer, and that mustn't turn pouring into taking.
   is_again = (@pointer.at - @last.at).length() < tremor
+  is_recent = @recent_pours.any(pour => (@pointer.at - pour.at).length() < tremor)
   match @last.act {
-    :flow(:pour) if is_again => if stall.grains.load(:scoop) > 0 { @last.act } else { :nothing }
+    :flow(:pour) if is_again or is_recent => if stall.grains.load(:scoop) > 0 {
+      @last.act
+    } else {
+      :nothing
+    }
     :flow(:gather(vessel)) if is_again and can_take(stall, vessel, @pointer.at) => @last.act
     else => act_at(stall, @pointer.at)
   }
@@ -83,17 +95,22 @@ pub fn Hand.point(edit self, edit stall: Stall, pointer: Pointer) {
   if (pointer.at - @pointer.at).length() > 3 { @still_for = 0 }
   @pointer.at = pointer.at
   stall.held_at = pointer.at
-  if pointer.is_pressed and not @pointer.is_pressed { @press(edit stall, @act(stall)) }
+  if pointer.is_pressed and not @pointer.is_pressed {
+    @scoop.catch_up(edit stall)
+    @press(edit stall, @act(stall))
+  }
+
   if @pointer.is_pressed and not pointer.is_pressed { @release(edit stall) }
   @pointer.is_pressed = pointer.is_pressed
 }
 
 fn Hand.press(edit self, edit stall: Stall, act: Act) {
   @last = Press { act, at: @pointer.at }
+  if act == :flow(:pour) { @recent_pours.push(Pour { at: @pointer.at }) }
   match act {
     :nothing => {}
     :fill(sack) => @scoop.fill(edit stall, sack)
-    :flow(flow) => @scoop.start(edit stall, flow, @pointer.at)
+    :flow(flow) => @scoop.start(edit stall, flow)
     :lift_weight(brass) => stall.move_weight(brass, :hand)
     :lift_pan(side) => if @carry is none { @carry = Carry.begin(edit stall, side, @pointer.at) }
   }
@@ -134,6 +151,9 @@ pub fn Hand.step(edit self, edit stall: Stall, seconds: F32) {
   }
 
   @still_for += seconds
+  for edit pour in @recent_pours { pour.age += seconds }
+  @recent_pours.retain(pour => pour.age < recent_seconds)
+
   @pour_after_drag(edit stall)
   @scoop.step(edit stall, @scoop_place(stall), seconds)
 

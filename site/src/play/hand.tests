@@ -145,8 +145,7 @@ test "at up to ten a second, each tap drops one grain where it was made, whateve
   places = List.filled_by(1 + rng.below(3), _ => session.pouring_place(edit rng))
   taps = List.filled_by(1 + rng.below(23), k => places[k % places.size])
   period = 6 + rng.below(if rng.chance(0.7) { 4 } else { 25 })
-  next = [Sack.mixed.mouth(), vec2(88, 650), session.under(:left)][rng.below(3)]
-  for at in [Sack.pure(spice).mouth()] + taps + [next] {
+  for at in [Sack.pure(spice).mouth()] + taps {
     held = rng.below(min(period, 11))
     session.point(at, true, 0)
     session.watch_drops(held, edit drops)
@@ -154,9 +153,12 @@ test "at up to ten a second, each tap drops one grain where it was made, whateve
     session.watch_drops(period - held, edit drops)
   }
 
+  session.point([Sack.mixed.mouth(), vec2(88, 650), session.under(:left)][rng.below(3)], true, 0)
   session.watch_drops(60, edit drops)
   expect drops.size == taps.size
-  for k, x in drops.values() { expect abs(x - taps[k].x) < 15 }
+
+  // The lip may be 6 short, and a grain leaves up to 17 from it when the scoop is tilted.
+  for k, x in drops.values() { expect abs(x - taps[k].x) < 23 }
 }
 
 test "each quick tap on a heap takes one grain from that heap" {
@@ -313,6 +315,23 @@ test "a heap that grows up to the pointer is still poured on" {
   before = session.stall.load(:right)
   session.hold(vec2(830, 540), 0)
   expect session.stall.load(:right) == before + 1
+}
+
+test "two heaps that grow up to taps made in turn are still poured on, until the taps stop" {
+  (y, period) = (each(F32(480), 500, 520), each(6, 8, 15))
+  var session = Session {}
+  session.fill(:star_anise)
+  for k in 0..20 {
+    at = vec2(if k % 2 == 0 { 355 } else { 825 }, y)
+    session.point(at, true, 0.05)
+    session.point(at, false, F32(period - 3) / 59)
+  }
+
+  session.wait(3)
+  expect [Vessel.left_pan, :right_pan, :scoop].map(it => session.stall.grains.load(it))
+    == [200, 200, 60]
+  session.point(vec2(355, 520), false, 0)
+  expect session.hand.act(session.stall) == :flow(:gather(:left_pan))
 }
 
 test "a weight is dragged into a pan, and out again" {

@@ -27,9 +27,9 @@ const tap_seconds: F32 = 0.2
 
 pub type Flow = pour | gather(Vessel)
 
-// Each press is `owed` one grain, so a tap moves just that. `credit` is the weight that's due to
+// Each press `is_owed` one grain, so a tap moves just that. `credit` is the weight that's due to
 // move for holding on. A flow that's been let go stays where it was, until it owes nothing.
-data Flowing { flow: Flow, owed: Size, seconds: F32 = 0, credit: F32 = 0, let_go_at: Vec2? = none }
+data Flowing { flow: Flow, is_owed: Bool = true, seconds: F32 = 0, credit: F32 = 0, let_go_at: Vec2? = none }
 
 type Work = idle | filling(Sack) | flowing(Flowing)
 
@@ -53,16 +53,24 @@ pub fn Scoop.fill(edit self, edit stall: Stall, sack: Sack) {
 }
 
 // Leftovers go back to their sack too, or they'd be added to a heap that has been measured.
-pub fn Scoop.start(edit self, edit stall: Stall, flow: Flow, at: Vec2) {
+pub fn Scoop.start(edit self, edit stall: Stall, flow: Flow) {
   if flow != :pour and replace(edit @has_leftovers, false) { stall.grains.sweep(:scoop) }
-  @work = :flowing(Flowing { flow, owed: @owed_at(flow, at) + 1 })
+  @work = :flowing(Flowing { flow })
 }
 
-// Taps can come more quickly than the scoop does.
-fn Scoop.owed_at(self, flow: Flow, at: Vec2) -> Size {
-  :flowing(earlier) = @work else return 0
-  tapped_at = earlier.let_go_at else return 0
-  if earlier.flow == flow and (at - tapped_at).length() < near { earlier.owed } else { 0 }
+// Presses can come more quickly than the scoop does. This does at once whatever the last is owed.
+pub fn Scoop.catch_up(edit self, edit stall: Stall) {
+  match copy @work {
+    :filling(sack) => while add_from(sack, edit stall) {}
+    :flowing(Flowing { flow, is_owed: true, let_go_at: some(at), .. }) => {
+      stall.scoop = @goal(stall, at)
+      stall.grains.hold_scoop(stall.scoop)
+      _ = move_grain(flow, edit stall, at)
+    }
+    :flowing(_) | :idle => {}
+  }
+
+  @work = :idle
 }
 
 pub fn Scoop.let_go(edit self, at: Vec2) {
@@ -161,22 +169,26 @@ fn Flowing.run(edit self, edit stall: Stall, at: Vec2, is_in_place: Bool, second
 
   // The first grain waits for the lip, or it would fall short. A hand that keeps moving isn't
   // waited for.
-  if @flow == :pour and @owed > 0 and not is_in_place and @seconds < tap_seconds { return true }
+  if @flow == :pour and @is_owed and not is_in_place and @seconds < tap_seconds { return true }
 
   @credit += rate(@seconds, stall, at) * seconds
-  while @owed > 0 or @credit > 0 {
-    moved = match @flow {
-      :pour => stall.grains.pour()
-      :gather(_) if stall.grains.load(:scoop) >= capacity => none
-      :gather(vessel) if not is_within_reach(stall, vessel, at) => none
-      :gather(vessel) => stall.grains.scoop_from_heap(vessel, at)
-    }
-
-    @credit -= F32((moved else return false).carats)
-    @owed = max(@owed - 1, 0)
+  while @is_owed or @credit > 0 {
+    moved = move_grain(@flow, edit stall, at) else return false
+    @credit -= F32(moved.carats)
+    @is_owed = false
   }
 
   @let_go_at is none
+}
+
+// Says what the grain was, if there was one to move.
+fn move_grain(flow: Flow, edit stall: Stall, at: Vec2) -> Spice? {
+  match flow {
+    :pour => stall.grains.pour()
+    :gather(_) if stall.grains.load(:scoop) >= capacity => none
+    :gather(vessel) if not is_within_reach(stall, vessel, at) => none
+    :gather(vessel) => stall.grains.scoop_from_heap(vessel, at)
+  }
 }
 
 // The scoop goes on taking as a heap shrinks away from it, but not once it's been carried off. A
