@@ -79,14 +79,14 @@ table steps_to_press(distance: Int) -> Int {
   else     => 1
 }
 
-fn Player.pour_on(edit self, side: Side, steps: Int) {
+pub fn Player.pour_on(edit self, side: Side, steps: Int) {
   middle = @on_pan(side, Vec2.zero())
   top = @world.stall.surface_at(pan(side), middle.x)
   @hold(vec2(middle.x, min(top.y - 50, middle.y - 115)), steps)
 }
 
 // They aim at the deepest part of the heap that no weight hides.
-fn Player.take_from(edit self, side: Side, steps: Int) {
+pub fn Player.take_from(edit self, side: Side, steps: Int) {
   pile = @world.stall.grains.heap(pan(side)).pile
   spots = List.filled_by(
     pile.tops.size,

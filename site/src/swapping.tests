@@ -8,7 +8,7 @@ import ./rules/spices { Spice }
 import ./rules/weights { Brass }
 import ./world { Command, Payment, World }
 
-fn serving(customer: Customer) -> Player {
+pub fn serving(customer: Customer) -> Player {
   var player = Player { world: World.new(1) }
   player.world.obey(:serve(customer))
   player.wait(4 * 60)
