@@ -1,11 +1,12 @@
 // What becomes of spice that's taken back from a heap.
+import random
 import ./by_eye { Player }
 import ./motion/sacks { Sack }
 import ./motion/vessels { pan }
 import ./own_work { hand_over }
 import ./play/market { Sale }
 import ./rules/spices { Spice }
-import ./rules/weights { Side }
+import ./rules/weights { Brass, Side }
 import ./swapping { serving }
 
 fn heap(player: Player, side: Side) -> Int { player.world.stall.grains.load(pan(side)) }
@@ -51,4 +52,45 @@ test "what's taken stays in the scoop, if the pans disagree when the brass comes
   expect player.make(:lift(:large))
   take_down_to(edit player, :right, 400)
   expect in_scoop(player) == 400 and heap(player, :right) == 400
+}
+
+// The spare weight is lifted from the counter, and the other from its pan.
+type Lifting = when_equal | when_heavy | when_light | spare_when_equal
+
+test "the scoop is emptied before the next taking just if brass left a pan while the two agreed" (
+  spice: Spice,
+  side: Side,
+  lifting: Lifting,
+  seed: u32,
+) {
+  set_time_limit(3m)
+  var player = serving(:of_ten(0)), rng = random.new(seed)
+  (brass, spare) = if rng.chance(0.5) {
+    (Brass.medium, Brass.large)
+  } else {
+    (Brass.large, Brass.medium)
+  }
+
+  expect player.make(:place(brass, side.other))
+  pour_up_to(edit player, spice, side, brass.carats + (2 + rng.below(3)) * spice.carats)
+  grains_over = match lifting {
+    :when_equal | :spare_when_equal => 0
+    :when_heavy => 1
+    :when_light => -1
+  }
+
+  take_down_to(edit player, side, brass.carats + grains_over * spice.carats)
+  trimmed = in_scoop(player)
+  expect player.make(:lift(if lifting == :spare_when_equal { spare } else { brass }))
+
+  // Left over or not, it can still be poured.
+  expect in_scoop(player) == trimmed > 0
+  player.pour_on(side, 1)
+  expect in_scoop(player) == trimmed - spice.carats
+
+  // Only the first taking sends it home.
+  before = heap(player, side)
+  for _ in 0..2 { player.take_from(side, 1 + rng.below(30)) }
+  kept = if lifting == :when_equal { 0 } else { trimmed - spice.carats }
+  expect before > heap(player, side) and in_scoop(player) == kept + before - heap(player, side)
 }
