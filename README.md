@@ -10,7 +10,8 @@ Until you step in, the stallkeeper serves the customers herself and says what sh
 
 ## Playing
 - **Press a sack** to fill the scoop. **Hold** over a pan, the jar or the counter to pour, or **tap** for one grain. Each tap drops its grain where it was made, however quick the taps and however far apart, and a press that comes while the scoop is filling finds it full. A heap that grows up to the place that you're pouring at is still poured on, and so is one that grows up to any place that you poured at in the last two seconds.
-- **Hold on a heap** to take some back. On the counter, the scoop reaches only the grains around it. Whatever was left in the scoop from a sack goes home first. What you take stays in the scoop until you pour it, or press a sack.
+- **Hold on a heap** to take some back. On the counter, the scoop reaches only the grains around it. Whatever is left over in the scoop, as spice from a sack is, goes home first. What you take stays in the scoop until you pour it, or press a sack.
+- **If you lift a brass weight out of a pan while the two pans hold equal loads,** whatever is then in the scoop counts as left over. You can still pour it, but it goes home before you next take from a heap, so what you trimmed doesn't come back when you halve. Nothing else makes it left over. If the pans disagree as you lift the weight, or you weighed against spice with no brass to lift, or you picked up the pan with its brass in it, your trimmings stay in the scoop, and join whatever you take next.
 - **Drag a weight** into either pan. The green jewel lights when the pans agree.
 - **Drag a pan** by its underside to the jar, or to any sack, to tip it.
 - **Hand over the jar.** Exact weights earn three coins. A jar earns two if each spice is within a twentieth, and it has no more than 5 carats of any that wasn't asked for. The button is dark, and N does nothing, until every grain that's been tipped, poured or tapped over the jar has landed. Pouring into a pan doesn't dim it. A double click or a held key doesn't skip the verdict. The browser remembers the best that each customer has paid.
@@ -87,6 +88,7 @@ The proofs are about the world and its rules, and stop at the page. That the pag
 - The heavier pan sinks, even by one carat. A lopsided load tilts its pan and rocks the beam, but equal weights end up level.
 - Each spice heaps at an angle of its own, every pair comes to rest, and mustard and chili settle in stripes.
 - Each tap drops one grain where it was made, at up to ten a second and whatever is pressed next. The scoop takes only grains that are near it. After a drag, a press is for the thing that it's on, except that a pour which ends on a heap is repeated. A pan that isn't dragged keeps its heap.
+- What's in the scoop goes home before the next taking if brass was lifted from a pan while the two agreed, and stays if they were a grain apart or the brass was on the counter.
 - A finger works as the mouse does, and a second one is ignored. A press ends if the touch is canceled or the GPU is lost.
 - The work in hand outlasts a lost GPU, even in a hidden tab, and one gesture takes a sale only one step.
 - The question opens for each button and key, fits a phone, ends a press, and is answered by mouse, finger or keys, but never by the gesture that opened it.

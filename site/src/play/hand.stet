@@ -111,7 +111,14 @@ fn Hand.press(edit self, edit stall: Stall, act: Act) {
     :nothing => {}
     :fill(sack) => @scoop.fill(edit stall, sack)
     :flow(flow) => @scoop.start(edit stall, flow)
-    :lift_weight(brass) => stall.move_weight(brass, :hand)
+    :lift_weight(brass) => {
+      // This ends a weighing, and what was trimmed from the heap is no part of it.
+      if stall.weights.spot(brass) is :pan(side) and stall.lack(side) == 0 {
+        @scoop.count_as_leftovers()
+      }
+
+      stall.move_weight(brass, :hand)
+    }
     :lift_pan(side) => if @carry is none { @carry = Carry.begin(edit stall, side, @pointer.at) }
   }
 }

@@ -33,7 +33,7 @@ data Flowing { flow: Flow, is_owed: Bool = true, seconds: F32 = 0, credit: F32 =
 
 type Work = idle | filling(Sack) | flowing(Flowing)
 
-// The scoop `has_leftovers` if what's in it came from a sack, and not from a heap.
+// The scoop `has_leftovers` if what's in it came from a sack, or was there as a weighing ended.
 pub type Scoop { work: Work = :idle, has_leftovers: Bool = false }
 
 pub fn Scoop.new() -> Scoop { Scoop {} }
@@ -51,6 +51,8 @@ pub fn Scoop.fill(edit self, edit stall: Stall, sack: Sack) {
 
   (@work, @has_leftovers) = (Work.filling(sack), true)
 }
+
+pub fn Scoop.count_as_leftovers(edit self) { @has_leftovers = true }
 
 // Leftovers go back to their sack too, or they'd be added to a heap that has been measured.
 pub fn Scoop.start(edit self, edit stall: Stall, flow: Flow) {
