@@ -10,7 +10,7 @@ import ./rules/year { order_on, steps_of }
 
 with test_tabs
 
-fn is_inside(inner: BoundingBox, outer: BoundingBox) -> Bool {
+pub fn is_inside(inner: BoundingBox, outer: BoundingBox) -> Bool {
   outer.x <= inner.x
     and inner.x + inner.width <= outer.x + outer.width
     and outer.y <= inner.y
