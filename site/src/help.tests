@@ -1,12 +1,13 @@
 // Reading How to play.
-import test_tabs { BrowserTab, css, wait }
+import test_tabs { BrowserTab, becomes_true, css, wait }
 import ./app { open_stall }
-import ./phone { is_inside }
+import ./phone { is_inside, phone }
+import ./slips { drop_a_grain_in_a_pan }
 
 with test_tabs
 
 fn is_in_sight(tab: BrowserTab, target: Str) -> Bool {
-  is_inside(tab.bounding_box(target), tab.bounding_box(css(".help")))
+  is_inside(tab.bounding_box(target), tab.bounding_box(css("dialog")))
 }
 
 fn is_at_title(tab: BrowserTab) -> Bool {
@@ -25,6 +26,51 @@ test "how to play opens at its title and the aim of the game, and does so again"
     tab.click("Back to the stall")
     tab.press("?")
     expect is_at_title(tab)
+    tab.press("escape")
+  }
+}
+
+test "in any window, every dialog opens at its title" {
+  set_time_limit(8m)
+  tab = open_stall()
+  drop_a_grain_in_a_pan(tab)
+  for width in [320, 568, 800, 1440] {
+    for height in [260, 360, 553, 900] {
+      window = phone(tab, width, height)
+      for way_in in ["How to play", "?", "Market days", "Start over"] {
+        if way_in == "?" { tab.press(way_in) } else { tab.press_in(way_in, "enter") }
+        wait(100ms)
+        title = css("dialog > h2")
+        expect is_in_sight(tab, title) and is_inside(tab.bounding_box(title), window)
+        tab.press("escape")
+      }
+    }
+  }
+}
+
+type Scrolling = finger | wheel | page_down | tab_key
+
+test "the rest of how to play can be reached by finger, wheel or keys" {
+  set_time_limit(8m)
+  tab = open_stall(has_touch: true)
+  tab.resize(800, 360)
+  for scrolling in Scrolling.all {
+    tab.press("?")
+    expect not is_in_sight(tab, "Back to the stall")
+    for _ in 0..if scrolling == :tab_key { 1 } else { 6 } {
+      match scrolling {
+        :finger => {
+          tab.finger_down(css(".help"), 200, 300)
+          for y in [250.0, 150.0, 20.0] { tab.finger_move(css(".help"), 200, y) }
+          tab.finger_up()
+        }
+        :wheel => tab.scroll_by(css(".help"), 0, 250)
+        :page_down => tab.press("pagedown")
+        :tab_key => tab.press("tab")
+      }
+    }
+
+    expect becomes_true(5s, () => is_in_sight(tab, "Back to the stall"))
     tab.press("escape")
   }
 }

@@ -18,7 +18,7 @@ pub fn is_inside(inner: BoundingBox, outer: BoundingBox) -> Bool {
 }
 
 // Resizes the window, and returns its box.
-fn phone(tab: BrowserTab, width: Int, height: Int) -> BoundingBox {
+pub fn phone(tab: BrowserTab, width: Int, height: Int) -> BoundingBox {
   tab.resize(width, height)
   BoundingBox { x: 0, y: 0, width: F64(width), height: F64(height) }
 }
