@@ -20,7 +20,7 @@ Until you step in, the stallkeeper serves the customers herself and says what sh
 - **Opening or closing Hint** changes nothing on the stall or in the order, and doesn't interrupt the stallkeeper. A double click or double tap on it counts once, as it does on the way into or out of How to play. Its second half is any press that begins within half a second and 30 pixels of the first.
 - **The sign** gives the first of these that applies: how to drop a pan that the hand is on, "Weigh the next heap, or hand over the jar." when the jar holds spice and neither pan does, whatever brass is in them, and then how to get on with the weighing. When the pans agree, it leaves you to say whether that's a weight you need.
 
-The arrow keys and Space can stand in for the pointer, and `?` lists the other keys. An upright phone shows what each grain weighs, and an open hint widens the card there. On a short one, a market hint moves the sign down to the buttons. In any other window, it moves the card to the right of the jar. A hint scrolls if there's no room for it. The pointer's label stays inside the window.
+The arrow keys and Space can stand in for the pointer, and `?` opens How to play, which lists the other keys. That opens at its title, and scrolls by finger, wheel or keys. An upright phone shows what each grain weighs, and an open hint widens the card there. On a short one, a market hint moves the sign down to the buttons. In any other window, it moves the card to the right of the jar. A hint scrolls if there's no room for it. The pointer's label stays inside the window.
 
 ## Another spice instead
 While a customer waits, press a spice on their card, by mouse, finger or keys. They ask for the same weight of the next spice that will do, going right along the sacks, and round from cardamom to peppercorns. The line keeps its place, and the brass is the same. If nothing will do, the order stays as it was, and the card says so for three seconds.
@@ -94,6 +94,7 @@ The proofs are about the world and its rules, and stop at the page. That the pag
 - The question opens for each button and key, fits a phone, ends a press, and is answered by mouse, finger or keys, but never by the gesture that opened it.
 - A spice on the card can be pressed by mouse, finger or keys, and keeps its place and the focus. The changed order is paid for under its own customer, and is gone after a reload.
 - A double click or double tap opens or closes the hint, How to play or the calendar once, and presses nothing else, in windows of five shapes.
+- Every dialog opens at its title, in windows from 320 by 260 to 1440 by 900, and the end of How to play can be reached by finger, wheel or keys.
 - The calendar fits a phone, works by mouse, finger and keys, leaves the stall alone while it's open, and asks before a choice empties it.
 - The picture shows each kind of thing where it should be, and the page's words match the order and the jar. Neither the buttons nor the order hide the sign's warning on a phone. An upright one shows the grain weights, the pointer's whole label, and the longest order and hint, with the needle and the pans in sight. Held sideways, an open hint leaves the jar in sight.
 

@@ -246,6 +246,7 @@ canvas.can-grab:active { cursor: grabbing; }
 }
 
 .help, .question, .calendar { color: var(--ink); background: var(--paper); }
+.help h2 { outline: none; }
 .help ul { padding-left: 1.2em; }
 
 /* Only the days scroll, so the total and the buttons are always in sight. */

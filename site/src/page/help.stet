@@ -20,7 +20,8 @@ pub view Help(on.close) {
     on.click={clicks.note_shift(event)}
     on.keydown={@is_press_unmeant = false}
   >
-    <h2>"Heaps on Brass Scales"</h2>
+    // Otherwise the button at the end would take the focus, and be scrolled to.
+    <h2 tabindex="-1" autofocus>"Heaps on Brass Scales"</h2>
     <p>
       "Fill each customer's jar. Exact weights earn three coins, and weights within a twentieth earn two."
     </p>
