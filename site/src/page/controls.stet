@@ -9,7 +9,8 @@ import ./sound
 import ./takings
 import ./words
 
-// The second half of a double click that closes a dialog, or moves the card, may fall on one of these buttons.
+// The second half of a double click that closes a dialog, or moves the card, may fall on one of
+// these buttons.
 fn press(command: Command, event: PointerEvent) {
   if not clicks.is_rest_of_shift(event) { session.send(command) }
 }
@@ -27,7 +28,11 @@ pub view Controls(on.help) {
       <Tool label="Sweep the counter" on.click={press(:sweep, event)}>
         <Icon name={icons.brush}/>
       </Tool>
-      <Tool label="Sound" aria-pressed={sound.is_on} on.click={if not clicks.is_rest_of_shift(event) { sound.toggle() }}>
+      <Tool
+        label="Sound"
+        aria-pressed={sound.is_on}
+        on.click={if not clicks.is_rest_of_shift(event) { sound.toggle() }}
+      >
         <Icon name={if sound.is_on { icons.volume_2 } else { icons.volume_x }}/>
       </Tool>
       <Tool label="How to play" on.click={if not clicks.is_rest_of_shift(event) { on.help() }}>

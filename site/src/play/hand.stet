@@ -43,13 +43,9 @@ pub fn Hand.act(self, stall: Stall) -> Act {
 
   // A heap grows and shrinks under the pointer, and that mustn't turn pouring into taking.
   is_again = (@pointer.at - @last.at).length() < tremor
-  is_recent = @recent_pours.any(pour => (@pointer.at - pour.at).length() < tremor)
+  is_poured_at = is_again or @recent_pours.any(pour => (@pointer.at - pour.at).length() < tremor)
   match @last.act {
-    :flow(:pour) if is_again or is_recent => if stall.grains.load(:scoop) > 0 {
-      @last.act
-    } else {
-      :nothing
-    }
+    :flow(:pour) if is_poured_at => if stall.grains.load(:scoop) > 0 { @last.act } else { :nothing }
     :flow(:gather(vessel)) if is_again and can_take(stall, vessel, @pointer.at) => @last.act
     else => act_at(stall, @pointer.at)
   }

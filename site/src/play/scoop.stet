@@ -29,7 +29,13 @@ pub type Flow = pour | gather(Vessel)
 
 // Each press `is_owed` one grain, so a tap moves just that. `credit` is the weight that's due to
 // move for holding on. A flow that's been let go stays where it was, until it owes nothing.
-data Flowing { flow: Flow, is_owed: Bool = true, seconds: F32 = 0, credit: F32 = 0, let_go_at: Vec2? = none }
+data Flowing {
+  flow: Flow,
+  is_owed: Bool = true,
+  seconds: F32 = 0,
+  credit: F32 = 0,
+  let_go_at: Vec2? = none,
+}
 
 type Work = idle | filling(Sack) | flowing(Flowing)
 
