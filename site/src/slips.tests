@@ -1,5 +1,5 @@
 // A slip of the hand mustn't throw the player's work away.
-import test_tabs { BoundingBox, BrowserTab, css, wait }
+import test_tabs { BoundingBox, BrowserTab, becomes_true, css, wait }
 import ./app {
   drag, hold, lift, open_stall, point, scoop_into_jar, slide, touch, turmeric_in_jar,
   weight_is_near,
@@ -43,6 +43,9 @@ test "each way of emptying the jar asks first, and only a yes empties it" {
   tab = open_stall()
   weigh_400_of_turmeric(tab)
   drag(tab, (825.0, 570.0), (1100.0, 500.0))
+
+  // The last of a damp powder is still falling.
+  expect becomes_true(1s, () => tab.is_enabled("Hand over the jar"))
   for control in ["Show me", "Start over", "s", "r", "Order 1", "Order 5"] {
     for refusal in ["Keep working", "escape"] {
       use(tab, control)
