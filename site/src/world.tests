@@ -1,7 +1,7 @@
-import ./by_eye { Player }
-import ./motion/audit { agrees_with_ledger }
 import ./motion/sacks { Sack }
 import ./rules/spices { Spice }
+import ./tests/helpers/audit { agrees_with_ledger }
+import ./tests/helpers/player { Player }
 
 fn run(edit world: World, seconds: Int) {
   for _ in 0..seconds * 60 { _ = world.step() }

@@ -1,4 +1,4 @@
-import ./audit { agrees_with_ledger }
+import ../tests/helpers/audit { agrees_with_ledger }
 import ./balance { Balance }
 import ./vessels { counter_middle, jar_stand }
 

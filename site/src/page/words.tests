@@ -1,6 +1,6 @@
 import shading { vec2 }
-import ../by_eye { Player }
 import ../play/hand { Pointer }
+import ../tests/helpers/player { Player, serving }
 
 const agreement = "The pans agree. If that's a weight you need, drag its pan to the jar."
 const next_heap = "Weigh the next heap, or hand over the jar."
@@ -20,9 +20,7 @@ fn sign_with_hand_on_pan(take player: Player) -> Text {
 }
 
 test "the sign doesn't have a player tip 800 for an order of 400" {
-  var player = Player { world: World.new(1) }
-  player.world.obey(:serve(:of_ten(3)))
-  player.wait(4 * 60)
+  var player = serving(:of_ten(3))
   expect sign_after(edit player, []) == "Drag a brass weight into a pan."
   expect sign_after(edit player, [:place(:large, :left), :pour(:chili, :right)]) == agreement
   expect sign_with_hand_on_pan(player) == dropping

@@ -1,10 +1,11 @@
 import random { Rng }
-import ../motion/audit { agrees_with_ledger }
 import ../motion/vessels { jar_stand, pan }
 import ../rules/orders { orders }
 import ../rules/year { market_orders }
 import ../rules/verdict { is_near_enough }
 import ../rules/spices { Spice }
+import ../tests/helpers/audit { agrees_with_ledger }
+import ../tests/helpers/chance { between }
 
 type Session { hand: Hand = Hand.new(), stall: Stall = Stall.new(Brass.all, 1) }
 
@@ -36,8 +37,6 @@ fn Session.drag(edit self, from: Vec2, to: Vec2) {
 fn Session.fill(edit self, spice: Spice) { @hold(Sack.pure(spice).mouth(), 0) }
 
 fn Session.under(self, side: Side) -> Vec2 { @stall.balance.pan_pose(side).to_stage(vec2(0, 20)) }
-
-fn between(low: F32, high: F32, edit rng: Rng) -> F32 { low + F32(rng.float()) * (high - low) }
 
 fn anywhere(edit rng: Rng) -> Vec2 { vec2(between(0, 1440, edit rng), between(0, 900, edit rng)) }
 

@@ -1,33 +1,48 @@
-// A player who can't read the ledger. They see where things are and whether a heap is there, but
-// all that they know of any weight is what the needle and the jewel show.
+// Someone who plays the world, without the page. In making a move they can't read the ledger. They
+// see where things are and whether a heap is there, but all that they know of any weight is what
+// the needle and the jewel show.
 import shading { Vec2, sin, vec2 }
-import ./layout { counter_y }
-import ./look/scales { needle_length }
-import ./motion/sacks { Sack }
-import ./motion/stall { shape }
-import ./motion/vessels { Vessel, jar_stand, pan }
-import ./play/hand { Pointer }
-import ./rules/customers { Customer }
-import ./rules/difficulty { Turn }
-import ./rules/method { Move }
-import ./rules/orders { order_count }
-import ./rules/spices { Spice }
-import ./rules/swaps { after_presses }
-import ./rules/weights { Brass, Side }
-import ./rules/year { Day }
-import ./world { World }
-
-// `needle` is how far its tip is from the middle, in whole pixels of a window that's the size of
-// the stage. It's positive when the right pan is lower.
-data Gauge { needle: Int, is_lit: Bool }
+import ../../layout { counter_y }
+import ../../look/scales { needle_length }
+import ../../motion/sacks { Sack }
+import ../../motion/stall { shape }
+import ../../motion/vessels { Vessel, jar_stand, pan }
+import ../../play/hand { Pointer }
+import ../../play/market { Sale }
+import ../../rules/customers { Customer }
+import ../../rules/method { Move }
+import ../../rules/spices { Spice }
+import ../../rules/weights { Brass, Side }
+import ../../world { World }
 
 pub data Player { world: World }
+
+// They've chosen this customer, who is now waiting.
+pub fn serving(customer: Customer, seed: Int = 1) -> Player {
+  var player = Player { world: World.new(seed) }
+  player.world.obey(:serve(customer))
+  player.wait(4 * 60)
+  player
+}
+
+// They've chosen this customer, and pressed Show me.
+pub fn being_shown(customer: Customer, seed: Int = 1) -> Player {
+  var player = serving(customer, seed)
+  player.world.obey(:show_me)
+  player
+}
+
+pub fn watching_opening_show(steps: Int, seed: Int = 1) -> Player {
+  var player = Player { world: World.new(seed) }
+  player.wait(steps)
+  player
+}
 
 pub fn Player.wait(edit self, steps: Int) {
   for _ in 0..steps { _ = @world.step() }
 }
 
-fn Player.point(edit self, at: Vec2, is_pressed: Bool, steps: Int) {
+pub fn Player.point(edit self, at: Vec2, is_pressed: Bool, steps: Int) {
   @world.obey(:point(Pointer { at, is_pressed }))
   @wait(steps)
 }
@@ -43,6 +58,15 @@ fn Player.drag(edit self, from: Vec2, to: Vec2) {
   @point(to, true, 6)
   @point(to, false, 60)
 }
+
+pub fn Player.hand_over(edit self) -> Sale? {
+  @world.obey(:hand_over)
+  if @world.market.phase is :judged(sale) { sale } else { none }
+}
+
+// `needle` is how far its tip is from the middle, in whole pixels of a window that's the size of
+// the stage. It's positive when the right pan is lower.
+data Gauge { needle: Int, is_lit: Bool }
 
 fn Player.glance(self) -> Gauge {
   tip = sin(@world.stall.balance.angle) * needle_length
@@ -164,37 +188,4 @@ pub fn Player.make(edit self, move: Move) -> Bool {
   }
 
   true
-}
-
-fn fill_by_eye(customer: Customer, seed: Int, swaps: [Int] = []) {
-  var player = Player { world: World.new(seed) }
-  player.world.obey(:serve(customer))
-  player.wait(4 * 60)
-  for line in swaps { player.world.obey(:swap(line)) }
-  order = after_presses(customer, swaps)
-  for move in order.method { expect player.make(move) }
-
-  player.world.obey(:hand_over)
-  expect player.world.market.phase is :judged(sale)
-    and sale.found == order.wanted()
-    and sale.coins == 3
-}
-
-test "the needle and the jewel are enough to fill each order to the carat" {
-  set_time_limit(3m)
-  fill_by_eye(:of_ten(each(0..order_count)), each(0..5))
-}
-
-test "they're enough for a market order too" (day: Day, turn: Turn, seed: u32) {
-  set_time_limit(3m)
-  fill_by_eye(:of_day(day, turn), seed)
-}
-
-test "the last peppercorns reach the jar, though the pan is back in its chains before they do" {
-  fill_by_eye(:of_day(61, 1), 306)
-}
-
-test "they're enough whatever has been swapped" (customer: Customer, presses: [u8; 4], seed: u32) {
-  set_time_limit(3m)
-  fill_by_eye(customer, seed, swaps: presses.map(it => it % customer.order().wants.size))
 }

@@ -1,30 +1,16 @@
 // Whose work a jar is, and so who is paid for it.
 import random
 import shading { vec2 }
-import ./by_eye { Player }
-import ./motion/sacks { Sack }
-import ./motion/vessels { Vessel }
-import ./page/words { footnote }
-import ./play/hand { Pointer }
-import ./play/market { Sale }
-import ./rules/customers { Customer }
-import ./rules/orders { orders }
-import ./rules/weights { Weights }
-import ./world { Command, World }
-
-// The player has chosen this customer, and pressed Show me.
-pub fn being_shown(customer: Customer, seed: Int = 1) -> Player {
-  var player = Player { world: World.new(seed) }
-  player.world.obey(:serve(customer))
-  player.wait(4 * 60)
-  player.world.obey(:show_me)
-  player
-}
-
-pub fn hand_over(edit player: Player) -> Sale? {
-  player.world.obey(:hand_over)
-  if player.world.market.phase is :judged(sale) { sale } else { none }
-}
+import ../../motion/sacks { Sack }
+import ../../motion/vessels { Vessel }
+import ../../page/words { footnote }
+import ../../play/hand { Pointer }
+import ../../play/market { Sale }
+import ../../rules/customers { Customer }
+import ../../rules/orders { orders }
+import ../../rules/weights { Weights }
+import ../../world { Command, World }
+import ../helpers/player { Player, being_shown, watching_opening_show }
 
 test "tipping in what the stallkeeper has weighed doesn't earn her coins" {
   var player = being_shown(:of_ten(3))
@@ -33,7 +19,7 @@ test "tipping in what the stallkeeper has weighed doesn't earn her coins" {
   expect player.world.stall.load(:left) == 400 and player.world.stall.load(:right) == 400
 
   expect player.make(:sell(:right))
-  expect hand_over(edit player) is some(Sale { verdict: :exact, coins: 0, .. })
+  expect player.hand_over() is some(Sale { verdict: :exact, coins: 0, .. })
 }
 
 test "placing the brass and filling the scoop don't make the work hers" {
@@ -50,7 +36,7 @@ test "placing the brass and filling the scoop don't make the work hers" {
   expect footnote(player.world) is none
 
   for move in orders[3].method[1..] { expect player.make(move) }
-  expect hand_over(edit player) is some(Sale { verdict: :exact, coins: 3, .. })
+  expect player.hand_over() is some(Sale { verdict: :exact, coins: 3, .. })
 }
 
 // Whether any spice is falling, or lies anywhere but in the sacks and the scoop.
@@ -98,12 +84,6 @@ test "whenever the player takes over, the work is hers just if she has poured a 
   expect onlooker.saw_pouring
 }
 
-pub fn watching_opening_show(steps: Int, seed: Int = 1) -> Player {
-  var player = Player { world: World.new(seed) }
-  player.wait(steps)
-  player
-}
-
 fn is_fresh_start(world: World) -> Bool {
   not shows_pouring(world)
     and world.stall.weights == Weights.new(world.market.order.provided)
@@ -122,7 +102,7 @@ test "a newcomer's first press acts on a cleared stall, and their jar is paid fo
   expect player.world.stall.grains.ledger.blend_in(:scoop).carats == [0, 0, 460, 0, 0, 0]
 
   for move in orders[0].method { expect player.make(move) }
-  expect hand_over(edit player) is some(Sale { verdict: :exact, coins: 3, .. })
+  expect player.hand_over() is some(Sale { verdict: :exact, coins: 3, .. })
 }
 
 test "nothing more falls into the jar, once a newcomer has stepped in on her tipping" {
@@ -166,7 +146,7 @@ test "a newcomer who first hands over her jar isn't paid for it" {
   }
 
   expect player.world.market.phase == :waiting
-  expect hand_over(edit player) is some(Sale { verdict: :exact, coins: 0, .. })
+  expect player.hand_over() is some(Sale { verdict: :exact, coins: 0, .. })
 }
 
 test "stepping in on a verdict leaves it standing, and on a walk lets the next customer come" {

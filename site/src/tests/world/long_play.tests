@@ -2,15 +2,15 @@
 // often breaks off halfway.
 import random { Rng }
 import shading { Vec2, vec2 }
-import ./motion/audit { agrees_with_ledger }
-import ./motion/sacks { sacks }
-import ./motion/stall { shape }
-import ./motion/vessels { Vessel, jar_stand }
-import ./play/hand { Pointer }
-import ./rules/customers { row_of }
-import ./rules/ledger { Place }
-import ./rules/weights { Brass, Side }
-import ./world { Command, World }
+import ../../motion/sacks { sacks }
+import ../../motion/stall { shape }
+import ../../motion/vessels { Vessel, jar_stand }
+import ../../play/hand { Pointer }
+import ../../rules/customers { row_of }
+import ../../rules/ledger { Place }
+import ../../rules/weights { Brass, Side }
+import ../../world { Command, World }
+import ../helpers/audit { agrees_with_ledger }
 
 type Aim = sack | over_pan | under_pan | weight | over_jar | heap | anywhere
 

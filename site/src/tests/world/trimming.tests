@@ -1,13 +1,11 @@
 // What becomes of spice that's taken back from a heap.
 import random
-import ./by_eye { Player }
-import ./motion/sacks { Sack }
-import ./motion/vessels { pan }
-import ./own_work { hand_over }
-import ./play/market { Sale }
-import ./rules/spices { Spice }
-import ./rules/weights { Brass, Side }
-import ./swapping { serving }
+import ../../motion/sacks { Sack }
+import ../../motion/vessels { pan }
+import ../../play/market { Sale }
+import ../../rules/spices { Spice }
+import ../../rules/weights { Brass, Side }
+import ../helpers/player { Player, serving }
 
 fn heap(player: Player, side: Side) -> Int { player.world.stall.grains.load(pan(side)) }
 
@@ -43,7 +41,7 @@ test "what's trimmed from a weighed heap doesn't come back when it's halved" {
   expect player.make(:lift(:large)) and player.make(:halve(:right))
   expect heap(player, :left) == 400 and heap(player, :right) == 400
   expect player.make(:sell(:right))
-  expect hand_over(edit player) is some(Sale { verdict: :exact, coins: 3, .. })
+  expect player.hand_over() is some(Sale { verdict: :exact, coins: 3, .. })
 }
 
 test "what's taken stays in the scoop, if the pans disagree when the brass comes off" {

@@ -1,19 +1,11 @@
 // What a swap does to the stall, the stallkeeper and the sale.
 import random
-import ./by_eye { Player }
-import ./own_work { being_shown, hand_over, watching_opening_show }
-import ./play/market { Sale }
-import ./rules/customers { Customer }
-import ./rules/spices { Spice }
-import ./rules/weights { Brass }
-import ./world { Command, Payment, World }
-
-pub fn serving(customer: Customer) -> Player {
-  var player = Player { world: World.new(1) }
-  player.world.obey(:serve(customer))
-  player.wait(4 * 60)
-  player
-}
+import ../../play/market { Sale }
+import ../../rules/customers { Customer }
+import ../../rules/spices { Spice }
+import ../../rules/weights { Brass }
+import ../../world { Command, Payment }
+import ../helpers/player { Player, being_shown, serving, watching_opening_show }
 
 fn asked(player: Player) -> List<Spice> { player.world.market.order.wants.map(want => want.spice) }
 
@@ -26,7 +18,7 @@ test "a swap lasts through Start over, Try again and Show me, until the customer
   fill_as_asked(edit player)
   player.world.obey(:swap(0))
   expect player.world.asked_for is none and player.world.stall.grains.load(:jar) == 400
-  expect hand_over(edit player) is some(Sale { verdict: :refused, .. })
+  expect player.hand_over() is some(Sale { verdict: :refused, .. })
 
   for command in [Command.start_over, Command.start_over, Command.show_me] {
     player.world.obey(command)

@@ -1,7 +1,7 @@
-import ../rules/ledger { Grain, Place }
-import ./grains { Grains }
-import ./pile { Piece }
-import ./vessels { Vessel }
+import ../../motion/grains { Grains }
+import ../../motion/pile { Piece }
+import ../../motion/vessels { Vessel }
+import ../../rules/ledger { Grain, Place }
 
 // Looks for every grain in the heaps and in the air. Each has to be found once, where the ledger
 // says that it is and as the spice that it says, or else be in a sack and not be found at all.
