@@ -4,11 +4,12 @@ import test_tabs { BrowserTab, becomes_true, css, wait }
 import ./app { color_at, count_into_jar, hold, look, open_stall, point }
 import ./calendar { choose, is_open_at, standing }
 import ./motion/sacks { Sack }
-import ./rules/best { Coins, after_sales }
+import ./rules/best { Coins }
 import ./rules/customers { Customer }
-import ./rules/orders { Order }
 import ./rules/spices { Spice }
-import ./rules/year { order_on, steps_of }
+import ./rules/year { order_on }
+import ./tests/helpers/methods { numbered }
+import ./tests/helpers/sales { after_sales }
 
 with test_tabs
 
@@ -59,11 +60,6 @@ fn open_books(tab: BrowserTab) -> List<Text> {
 
 fn save(tab: BrowserTab, sales: [(Customer, Coins)]) {
   tab.store(:local, "takings", json.encode(after_sales(sales)))
-}
-
-pub fn numbered(order: Order) -> List<Text> {
-  steps = steps_of(order)
-  List.filled_by(steps.size, k => "{k + 1}. {steps[k]}")
 }
 
 test "a day's orders, brass and hints are the same in any browser, whatever was played before" {

@@ -2,11 +2,11 @@
 import test_tabs { BoundingBox, BrowserTab, css, wait }
 import ./app { hold, open_stall }
 import ./calendar { choose }
-import ./market_days { numbered }
 import ./order_card { lines }
 import ./rules/orders { Order }
-import ./rules/swaps { after_presses, all_orders_of }
-import ./rules/year { order_on, steps_of }
+import ./rules/year { order_on }
+import ./tests/helpers/methods { numbered, steps_of }
+import ./tests/helpers/every_order { after_presses, all_orders_of }
 
 with test_tabs
 

@@ -1,11 +1,11 @@
 import random { Rng }
 import ../motion/vessels { jar_stand, pan }
 import ../rules/orders { orders }
-import ../rules/year { market_orders }
-import ../rules/verdict { is_near_enough }
 import ../rules/spices { Spice }
+import ../rules/verdict { is_near_enough }
 import ../tests/helpers/audit { agrees_with_ledger }
 import ../tests/helpers/chance { between }
+import ../tests/helpers/every_order { market_orders }
 
 type Session { hand: Hand = Hand.new(), stall: Stall = Stall.new(Brass.all, 1) }
 

@@ -1,8 +1,8 @@
 import ../rules/difficulty { Turn }
 import ../rules/orders { Order, OrderNumber, orders }
-import ../rules/swaps { all_orders_of }
 import ../rules/year { Day, order_on }
 import ../tests/helpers/audit { agrees_with_ledger }
+import ../tests/helpers/every_order { all_orders_of }
 
 fn fills_exactly(order: Order, seed: Int) -> Bool {
   var stall = Stall.new(order.provided, seed), hand = Hand.new()

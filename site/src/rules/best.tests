@@ -1,8 +1,4 @@
-pub fn after_sales(sales: [(Customer, Coins)]) -> List<Coins> {
-  var best = List<Coins>()
-  for (customer, coins) in sales { add_sale(edit best, customer, coins) }
-  best
-}
+import ../tests/helpers/sales { after_sales }
 
 test "a day begins with its first customer who has yet to pay three coins, or else its first" {
   var best = after_sales([(:of_day(11, 0), 3), (:of_day(11, 1), 2), (:of_day(11, 2), 3)])

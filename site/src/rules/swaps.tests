@@ -1,13 +1,6 @@
+import ../tests/helpers/methods { jar_by_hint, steps_of, watch }
+import ../tests/helpers/every_order { after_presses, all_orders_of }
 import ./customers { row_of }
-import ./orders { Hint }
-import ./year { jar_by_hint, steps_of, watch }
-
-// The order after a press on each of these lines in turn.
-pub fn after_presses(customer: Customer, lines: [Int]) -> Order {
-  var order = customer.order()
-  for line in lines { order = swapped(customer, order, line) else order }
-  order
-}
 
 fn card(order: Order) -> List<Text> { order.wants.map(want => "{want.carats} {want.spice.word}") }
 
@@ -48,40 +41,6 @@ test "stars that can't be halved down to 50 are weighed against another spice's 
     "Weigh 100 of star anise against the other 100.",
     "Halve the other 100, and tip 50 into the jar.",
   ]
-}
-
-// The sacks from left to right, twice over, with what a grain of each weighs.
-fn next_by_the_ticket(order: Order, line: Size) -> Spice? {
-  row: List<(Spice, Int)> = [
-    (:peppercorn, 5), (:turmeric, 1), (:star_anise, 20), (:mustard, 2), (:chili, 2),
-    (:cardamom, 10),
-  ]
-  want = order.wants[line]
-  start = try row.find_where(sack => sack.0 == want.spice)
-  (row + row)[start..]
-    .first_where(((spice, grain)) => order.wanted().of(spice) == 0 and want.carats % grain == 0)
-    .map(sack => sack.0)
-}
-
-// Every order that any presses can lead to, with the usual one first.
-pub fn all_orders_of(customer: Customer) -> List<Order> {
-  var found: List<Order> = [customer.order()], seen = Set.of([customer.order().wants]), done = 0
-  while done < found.size {
-    order = copy found[done]
-    for line in 0..order.wants.size {
-      next = swapped(customer, order, line)
-      expect next.map(it => it.wants[line].spice) == next_by_the_ticket(order, line)
-      changed = next else continue
-      if changed.wants == found[0].wants { expect changed == found[0] }
-      if seen.has(changed.wants) { continue }
-      seen.add(changed.wants)
-      found.push(changed)
-    }
-
-    done += 1
-  }
-
-  found
 }
 
 fn check_every_order_of(customer: Customer) {

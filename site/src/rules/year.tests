@@ -1,12 +1,11 @@
 // These go through the whole year, and work from the rules in README.md, not from difficulty.stet.
 import codec
 import sha256
-import ./spices { Spice }
+import ../tests/helpers/methods { jar_by_hint, watch }
+import ../tests/helpers/every_order { market_orders }
 import ./weights { Brass }
 
 fn orders_in_turn(turn: Turn) -> List<Order> { List.filled_by(365, day => order_on(day, turn)) }
-
-pub fn market_orders() -> List<Order> { List.filled_by(365 * 5, k => order_on(k / 5, k % 5)) }
 
 test "each order has two spices or more, in multiples of 25 from 50, and 1,200 at most" {
   for order in market_orders() {
@@ -68,31 +67,6 @@ fn needs_halving(order: Order) -> Bool {
   not is_made_of(order, reached)
 }
 
-// `tips` has the spice of each pan that she tips into the jar.
-pub data Showing { tips: List<Spice> = [], weighs_spice_with_spice: Bool = false }
-
-pub fn watch(order: Order) -> Showing {
-  var showing = Showing {}, heaps = Map<weights.Side, Spice>()
-  for move in order.method {
-    if move is :pour(spice, side) {
-      if heaps.any((_, other) => other != spice) { showing.weighs_spice_with_spice = true }
-      heaps[side] = spice
-    }
-
-    if move is :halve(side) {
-      heaps[side.other] = heaps.get(side) else panic("no heap to halve")
-    }
-
-    if move is :sell(side) {
-      showing.tips.push(heaps.get(side) else panic("no heap to tip"))
-    }
-
-    if move is :sell(side) | :put_back(side) { _ = heaps.swap_remove(side) }
-  }
-
-  showing
-}
-
 test "a day's first order takes brass in one pan, its second in both, and its third a halving" {
   expect orders_in_turn(0).all(takes_one_pan)
   expect orders_in_turn(1).all(order => takes_one_weighing(order) and not takes_one_pan(order))
@@ -120,63 +94,6 @@ test "the stallkeeper tips each spice into the jar twice at most" {
     tips = watch(order).tips
     expect order.wants.all(want => 1 <= tips.count(spice => spice == want.spice) <= 2)
   }
-}
-
-fn numbers_in(text: Str) -> List<Int> {
-  text.replace(",", "").words().list().filter_map(word => word.to_int())
-}
-
-// Someone who does just what a hint says, and checks that the scales would agree with it.
-data Reader { brass: List<Int>, jar: Blend = Blend {}, spice: Spice? = none, kept: Int = 0 }
-
-fn Reader.follow(edit self, sentence: Str) {
-  if sentence.starts_with("Weigh") { return @weigh(sentence) }
-  (spice, numbers) = (@spice else panic("there's no heap"), numbers_in(sentence))
-  if not sentence.starts_with("Halve it,") { expect numbers[0] == @kept }
-  if sentence.starts_with("Halve") {
-    expect @kept % (2 * spice.carats) == 0
-    @kept /= 2
-    expect numbers.last() == @kept
-  }
-
-  if sentence.contains("into the jar") { @jar.add(spice, @kept) }
-  if sentence.starts_with("Tip") { (@spice, @kept) = (none, 0) }
-}
-
-fn Reader.weigh(edit self, sentence: Str) {
-  (what, rest) = sentence.cut_text(" against ")
-  (across, beside) = (rest else panic("it's weighed against nothing")).cut_text(", with ")
-  (carats, added, taken) = (numbers_in(what)[0], numbers_in(across), numbers_in(beside else ""))
-  expect carats == added.sum() - taken.sum()
-
-  // A kept heap is in the other pan, whether it's mentioned or not.
-  expect (across.starts_with("the other") or across.starts_with("the kept")) == (@kept > 0)
-  if @kept > 0 { expect added[0] == @kept }
-  used = added[Int(@kept > 0)..] + taken
-  expect used.all(it => @brass.has(it)) and Set.of(used).size == used.size
-
-  for spice in Spice.all.filter(it => what.contains(it.label)) {
-    expect carats % spice.carats == 0
-    if sentence.ends_with("and keep it") {
-      (@spice, @kept) = (spice, carats)
-    } else {
-      @jar.add(spice, carats)
-    }
-  }
-}
-
-pub fn steps_of(order: Order) -> List<Text> {
-  :steps(steps) = order.hint else panic("a market hint has steps")
-  steps
-}
-
-pub fn jar_by_hint(order: Order) -> Blend {
-  var reader = Reader { brass: order.provided.map(brass => brass.carats) }
-  for step in steps_of(order) {
-    reader.follow(step.strip_suffix(".") else panic("no full stop"))
-  }
-
-  reader.jar
 }
 
 test "doing just what its hint says fills each order" {

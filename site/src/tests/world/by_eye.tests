@@ -2,8 +2,8 @@
 import ../../rules/customers { Customer }
 import ../../rules/difficulty { Turn }
 import ../../rules/orders { order_count }
-import ../../rules/swaps { after_presses }
 import ../../rules/year { Day }
+import ../helpers/every_order { after_presses }
 import ../helpers/player { serving }
 
 fn fill_by_eye(customer: Customer, seed: Int, swaps: [Int] = []) {
