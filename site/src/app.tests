@@ -1,79 +1,11 @@
-import test_tabs { BoundingBox, BrowserTab, becomes_true, css, open_blank_tab, open_tab, wait }
+import test_tabs { BoundingBox, BrowserTab, becomes_true, css, open_tab, wait }
+import ./tests/helpers/colors { color_at, look }
+import ./tests/helpers/input { drag, hold, lift, point, slide, touch }
+import ./tests/helpers/pouring { count_into_jar, fill_with_chili, scoop_into_jar }
+import ./tests/helpers/reading { is_near, turmeric_in_jar, warning, weight_is_near }
+import ./tests/helpers/visit { open_stall }
 
 with test_tabs
-
-// The window is half the stage's size, and nothing is drawn until a test looks, since drawing in
-// software is slow.
-pub fn open_stall(has_touch: Bool = false, browser: Str = "tab") -> BrowserTab {
-  tab = open_blank_tab(browser: browser)
-  if has_touch { tab.add_touch_screen() }
-  tab.add_gpu()
-  tab.resize(720, 450)
-  tab.set_gpu_drawing(false)
-  tab.visit("/")
-  tab.set_frame_rate(10)
-  wait(300ms)
-  tab
-}
-
-pub fn look(tab: BrowserTab) {
-  tab.set_gpu_drawing(true)
-  wait(200ms)
-  tab.set_gpu_drawing(false)
-}
-
-pub fn point(tab: BrowserTab, x: F64, y: F64) {
-  tab.point_at(css("canvas"), x / 2, y / 2)
-  wait(200ms)
-}
-
-pub fn hold(tab: BrowserTab, x: F64, y: F64, time: Duration) {
-  point(tab, x, y)
-  tab.pointer_down()
-  wait(time)
-  tab.pointer_up()
-  wait(1s)
-}
-
-pub fn drag(tab: BrowserTab, from: (F64, F64), to: (F64, F64)) {
-  point(tab, from.0, from.1)
-  tab.pointer_down()
-  point(tab, to.0, to.1)
-  tab.pointer_up()
-  wait(4s)
-}
-
-pub data Color { red: Int, green: Int, blue: Int }
-
-// The mean color around a place on the stage.
-pub fn color_at(tab: BrowserTab, x: F64, y: F64) -> Color {
-  samples = [-2.0, 0.0, 2.0].map(nudge => tab.color_at(css("canvas"), x / 2 + nudge, y / 2))
-  Color {
-    red: samples.sum(it => Int(it.r)) / 3,
-    green: samples.sum(it => Int(it.g)) / 3,
-    blue: samples.sum(it => Int(it.b)) / 3,
-  }
-}
-
-fn Color.is_brass(self) -> Bool {
-  @red > 110 and @red > @green > @red * 2 / 3 and @blue < @red * 3 / 4
-}
-
-fn Color.is_tile(self) -> Bool { @green > @red + 20 and @blue > @red + 20 }
-
-fn Color.is_peppercorn(self) -> Bool {
-  @red < 100 and @green < 85 and @blue < 80 and @blue * 2 > @red
-}
-
-fn Color.is_turmeric(self) -> Bool { @red > 190 and 120 < @green < 190 and @blue < 45 }
-
-fn Color.is_star_anise(self) -> Bool {
-  70 < @red < 200 and @red > @green * 4 / 3 and @green > @blue
-}
-
-fn Color.is_mustard(self) -> Bool { @red > 150 and @green > @red * 4 / 5 and 90 < @blue < @green }
-fn Color.is_chili(self) -> Bool { @red > 130 and @red > 2 * @green and @blue < 45 }
-fn Color.is_cardamom(self) -> Bool { @green > @red and @green > @blue + 30 }
 
 // Compiling the shaders in software is slow, so each test looks at many things.
 test "the stall opens with its scales, weights, jar, scoop and sacks in place" {
@@ -178,13 +110,6 @@ test "the jewel lights when the pans agree, and a mixture shows its stripes" {
   expect color_at(tab, 266, 724).red < 150 and color_at(tab, 266, 770).is_turmeric()
 }
 
-// Holding for this long pours about 400.
-pub fn scoop_into_jar(tab: BrowserTab, sack_x: F64) {
-  hold(tab, sack_x, 780, 100ms)
-  point(tab, 1110, 380)
-  hold(tab, 1110, 380, 2200ms)
-}
-
 test "a wrong jar is refused, and a fair one is corked and paid for" {
   set_time_limit(8m)
   tab = open_stall()
@@ -225,20 +150,6 @@ test "a wrong jar is refused, and a fair one is corked and paid for" {
   wait(1s)
   expect tab.is_visible("Takings: 2 of 30 coins")
   expect tab.attribute("Order 1", "data-coins") == "2"
-}
-
-// Fills a scoop with 460 of chili, taps some flakes onto the counter, and pours the rest into
-// the jar. Each flake is 2 carats.
-pub fn fill_with_chili(tab: BrowserTab, flakes_left_out: Int) {
-  hold(tab, 752, 780, 100ms)
-  point(tab, 590, 600)
-  for _ in 0..flakes_left_out {
-    tab.pointer_down()
-    tab.pointer_up()
-    wait(300ms)
-  }
-
-  hold(tab, 1110, 380, 4s)
 }
 
 test "an order's best sale is remembered, whether a better or a worse one follows it" {
@@ -298,8 +209,6 @@ test "the stallkeeper shows how to halve a heap, and keeps the coins" {
   expect tab.is_visible("Takings: 0 of 30 coins")
 }
 
-pub const warning = "The stallkeeper began this jar, so the coins are hers unless you start over."
-
 test "whoever takes over her work is warned, until they start over" {
   set_time_limit(8m)
   tab = open_stall()
@@ -347,18 +256,6 @@ test "a newcomer who steps in on the opening show is neither asked nor warned" {
   expect tab.texts(css(".caption, .order small, dialog"))
     == ["Drag a brass weight into a pan.", "Order 1 of 10"]
   expect tab.is_disabled("Hand over the jar") and weight_is_near(tab, "400", 88, 650)
-}
-
-// The taps come quickly, and the scoop catches up with them.
-pub fn count_into_jar(tab: BrowserTab, sack_x: F64, grains: Int) {
-  hold(tab, sack_x, 780, 100ms)
-  point(tab, 1110, 380)
-  for _ in 0..grains {
-    tab.pointer_down()
-    tab.pointer_up()
-  }
-
-  wait(2s)
 }
 
 test "a player who was shown one order is paid for the next" {
@@ -463,38 +360,6 @@ test "one gesture takes the sale one step, and the next takes it another" {
     wait(1s)
     expect tab.texts(css(".controls .primary")) == [next_step]
   }
-}
-
-pub fn touch(tab: BrowserTab, x: F64, y: F64, finger: Int = 1) {
-  tab.finger_down(css("canvas"), x / 2, y / 2, finger: finger)
-  wait(200ms)
-}
-
-pub fn slide(tab: BrowserTab, x: F64, y: F64, finger: Int = 1) {
-  tab.finger_move(css("canvas"), x / 2, y / 2, finger: finger)
-  wait(500ms)
-}
-
-pub fn lift(tab: BrowserTab, finger: Int = 1) {
-  tab.finger_up(finger: finger)
-  wait(1s)
-}
-
-// Whether something's middle is within 50 units of a place on the stage.
-fn is_near(tab: BrowserTab, target: Str, x: F64, y: F64) -> Bool {
-  box = tab.bounding_box(target)
-  (box.x * 2 + box.width - x).abs() < 50 and (box.y * 2 + box.height - y).abs() < 50
-}
-
-pub fn weight_is_near(tab: BrowserTab, stamp: Str, x: F64, y: F64) -> Bool {
-  is_near(tab, css(".stamp", text: stamp), x, y)
-}
-
-// Hands over the jar, and reads how much turmeric the customer found in it.
-pub fn turmeric_in_jar(tab: BrowserTab) -> Int? {
-  tab.click("Hand over the jar")
-  wait(300ms)
-  tab.texts(css(".order [data-spice=turmeric] b"))[0].to_int()
 }
 
 test "a finger moves a weight, fills the scoop, pours, and tips a pan into the jar" {

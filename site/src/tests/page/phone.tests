@@ -1,27 +1,14 @@
 // What can be read on a phone.
 import test_tabs { BoundingBox, BrowserTab, css, wait }
-import ./app { hold, open_stall }
-import ./calendar { choose }
-import ./order_card { lines }
-import ./rules/orders { Order }
-import ./rules/year { order_on }
-import ./tests/helpers/methods { numbered, steps_of }
-import ./tests/helpers/every_order { after_presses, all_orders_of }
+import ../../rules/orders { Order }
+import ../../rules/year { order_on }
+import ../helpers/every_order { after_presses, all_orders_of }
+import ../helpers/input { hold }
+import ../helpers/methods { numbered, steps_of }
+import ../helpers/reading { is_inside, lines }
+import ../helpers/visit { choose, open_stall, phone }
 
 with test_tabs
-
-pub fn is_inside(inner: BoundingBox, outer: BoundingBox) -> Bool {
-  outer.x <= inner.x
-    and inner.x + inner.width <= outer.x + outer.width
-    and outer.y <= inner.y
-    and inner.y + inner.height <= outer.y + outer.height
-}
-
-// Resizes the window, and returns its box.
-pub fn phone(tab: BrowserTab, width: Int, height: Int) -> BoundingBox {
-  tab.resize(width, height)
-  BoundingBox { x: 0, y: 0, width: F64(width), height: F64(height) }
-}
 
 test "a phone shows what each grain weighs, clear of the sign and the buttons" {
   set_time_limit(8m)

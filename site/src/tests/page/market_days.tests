@@ -1,56 +1,17 @@
 // Playing the market days, and what the browser remembers of them.
 import json
 import test_tabs { BrowserTab, becomes_true, css, wait }
-import ./app { color_at, count_into_jar, hold, look, open_stall, point }
-import ./calendar { choose, is_open_at, standing }
-import ./motion/sacks { Sack }
-import ./rules/best { Coins }
-import ./rules/customers { Customer }
-import ./rules/spices { Spice }
-import ./rules/year { order_on }
-import ./tests/helpers/methods { numbered }
-import ./tests/helpers/sales { after_sales }
+import ../../rules/best { Coins }
+import ../../rules/customers { Customer }
+import ../../rules/year { order_on }
+import ../helpers/colors { Color, color_at, look }
+import ../helpers/methods { numbered }
+import ../helpers/pouring { count_into_jar, fill }
+import ../helpers/reading { is_open_at, standing, verdict }
+import ../helpers/sales { after_sales }
+import ../helpers/visit { choose, go_on, open_stall }
 
 with test_tabs
-
-// Pours a scoopful of 460, less some grains that are first tapped onto the counter.
-fn pour_all_but(tab: BrowserTab, sack_x: F64, grains: Int) {
-  hold(tab, sack_x, 780, 100ms)
-  point(tab, 590, 600)
-  for _ in 0..grains {
-    tab.pointer_down()
-    tab.pointer_up()
-  }
-
-  wait(1s)
-  hold(tab, 1110, 380, 3s)
-}
-
-// Fills the jar as the card says, but for some of the lightest grains, and hands it over.
-pub fn fill(tab: BrowserTab, grains_short: Int = 0) {
-  var short = grains_short
-  for spice in Spice.all.sorted_by(it => it.carats) {
-    asked = tab.texts(css(".order [data-spice={spice.name}] b")).first() else continue
-    (scoopful, sack_x) = (460 / spice.carats, F64(Sack.pure(spice).mouth().x))
-    var grains = (asked.to_int() else panic("no number")) / spice.carats - replace(edit short, 0)
-    while grains > scoopful / 2 {
-      pour_all_but(tab, sack_x, max(scoopful - grains, 0))
-      grains -= scoopful
-    }
-
-    if grains > 0 { count_into_jar(tab, sack_x, grains) }
-  }
-
-  tab.click("Hand over the jar")
-  wait(1s)
-}
-
-pub fn go_on(tab: BrowserTab, button: Str) {
-  tab.click(button)
-  wait(4s)
-}
-
-pub fn verdict(tab: BrowserTab) -> List<Text> { tab.texts(css(".order h2, .order p")) }
 
 // Each day that has paid, as its number and its coins, and then the year's total.
 fn open_books(tab: BrowserTab) -> List<Text> {
@@ -192,7 +153,7 @@ test "order 10 leads to the day last played, and a sale keeps what another tab h
 test "a day's customer doesn't look like the day before's" {
   set_time_limit(8m)
   tab = open_stall()
-  var robes = List<app.Color>()
+  var robes = List<Color>()
   for day in ["Day 1", "Day 2"] {
     choose(tab, day)
     look(tab)

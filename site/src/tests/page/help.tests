@@ -1,8 +1,8 @@
 // Reading How to play.
 import test_tabs { BrowserTab, becomes_true, css, wait }
-import ./app { open_stall }
-import ./phone { is_inside, phone }
-import ./slips { drop_a_grain_in_a_pan }
+import ../helpers/pouring { drop_a_grain_in_a_pan }
+import ../helpers/reading { is_inside }
+import ../helpers/visit { open_stall, phone }
 
 with test_tabs
 

@@ -1,9 +1,8 @@
 // Each tap drops one grain where it was made.
 import test_tabs { BrowserTab, css, wait }
-import ./app { drag, hold, open_stall }
-import ./double_clicks { press_at }
-import ./handing_over { ask_for, wait_for_button }
-import ./market_days { go_on, verdict }
+import ../helpers/input { drag, hold, press_at }
+import ../helpers/reading { verdict }
+import ../helpers/visit { ask_for, go_on, open_stall, wait_for_button }
 
 // Taps on each of these places in the window in turn.
 fn tap_20_times(tab: BrowserTab, places: [(F64, F64)], per_second: Int, by_touch: Bool) {

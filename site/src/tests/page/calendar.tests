@@ -1,28 +1,16 @@
 // Opening the calendar, and choosing from it.
-import test_tabs { BrowserTab, becomes_true, css, wait }
-import ./app { hold, lift, open_stall, slide, touch, turmeric_in_jar }
-import ./rules/year { order_on }
-import ./slips { click_twice, drop_a_grain_in_a_pan, hold_down, is_asking, pans_are_empty }
+import test_tabs { BoundingBox, BrowserTab, css, wait }
+import ../../rules/year { order_on }
+import ../helpers/input { click_twice, hold_down, lift, slide, touch }
+import ../helpers/pouring { drop_a_grain_in_a_pan }
+import ../helpers/reading {
+  her_show, is_asking, is_open_at, pans_are_empty, standing, turmeric_in_jar,
+}
+import ../helpers/visit { choose, open_stall }
 
 with test_tabs
 
-const her_show = "The stallkeeper is showing you how. Press anywhere to take over."
-
-pub fn choose(tab: BrowserTab, choice: Str) {
-  tab.click("Market days")
-  tab.click(choice)
-  wait(4s)
-}
-
-// The card's heading, and the takings.
-pub fn standing(tab: BrowserTab) -> List<Text> { tab.texts(css(".order > small, .takings")) }
-
 fn is_open(tab: BrowserTab) -> Bool { tab.count(css(".calendar")) == 1 }
-
-pub fn is_open_at(tab: BrowserTab, day: Str) -> Bool {
-  (box, days) = (tab.bounding_box(day), tab.bounding_box(css(".days")))
-  tab.is_focused(day) and days.y <= box.y and box.y + box.height <= days.y + days.height
-}
 
 test "the calendar leaves the opening show alone, until a day is chosen" {
   set_time_limit(8m)
@@ -182,7 +170,7 @@ test "a double click on a day doesn't answer the question that comes up under it
   answer = tab.bounding_box("Empty them")
   tab.press("escape")
   tab.click("Market days")
-  middles = tab.bounding_boxes(css(".days button")).map(box => test_tabs.BoundingBox {
+  middles = tab.bounding_boxes(css(".days button")).map(box => BoundingBox {
     x: box.x + box.width / 2,
     y: box.y + box.height / 2,
     width: 1,

@@ -1,9 +1,9 @@
 // A slip of the hand mustn't throw the player's work away.
 import test_tabs { BoundingBox, BrowserTab, becomes_true, css, wait }
-import ./app {
-  drag, hold, lift, open_stall, point, scoop_into_jar, slide, touch, turmeric_in_jar,
-  weight_is_near,
-}
+import ../helpers/input { click_twice, drag, hold, hold_down, lift, point, slide, touch }
+import ../helpers/pouring { drop_a_grain_in_a_pan, scoop_into_jar }
+import ../helpers/reading { is_asking, pans_are_empty, turmeric_in_jar, weight_is_near }
+import ../helpers/visit { open_stall }
 
 with test_tabs
 
@@ -17,12 +17,6 @@ test "a stray R doesn't empty the jar" {
   }
 
   expect tab.is_enabled("Hand over the jar") and turmeric_in_jar(tab) == 402
-}
-
-// Waits for a frame, since that's when the stall hears of a press.
-pub fn is_asking(tab: BrowserTab) -> Bool {
-  wait(200ms)
-  tab.is_visible("Empty the jar and the pans?")
 }
 
 // A control is a button's label, or a key.
@@ -66,37 +60,6 @@ test "each way of emptying the jar asks first, and only a yes empties it" {
     wait(4s)
     expect tab.texts(css(".order small")) == ["Order 5 of 10"]
     expect not is_asking(tab) and tab.is_disabled("Hand over the jar")
-  }
-}
-
-pub fn drop_a_grain_in_a_pan(tab: BrowserTab) {
-  hold(tab, 266, 780, 100ms)
-  hold(tab, 835, 380, 100ms)
-}
-
-// With no brass in them, the sign only says this if they hold no spice.
-pub fn pans_are_empty(tab: BrowserTab) -> Bool {
-  tab.texts(css(".caption")) == ["Drag a brass weight into a pan."]
-}
-
-pub fn hold_down(tab: BrowserTab, key: Str) {
-  tab.key_down(key)
-  for _ in 0..10 {
-    wait(200ms)
-    tab.key_repeat(key)
-  }
-
-  tab.key_up(key)
-}
-
-// There's a frame between the clicks, so the second falls on whatever the first has brought up.
-pub fn click_twice(tab: BrowserTab, button: Str) {
-  box = tab.bounding_box(button)
-  tab.point_at(button, box.width / 2, box.height / 2)
-  for _ in 0..2 {
-    tab.pointer_down()
-    tab.pointer_up()
-    wait(200ms)
   }
 }
 

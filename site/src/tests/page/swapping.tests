@@ -1,25 +1,17 @@
 // Pressing a spice on the customer's card.
 import test_tabs { BrowserTab, becomes_true, css, wait }
-import ./app { fill_with_chili, open_stall, warning, weight_is_near }
-import ./calendar { choose }
-import ./market_days { fill, go_on, verdict }
-import ./slips { drop_a_grain_in_a_pan, hold_down, is_asking, pans_are_empty }
+import ../helpers/input { hold_down }
+import ../helpers/pouring { drop_a_grain_in_a_pan, fill, fill_with_chili }
+import ../helpers/reading { is_asking, lines, pans_are_empty, verdict, warning, weight_is_near }
+import ../helpers/visit { at_order, choose, go_on, open_stall }
 
 with test_tabs
-
-pub fn lines(tab: BrowserTab) -> List<Text> { tab.texts(css(".order ul li")) }
 
 // Returns the card's lines once the world has heard of the press.
 fn press(tab: BrowserTab, line: Str) -> List<Text> {
   tab.click(line)
   wait(200ms)
   lines(tab)
-}
-
-fn at_order(number: Int) -> BrowserTab {
-  tab = open_stall()
-  go_on(tab, "Order {number}")
-  tab
 }
 
 test "a pressed line keeps its place and its weight, and the brass is the same" {

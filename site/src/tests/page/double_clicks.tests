@@ -1,27 +1,11 @@
 // A click may move things, and then the rest of a double click falls on something else.
 import random { Rng }
 import test_tabs { BrowserTab, becomes_true, css, wait }
-import ./app { hold, open_stall }
-import ./calendar { choose }
-import ./market_days { go_on }
-import ./order_card { lines }
+import ../helpers/input { hold, press_at }
+import ../helpers/reading { lines }
+import ../helpers/visit { choose, go_on, open_stall }
 
 with test_tabs
-
-// Presses whatever is at this place in the window.
-pub fn press_at(tab: BrowserTab, x: F64, y: F64, by_touch: Bool, time: Duration = 0ms) {
-  front = css(if tab.count(css("dialog")) > 0 { "dialog" } else { "html" })
-  corner = tab.bounding_box(front)
-  if by_touch {
-    tab.finger_down(front, x - corner.x, y - corner.y)
-  } else {
-    tab.point_at(front, x - corner.x, y - corner.y)
-    tab.pointer_down()
-  }
-
-  wait(time)
-  if by_touch { tab.finger_up() } else { tab.pointer_up() }
-}
 
 fn press_hint_twice(tab: BrowserTab, from_left: F64, by_touch: Bool = false) {
   box = tab.bounding_box(css("summary"))

@@ -1,15 +1,10 @@
 // The jar is handed over only once its spice has landed.
-import test_tabs { BrowserTab, becomes_true, css, wait }
-import ./app { hold, open_stall, point }
-import ./market_days { go_on, verdict }
-import ./motion/sacks { Sack }
-import ./rules/spices { Spice }
-
-// Chooses order 4, and presses its line until it asks for 400 of this spice.
-pub fn ask_for(tab: BrowserTab, spice: Spice) {
-  go_on(tab, "Order 4")
-  while not tab.is_visible("400 {spice.label}") { tab.click(css(".order li button")) }
-}
+import test_tabs { BrowserTab, css, wait }
+import ../../motion/sacks { Sack }
+import ../../rules/spices { Spice }
+import ../helpers/input { hold, point }
+import ../helpers/reading { verdict }
+import ../helpers/visit { ask_for, open_stall, wait_for_button }
 
 // Taps 60 of a scoopful onto the counter, pours the rest into the right pan, and lets go of that at
 // the jar.
@@ -27,10 +22,6 @@ fn tip_400(tab: BrowserTab, spice: Spice) {
   tab.pointer_down()
   point(tab, 1100, 500)
   tab.pointer_up()
-}
-
-pub fn wait_for_button(tab: BrowserTab) {
-  expect becomes_true(10s, () => tab.is_enabled("Hand over the jar"))
 }
 
 test "a jar that's handed over as soon as the button lights has all that was tipped"

@@ -1,0 +1,75 @@
+// The mouse, fingers and keys. A place is on the stage, in the window that open_stall makes, unless
+// it's said to be in the window.
+import test_tabs { BrowserTab, css, wait }
+
+pub fn point(tab: BrowserTab, x: F64, y: F64) {
+  tab.point_at(css("canvas"), x / 2, y / 2)
+  wait(200ms)
+}
+
+pub fn hold(tab: BrowserTab, x: F64, y: F64, time: Duration) {
+  point(tab, x, y)
+  tab.pointer_down()
+  wait(time)
+  tab.pointer_up()
+  wait(1s)
+}
+
+pub fn drag(tab: BrowserTab, from: (F64, F64), to: (F64, F64)) {
+  point(tab, from.0, from.1)
+  tab.pointer_down()
+  point(tab, to.0, to.1)
+  tab.pointer_up()
+  wait(4s)
+}
+
+pub fn touch(tab: BrowserTab, x: F64, y: F64, finger: Int = 1) {
+  tab.finger_down(css("canvas"), x / 2, y / 2, finger: finger)
+  wait(200ms)
+}
+
+pub fn slide(tab: BrowserTab, x: F64, y: F64, finger: Int = 1) {
+  tab.finger_move(css("canvas"), x / 2, y / 2, finger: finger)
+  wait(500ms)
+}
+
+pub fn lift(tab: BrowserTab, finger: Int = 1) {
+  tab.finger_up(finger: finger)
+  wait(1s)
+}
+
+// Presses whatever is at this place in the window.
+pub fn press_at(tab: BrowserTab, x: F64, y: F64, by_touch: Bool, time: Duration = 0ms) {
+  front = css(if tab.count(css("dialog")) > 0 { "dialog" } else { "html" })
+  corner = tab.bounding_box(front)
+  if by_touch {
+    tab.finger_down(front, x - corner.x, y - corner.y)
+  } else {
+    tab.point_at(front, x - corner.x, y - corner.y)
+    tab.pointer_down()
+  }
+
+  wait(time)
+  if by_touch { tab.finger_up() } else { tab.pointer_up() }
+}
+
+// There's a frame between the clicks, so the second falls on whatever the first has brought up.
+pub fn click_twice(tab: BrowserTab, button: Str) {
+  box = tab.bounding_box(button)
+  tab.point_at(button, box.width / 2, box.height / 2)
+  for _ in 0..2 {
+    tab.pointer_down()
+    tab.pointer_up()
+    wait(200ms)
+  }
+}
+
+pub fn hold_down(tab: BrowserTab, key: Str) {
+  tab.key_down(key)
+  for _ in 0..10 {
+    wait(200ms)
+    tab.key_repeat(key)
+  }
+
+  tab.key_up(key)
+}
