@@ -2,6 +2,7 @@
 import random { Rng }
 import test_tabs { BrowserTab, becomes_true, css, wait }
 import ../helpers/input { hold, press_at }
+import ../helpers/pouring { scoop_into_jar }
 import ../helpers/reading { lines }
 import ../helpers/visit { choose, go_on, open_stall }
 
@@ -129,4 +130,41 @@ test "a press somewhere else, or a second after a click on Hint, works as usual"
   wait(2s)
   go_on(tab, "Hand over the jar")
   expect tab.texts(css(".order [data-spice=star_anise] b")) == ["20"]
+}
+
+type Gesture = hold_n | hold_enter | double_click
+
+fn hold_key(tab: BrowserTab, key: Str) {
+  tab.key_down(key)
+  for _ in 0..3 {
+    wait(200ms)
+    tab.key_repeat(key)
+  }
+
+  tab.key_up(key)
+}
+
+test "one gesture takes the sale one step, and the next takes it another" {
+  set_time_limit(8m)
+  gesture = each(Gesture.all)
+  tab = open_stall()
+  scoop_into_jar(tab, 266)
+  for next_step in ["Try again", "Hand over the jar"] {
+    tab.focus(css(".controls .primary"))
+    match gesture {
+      :hold_n => hold_key(tab, "n")
+      :hold_enter => hold_key(tab, "enter")
+      :double_click => {
+        tab.point_at(css(".controls .primary"), 20, 10)
+        for _ in 0..2 {
+          tab.pointer_down()
+          tab.pointer_up()
+          wait(200ms)
+        }
+      }
+    }
+
+    wait(1s)
+    expect tab.texts(css(".controls .primary")) == [next_step]
+  }
 }

@@ -74,3 +74,10 @@ test "the rest of how to play can be reached by finger, wheel or keys" {
     tab.press("escape")
   }
 }
+
+test "how to play tells of swapping" {
+  set_time_limit(8m)
+  tab = open_stall()
+  tab.click("How to play")
+  expect tab.has_text(css(".help"), "Press a spice on the card")
+}

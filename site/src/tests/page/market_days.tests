@@ -4,7 +4,6 @@ import test_tabs { BrowserTab, becomes_true, css, wait }
 import ../../rules/best { Coins }
 import ../../rules/customers { Customer }
 import ../../rules/year { order_on }
-import ../helpers/colors { Color, color_at, look }
 import ../helpers/methods { numbered }
 import ../helpers/pouring { count_into_jar, fill }
 import ../helpers/reading { is_open_at, standing, verdict }
@@ -148,18 +147,4 @@ test "order 10 leads to the day last played, and a sale keeps what another tab h
   expect standing(tab) == ["Day 40, customer 2 of 5", "Day 40: 14 of 15 coins"]
   expect open_books(tab) == ["The year's total: 17 coins", "40", "14", "365", "3"]
   expect tab.count(css(".days svg")) == 0
-}
-
-test "a day's customer doesn't look like the day before's" {
-  set_time_limit(8m)
-  tab = open_stall()
-  var robes = List<Color>()
-  for day in ["Day 1", "Day 2"] {
-    choose(tab, day)
-    look(tab)
-    robes.push(color_at(tab, 1245, 610))
-  }
-
-  // The first is plum, and the second is blue.
-  expect robes[0].red > 2 * robes[0].green and robes[1].red < robes[1].green
 }

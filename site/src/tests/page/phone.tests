@@ -5,7 +5,7 @@ import ../../rules/year { order_on }
 import ../helpers/every_order { after_presses, all_orders_of }
 import ../helpers/input { hold }
 import ../helpers/methods { numbered, steps_of }
-import ../helpers/reading { is_inside, lines }
+import ../helpers/reading { is_inside, lines, warning }
 import ../helpers/visit { choose, open_stall, phone }
 
 with test_tabs
@@ -232,5 +232,38 @@ test "the fullest card that any swaps can make still fits an upright phone" {
   for (width, height) in [(360, 640), (320, 568), (390, 800)] {
     window = phone(tab, width, height)
     expect is_card_whole(tab, window) and are_scales_in_sight(tab)
+  }
+}
+
+test "on a phone, the order and the controls stay clear of the scales" {
+  set_time_limit(8m)
+  tab = open_stall()
+  tab.resize(390, 800)
+  tab.click("Order 10")
+  wait(4s)
+  tab.click("Hint")
+  (stage, order) = (tab.bounding_box(css(".stage")), tab.bounding_box(css(".order")))
+  controls = tab.bounding_box(css(".controls"))
+  expect order.y >= 0 and order.y + order.height < stage.y + stage.height / 10
+  expect not controls.overlaps(stage) and not controls.overlaps(tab.bounding_box(css(".caption")))
+}
+
+test "the warning can be read on a phone of any size, and leaves the pans and sacks in sight" {
+  set_time_limit(8m)
+  tab = open_stall()
+  tab.click("Show me")
+  wait(10s)
+  hold(tab, 600, 100, 100ms)
+  is_upright = each(true, false)
+  for short in [320, 375, 430] {
+    for long in 480..=840 by 60 {
+      if is_upright { tab.resize(short, long) } else { tab.resize(long, short) }
+      small_print = tab.bounding_box(css(".caption small", text: warning))
+      expect not tab.bounding_boxes(css(".controls, .order")).any(box => box.overlaps(small_print))
+
+      stage = tab.bounding_box(css(".stage"))
+      wares = BoundingBox { ..stage, y: stage.y + stage.height * 0.55, height: stage.height * 0.45 }
+      expect not tab.bounding_box(css(".caption")).overlaps(wares)
+    }
   }
 }

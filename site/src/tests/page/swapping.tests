@@ -180,10 +180,3 @@ test "a line can't be pressed while its customer walks" {
   wait(2s)
   expect tab.is_enabled("400 chili flakes")
 }
-
-test "how to play tells of swapping" {
-  set_time_limit(8m)
-  tab = open_stall()
-  tab.click("How to play")
-  expect tab.has_text(css(".help"), "Press a spice on the card")
-}
