@@ -15,6 +15,16 @@ pub fn hold(tab: BrowserTab, x: F64, y: F64, time: Duration) {
   wait(1s)
 }
 
+// With no gap, the taps all come in one frame, and the scoop catches up with them.
+pub fn tap(tab: BrowserTab, x: F64, y: F64, times: Int, gap: Duration? = none) {
+  point(tab, x, y)
+  for _ in 0..times {
+    tab.pointer_down()
+    tab.pointer_up()
+    if gap is some(time) { wait(time) }
+  }
+}
+
 pub fn drag(tab: BrowserTab, from: (F64, F64), to: (F64, F64)) {
   point(tab, from.0, from.1)
   tab.pointer_down()
@@ -53,17 +63,27 @@ pub fn press_at(tab: BrowserTab, x: F64, y: F64, by_touch: Bool, time: Duration 
   if by_touch { tab.finger_up() } else { tab.pointer_up() }
 }
 
-// There's a frame between the clicks, so the second falls on whatever the first has brought up.
-pub fn click_twice(tab: BrowserTab, button: Str) {
-  box = tab.bounding_box(button)
-  tab.point_at(button, box.width / 2, box.height / 2)
+// Presses twice at this place in the window. There's a frame between the two, so the second falls
+// on whatever the first has brought up.
+pub fn click_twice_at(tab: BrowserTab, x: F64, y: F64, by_touch: Bool = false) {
   for _ in 0..2 {
-    tab.pointer_down()
-    tab.pointer_up()
+    press_at(tab, x, y, by_touch)
     wait(200ms)
   }
 }
 
+// It aims at the target's middle, or this many pixels from its left edge.
+pub fn click_twice(tab: BrowserTab, target: Str, from_left: F64? = none, by_touch: Bool = false) {
+  box = tab.bounding_box(target)
+  click_twice_at(
+    tab,
+    box.x + (from_left else box.width / 2),
+    box.y + box.height / 2,
+    by_touch: by_touch,
+  )
+}
+
+// The key repeats ten times, over two seconds.
 pub fn hold_down(tab: BrowserTab, key: Str) {
   tab.key_down(key)
   for _ in 0..10 {

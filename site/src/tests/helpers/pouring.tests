@@ -2,7 +2,7 @@
 import test_tabs { BrowserTab, css, wait }
 import ../../motion/sacks { Sack }
 import ../../rules/spices { Spice }
-import ./input { hold, point }
+import ./input { hold, point, tap }
 
 pub fn drop_a_grain_in_a_pan(tab: BrowserTab) {
   hold(tab, 266, 780, 100ms)
@@ -16,41 +16,16 @@ pub fn scoop_into_jar(tab: BrowserTab, sack_x: F64) {
   hold(tab, 1110, 380, 2200ms)
 }
 
-// The taps come quickly, and the scoop catches up with them.
 pub fn count_into_jar(tab: BrowserTab, sack_x: F64, grains: Int) {
   hold(tab, sack_x, 780, 100ms)
-  point(tab, 1110, 380)
-  for _ in 0..grains {
-    tab.pointer_down()
-    tab.pointer_up()
-  }
-
+  tap(tab, 1110, 380, grains)
   wait(2s)
-}
-
-// Fills a scoop with 460 of chili, taps some flakes onto the counter, and pours the rest into
-// the jar. Each flake is 2 carats.
-pub fn fill_with_chili(tab: BrowserTab, flakes_left_out: Int) {
-  hold(tab, 752, 780, 100ms)
-  point(tab, 590, 600)
-  for _ in 0..flakes_left_out {
-    tab.pointer_down()
-    tab.pointer_up()
-    wait(300ms)
-  }
-
-  hold(tab, 1110, 380, 4s)
 }
 
 // Pours a scoopful of 460, less some grains that are first tapped onto the counter.
 pub fn pour_all_but(tab: BrowserTab, sack_x: F64, grains: Int) {
   hold(tab, sack_x, 780, 100ms)
-  point(tab, 590, 600)
-  for _ in 0..grains {
-    tab.pointer_down()
-    tab.pointer_up()
-  }
-
+  tap(tab, 590, 600, grains)
   wait(1s)
   hold(tab, 1110, 380, 3s)
 }

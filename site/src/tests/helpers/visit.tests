@@ -17,7 +17,7 @@ pub fn open_stall(has_touch: Bool = false, browser: Str = "tab") -> BrowserTab {
 }
 
 // Resizes the window, and returns its box.
-pub fn phone(tab: BrowserTab, width: Int, height: Int) -> BoundingBox {
+pub fn resize_window(tab: BrowserTab, width: Int, height: Int) -> BoundingBox {
   tab.resize(width, height)
   BoundingBox { x: 0, y: 0, width: F64(width), height: F64(height) }
 }

@@ -1,7 +1,7 @@
 // Opening the calendar, and choosing from it.
 import test_tabs { BoundingBox, BrowserTab, css, wait }
 import ../../rules/year { order_on }
-import ../helpers/input { click_twice, hold_down, lift, slide, touch }
+import ../helpers/input { click_twice, click_twice_at, hold_down, lift, slide, touch }
 import ../helpers/pouring { drop_a_grain_in_a_pan }
 import ../helpers/reading {
   her_show, is_asking, is_open_at, pans_are_empty, standing, turmeric_in_jar,
@@ -145,12 +145,8 @@ test "a double click doesn't go on through the calendar, on its way in or out" {
     wait(1s)
     expect is_open_at(tab, "Day 1")
     if way_out == "outside" {
-      tab.point_at(css(".calendar"), -4, 100)
-      for _ in 0..2 {
-        tab.pointer_down()
-        tab.pointer_up()
-        wait(200ms)
-      }
+      calendar = tab.bounding_box(css(".calendar"))
+      click_twice_at(tab, calendar.x - 4, calendar.y + 100)
     } else if way_out == "escape" {
       tab.press(way_out)
     } else {

@@ -1,20 +1,12 @@
 // A click may move things, and then the rest of a double click falls on something else.
 import random { Rng }
 import test_tabs { BrowserTab, becomes_true, css, wait }
-import ../helpers/input { hold, press_at }
+import ../helpers/input { click_twice, hold, hold_down, press_at }
 import ../helpers/pouring { scoop_into_jar }
 import ../helpers/reading { lines }
 import ../helpers/visit { choose, go_on, open_stall }
 
 with test_tabs
-
-fn press_hint_twice(tab: BrowserTab, from_left: F64, by_touch: Bool = false) {
-  box = tab.bounding_box(css("summary"))
-  for _ in 0..2 {
-    press_at(tab, box.x + from_left, box.y + box.height / 2, by_touch)
-    wait(200ms)
-  }
-}
 
 fn is_hint_open(tab: BrowserTab) -> Bool { tab.count(css("details[open]")) == 1 }
 
@@ -25,7 +17,7 @@ test "a double click on Hint drops no star, and a later press drops one" {
   go_on(tab, "Order {order}")
   hold(tab, 428, 780, 100ms)
   tab.resize(width, height)
-  press_hint_twice(tab, 22, by_touch: by_touch)
+  click_twice(tab, css("summary"), from_left: 22, by_touch: by_touch)
   wait(3s)
   expect is_hint_open(tab) and tab.is_disabled("Hand over the jar")
 
@@ -43,7 +35,7 @@ test "a double click on Hint doesn't stop the stallkeeper" {
   tab.resize(1440, 900)
   tab.click("Show me")
   wait(8s)
-  press_hint_twice(tab, 22)
+  click_twice(tab, css("summary"), from_left: 22)
   expect is_hint_open(tab) and tab.has_text(css(".caption"), "The stallkeeper is showing you how.")
   expect becomes_true(80s, () => tab.is_visible("True to the last grain!"))
 }
@@ -57,12 +49,12 @@ test "a double click on an open Hint swaps no spice" {
   before = lines(tab)
   tab.click("Hint")
   wait(1s)
-  press_hint_twice(tab, 150)
+  click_twice(tab, css("summary"), from_left: 150)
   expect not is_hint_open(tab) and lines(tab) == before and before.has("100 peppercorns")
 }
 
 // Anywhere on the target. The second half may be early or late, long or short, and a little astray.
-fn double_click(tab: BrowserTab, target: Str, by_touch: Bool, edit rng: Rng) {
+fn click_twice_roughly(tab: BrowserTab, target: Str, by_touch: Bool, edit rng: Rng) {
   box = tab.bounding_box(target)
   (x, y) = (box.x + box.width * (0.05 + rng.float() * 0.9), box.y + box.height / 2)
   stray = if by_touch { 24.0 } else { 4.0 }
@@ -93,7 +85,7 @@ test "in any window, a double click anywhere on Hint opens or closes it once, an
   for (width, height) in windows {
     tab.resize(width, height)
     for is_open in [true, false, true, false, true, false] {
-      double_click(tab, css("summary"), by_touch, edit rng)
+      click_twice_roughly(tab, css("summary"), by_touch, edit rng)
       expect is_hint_open(tab) == is_open and is_undisturbed(tab)
     }
   }
@@ -108,10 +100,10 @@ test "in any window, a double click opens or closes a dialog once, and does no m
   var rng = random.new(1)
   for (width, height) in windows {
     tab.resize(width, height)
-    double_click(tab, opener, by_touch, edit rng)
+    click_twice_roughly(tab, opener, by_touch, edit rng)
     expect tab.count(css("dialog")) == 1
     tab.focus("Back to the stall")
-    double_click(tab, "Back to the stall", by_touch, edit rng)
+    click_twice_roughly(tab, "Back to the stall", by_touch, edit rng)
     expect is_undisturbed(tab) and not is_hint_open(tab)
   }
 }
@@ -134,16 +126,6 @@ test "a press somewhere else, or a second after a click on Hint, works as usual"
 
 type Gesture = hold_n | hold_enter | double_click
 
-fn hold_key(tab: BrowserTab, key: Str) {
-  tab.key_down(key)
-  for _ in 0..3 {
-    wait(200ms)
-    tab.key_repeat(key)
-  }
-
-  tab.key_up(key)
-}
-
 test "one gesture takes the sale one step, and the next takes it another" {
   set_time_limit(8m)
   gesture = each(Gesture.all)
@@ -152,16 +134,9 @@ test "one gesture takes the sale one step, and the next takes it another" {
   for next_step in ["Try again", "Hand over the jar"] {
     tab.focus(css(".controls .primary"))
     match gesture {
-      :hold_n => hold_key(tab, "n")
-      :hold_enter => hold_key(tab, "enter")
-      :double_click => {
-        tab.point_at(css(".controls .primary"), 20, 10)
-        for _ in 0..2 {
-          tab.pointer_down()
-          tab.pointer_up()
-          wait(200ms)
-        }
-      }
+      :hold_n => hold_down(tab, "n")
+      :hold_enter => hold_down(tab, "enter")
+      :double_click => click_twice(tab, css(".controls .primary"))
     }
 
     wait(1s)

@@ -2,7 +2,7 @@
 import test_tabs { BrowserTab, css, wait }
 import ../../motion/sacks { Sack }
 import ../../rules/spices { Spice }
-import ../helpers/input { hold, point }
+import ../helpers/input { hold, point, tap }
 import ../helpers/reading { verdict }
 import ../helpers/visit { ask_for, open_stall, wait_for_button }
 
@@ -10,12 +10,7 @@ import ../helpers/visit { ask_for, open_stall, wait_for_button }
 // the jar.
 fn tip_400(tab: BrowserTab, spice: Spice) {
   hold(tab, F64(Sack.pure(spice).mouth().x), 780, 100ms)
-  point(tab, 590, 640)
-  for _ in 0..60 / spice.carats {
-    tab.pointer_down()
-    tab.pointer_up()
-  }
-
+  tap(tab, 590, 640, 60 / spice.carats)
   wait(1s)
   hold(tab, 835, 460, 3s)
   point(tab, 825, 600)
@@ -56,9 +51,7 @@ test "an N that's pressed while grains are falling makes no sale, then or later"
 
   // The button is still lit as this N is pressed, since there's been no frame since the tap.
   hold(tab, 104, 780, 100ms)
-  point(tab, 1110, 400)
-  tab.pointer_down()
-  tab.pointer_up()
+  tap(tab, 1110, 400, 1)
   tab.press("n")
   wait(200ms)
   expect tab.is_disabled("Hand over the jar") and tab.count(css(".order p")) == 0

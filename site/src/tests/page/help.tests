@@ -2,7 +2,7 @@
 import test_tabs { BrowserTab, becomes_true, css, wait }
 import ../helpers/pouring { drop_a_grain_in_a_pan }
 import ../helpers/reading { is_inside }
-import ../helpers/visit { open_stall, phone }
+import ../helpers/visit { open_stall, resize_window }
 
 with test_tabs
 
@@ -36,7 +36,7 @@ test "in any window, every dialog opens at its title" {
   drop_a_grain_in_a_pan(tab)
   for width in [320, 568, 800, 1440] {
     for height in [260, 360, 553, 900] {
-      window = phone(tab, width, height)
+      window = resize_window(tab, width, height)
       for way_in in ["How to play", "?", "Market days", "Start over"] {
         if way_in == "?" { tab.press(way_in) } else { tab.press_in(way_in, "enter") }
         wait(100ms)

@@ -1,6 +1,6 @@
 // What the page says of the stallkeeper's work, and who is paid for it.
 import test_tabs { becomes_true, css, wait }
-import ../helpers/input { drag, hold, point }
+import ../helpers/input { drag, hold, point, tap }
 import ../helpers/pouring { count_into_jar }
 import ../helpers/reading { warning, weight_is_near }
 import ../helpers/visit { open_stall }
@@ -29,9 +29,7 @@ test "whoever takes over her work is warned, until they start over" {
   tab = open_stall()
   tab.click("Show me")
   expect becomes_true(40s, () => tab.has_text(css(".caption"), "Pour turmeric"))
-  point(tab, 266, 780)
-  tab.pointer_down()
-  tab.pointer_up()
+  tap(tab, 266, 780, 1)
   wait(100ms)
   expect tab.texts(css(".caption small")) == [warning]
 

@@ -6,7 +6,7 @@ import ../helpers/every_order { after_presses, all_orders_of }
 import ../helpers/input { hold }
 import ../helpers/methods { numbered, steps_of }
 import ../helpers/reading { is_inside, lines, warning }
-import ../helpers/visit { choose, open_stall, phone }
+import ../helpers/visit { choose, open_stall, resize_window }
 
 with test_tabs
 
@@ -15,7 +15,7 @@ test "a phone shows what each grain weighs, clear of the sign and the buttons" {
   tab = open_stall()
   for width in [320, 360, 390, 430] {
     for height in 570..=840 by 15 {
-      window = phone(tab, width, height)
+      window = resize_window(tab, width, height)
       others = tab.bounding_boxes(css(".caption, .controls"))
       labels = tab.bounding_boxes(css(".sack-label small"))
       expect labels.size == 7
@@ -26,7 +26,7 @@ test "a phone shows what each grain weighs, clear of the sign and the buttons" {
     }
   }
 
-  _ = phone(tab, 360, 640)
+  _ = resize_window(tab, 360, 640)
   expect tab.texts(css(".sack-label small"))[4] == "2 a grain"
   expect tab.bounding_boxes(css(".sack-label b")).all(number => number.height >= 11)
 }
@@ -35,7 +35,7 @@ test "the pointer's label stays inside the window, and beside the pointer" {
   set_time_limit(8m)
   tab = open_stall()
   tab.click("Start over")
-  window = phone(tab, 360, 640)
+  window = resize_window(tab, 360, 640)
   tab.point_at(css("canvas"), 26, 403)
   wait(200ms)
   expect is_inside(tab.bounding_box(css(".tag", text: "Fill the scoop")), window)
@@ -111,7 +111,7 @@ test "a fifth customer's whole order and hint fit above the scales, clear of the
     open_fifth_hint(tab, day)
     expect tab.texts(css(".hint li")) == numbered(order_on(day, 4))
     for (width, height) in [(360, 640), (320, 568), (390, 800)] {
-      window = phone(tab, width, height)
+      window = resize_window(tab, width, height)
       expect is_card_whole(tab, window) and are_scales_in_sight(tab)
     }
   }
@@ -127,7 +127,7 @@ test "the sign's warning can be read on a phone while a hint's steps are open" {
   expect tab.has_text(css(".caption small"), "the coins are hers")
   for width in [320, 360, 430] {
     for height in 480..=840 by 44 {
-      window = phone(tab, width, height)
+      window = resize_window(tab, width, height)
       sign = tab.bounding_box(css(".caption"))
       expect is_inside(sign, window)
       expect not tab.bounding_boxes(css(".order, .controls")).any(box => box.overlaps(sign))
@@ -142,7 +142,7 @@ test "the longest order is whole on a short phone, and leaves the sign in sight"
   wait(4s)
   for _ in ["closed", "open"] {
     for (width, height) in [(320, 480), (320, 568), (360, 640), (430, 560)] {
-      window = phone(tab, width, height)
+      window = resize_window(tab, width, height)
       order = tab.bounding_box(css(".order"))
       expect is_inside(order, window) and not order.overlaps(tab.bounding_box(css(".caption")))
     }
@@ -169,7 +169,7 @@ test "an open hint leaves the jar in sight, on a phone held sideways or in a lar
     }
 
     for (width, height) in [(568, 320), (640, 360), (800, 360), (932, 430), (1440, 900)] {
-      window = phone(tab, width, height)
+      window = resize_window(tab, width, height)
       card = tab.bounding_box(css(".order"))
       expect is_jar_in_sight(tab) and is_inside(card, window)
       expect not tab.bounding_boxes(css(".caption, .controls")).any(box => box.overlaps(card))
@@ -184,7 +184,7 @@ test "an open hint leaves the jar in sight, on a phone held sideways or in a lar
 test "a touch swaps a spice on a phone, and the numbered hint stays open and follows it" {
   set_time_limit(8m)
   tab = open_stall(has_touch: true)
-  window = phone(tab, 360, 640)
+  window = resize_window(tab, 360, 640)
   open_fifth_hint(tab, 45)
   expect tab.texts(css(".hint li b")) == ["1.", "2.", "3.", "4.", "5.", "6.", "7.", "8."]
   box = tab.bounding_box("500 peppercorns")
@@ -196,7 +196,7 @@ test "a touch swaps a spice on a phone, and the numbered hint stays open and fol
     == "6. Weigh 500 of star anise against the other 100 and the 400."
   expect is_card_whole(tab, window) and are_scales_in_sight(tab)
 
-  sideways = phone(tab, 800, 360)
+  sideways = resize_window(tab, 800, 360)
   expect is_jar_in_sight(tab) and is_card_whole(tab, sideways)
 }
 
@@ -230,7 +230,7 @@ test "the fullest card that any swaps can make still fits an upright phone" {
 
   expect tab.texts(css(".hint li")) == numbered(try order)
   for (width, height) in [(360, 640), (320, 568), (390, 800)] {
-    window = phone(tab, width, height)
+    window = resize_window(tab, width, height)
     expect is_card_whole(tab, window) and are_scales_in_sight(tab)
   }
 }

@@ -1,7 +1,7 @@
 // Pressing a spice on the customer's card.
 import test_tabs { BrowserTab, becomes_true, css, wait }
-import ../helpers/input { hold_down }
-import ../helpers/pouring { drop_a_grain_in_a_pan, fill, fill_with_chili }
+import ../helpers/input { click_twice_at, hold_down }
+import ../helpers/pouring { drop_a_grain_in_a_pan, fill, pour_all_but }
 import ../helpers/reading { is_asking, lines, pans_are_empty, verdict, warning, weight_is_near }
 import ../helpers/visit { at_order, choose, go_on, open_stall }
 
@@ -75,7 +75,7 @@ test "the hint and Show me go by a market customer's changed order" {
 test "a swap leaves the jar alone, is judged and paid for, and ends when the customer leaves" {
   set_time_limit(8m)
   tab = at_order(4)
-  fill_with_chili(tab, 30)
+  pour_all_but(tab, 752, 30)
   expect press(tab, "400 chili flakes") == ["400 cardamom pods"] and not is_asking(tab)
 
   go_on(tab, "Hand over the jar")
@@ -154,14 +154,7 @@ test "nothing is swapped through the question or the calendar, or by what closes
   for button in ["Start over", "Market days"] {
     go_on(tab, button)
     expect tab.count(css("dialog")) == 1
-    dialog = tab.bounding_box(css("dialog"))
-    tab.point_at(css("dialog"), box.x + box.width - 10 - dialog.x, box.y + 5 - dialog.y)
-    for _ in 0..2 {
-      tab.pointer_down()
-      tab.pointer_up()
-      wait(200ms)
-    }
-
+    click_twice_at(tab, box.x + box.width - 10, box.y + 5)
     tab.press("escape")
     wait(1s)
     expect tab.count(css("dialog")) == 0 and lines(tab) == ["400 chili flakes"]

@@ -1,7 +1,7 @@
 // Verdicts and coins on the ten orders, and what the browser remembers of them.
 import test_tabs { css, wait }
 import ../helpers/colors { color_at, look }
-import ../helpers/pouring { fill_with_chili, scoop_into_jar }
+import ../helpers/pouring { pour_all_but, scoop_into_jar }
 import ../helpers/visit { open_stall }
 
 with test_tabs
@@ -53,13 +53,15 @@ test "an order's best sale is remembered, whether a better or a worse one follow
   tab = open_stall()
   tab.click("Order 4")
   wait(4s)
+
+  // Each flake of chili is 2 carats.
   for (flakes_left_out, words, best) in [
     (21, "You're paid 2 coins.", 2),
     (30, "You're paid 3 coins.", 3),
     (21, "You're paid 2 coins.", 3),
     (0, "No sale.", 3),
   ] {
-    fill_with_chili(tab, flakes_left_out)
+    pour_all_but(tab, 752, flakes_left_out)
     tab.click("Hand over the jar")
     wait(300ms)
     expect tab.texts(css(".order p")) == [words]
@@ -80,7 +82,7 @@ test "a sale is added to the takings of an earlier visit, under its own order" {
   tab.store(:local, "takings", "[3,0,2]")
   tab.click("Order 4")
   wait(4s)
-  fill_with_chili(tab, 21)
+  pour_all_but(tab, 752, 21)
   tab.click("Hand over the jar")
   tab.click("Order 5")
   wait(4s)
