@@ -4,7 +4,7 @@ import test_tabs { BrowserTab, becomes_true, css, wait }
 import ../helpers/input { click_twice, hold, hold_down, press_at }
 import ../helpers/pouring { scoop_into_jar }
 import ../helpers/reading { lines }
-import ../helpers/visit { choose, go_on, open_stall }
+import ../helpers/visit { at_order, choose, go_on, open_stall }
 
 with test_tabs
 
@@ -142,4 +142,17 @@ test "one gesture takes the sale one step, and the next takes it another" {
     wait(1s)
     expect tab.texts(css(".controls .primary")) == [next_step]
   }
+}
+
+test "a double click that moves nothing counts twice, on a spice or on Sound" {
+  set_time_limit(8m)
+  tab = at_order(2)
+  tab.resize(1440, 900)
+  click_twice(tab, "550 mustard seed")
+  expect lines(tab) == ["550 peppercorns", "150 chili flakes"]
+
+  click_twice(tab, "Sound")
+  expect tab.attribute("Sound", "aria-pressed") == "false"
+  tab.click("Sound")
+  expect tab.attribute("Sound", "aria-pressed") == "true"
 }

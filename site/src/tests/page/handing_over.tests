@@ -3,8 +3,9 @@ import test_tabs { BrowserTab, css, wait }
 import ../../motion/sacks { Sack }
 import ../../rules/spices { Spice }
 import ../helpers/input { hold, point, tap }
+import ../helpers/pouring { count_into_jar }
 import ../helpers/reading { verdict }
-import ../helpers/visit { ask_for, open_stall, wait_for_button }
+import ../helpers/visit { ask_for, at_order, open_stall, wait_for_button }
 
 // Taps 60 of a scoopful onto the counter, pours the rest into the right pan, and lets go of that at
 // the jar.
@@ -60,4 +61,22 @@ test "an N that's pressed while grains are falling makes no sale, then or later"
   tab.press("n")
   wait(200ms)
   expect tab.texts(css(".order li")) == ["405 peppercorns 5 over"]
+}
+
+test "a pour just right of the jar dims the button, and one further off doesn't" with test_tabs {
+  set_time_limit(8m)
+  tab = at_order(4)
+  count_into_jar(tab, 752, 1)
+  for (x, is_dimmed) in [(1230.0, true), (1350.0, false)] {
+    point(tab, x, 560)
+    tab.pointer_down()
+    for _ in 0..5 {
+      wait(200ms)
+      expect tab.is_disabled("Hand over the jar") == is_dimmed
+    }
+
+    tab.pointer_up()
+    wait(2s)
+    expect tab.is_enabled("Hand over the jar")
+  }
 }

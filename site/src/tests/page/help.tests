@@ -1,7 +1,7 @@
 // Reading How to play.
 import test_tabs { BrowserTab, becomes_true, css, wait }
 import ../helpers/pouring { drop_a_grain_in_a_pan }
-import ../helpers/reading { is_inside }
+import ../helpers/reading { her_show, is_inside }
 import ../helpers/visit { open_stall, resize_window }
 
 with test_tabs
@@ -80,4 +80,17 @@ test "how to play tells of swapping" {
   tab = open_stall()
   tab.click("How to play")
   expect tab.has_text(css(".help"), "Press a spice on the card")
+}
+
+test "Enter leaves how to play open and Escape closes it, and the opening show goes on" {
+  set_time_limit(8m)
+  tab = open_stall()
+  wait(5s)
+  tab.click("How to play")
+  tab.press("enter")
+  wait(200ms)
+  expect tab.count(css(".help")) == 1
+  tab.press("escape")
+  wait(200ms)
+  expect tab.count(css(".help")) == 0 and tab.texts(css(".caption small")) == [her_show]
 }

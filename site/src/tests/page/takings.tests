@@ -2,7 +2,8 @@
 import test_tabs { css, wait }
 import ../helpers/colors { color_at, look }
 import ../helpers/pouring { pour_all_but, scoop_into_jar }
-import ../helpers/visit { open_stall }
+import ../helpers/reading { lines, verdict }
+import ../helpers/visit { at_order, go_on, open_stall }
 
 with test_tabs
 
@@ -88,4 +89,16 @@ test "a sale is added to the takings of an earlier visit, under its own order" {
   wait(4s)
   expect tab.texts(css(".order small, .takings")) == ["Order 5 of 10", "Takings: 7 of 30 coins"]
   expect tab.stored(:local, "takings") == "[3,0,2,2]"
+}
+
+// README.md gives this as a known limit.
+test "a scoopful of the mixed sack is fair measure for 300 of mustard and 150 of chili" {
+  set_time_limit(8m)
+  tab = at_order(6)
+  for line in ["150 mustard seed", "300 star anise"] { tab.click(line) }
+  expect lines(tab) == ["300 mustard seed", "150 chili flakes"]
+  pour_all_but(tab, 1076, 0)
+  go_on(tab, "Hand over the jar")
+  expect verdict(tab) == ["That's fair measure.", "You're paid 2 coins."]
+  expect lines(tab) == ["306 mustard seed 6 over", "154 chili flakes 4 over"]
 }

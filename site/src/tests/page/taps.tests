@@ -1,8 +1,9 @@
 // Each tap drops one grain where it was made.
 import test_tabs { BrowserTab, css, wait }
-import ../helpers/input { drag, hold, press_at }
-import ../helpers/reading { verdict }
-import ../helpers/visit { ask_for, go_on, open_stall, wait_for_button }
+import ../helpers/input { drag, hold, press_at, tap }
+import ../helpers/pouring { pour_all_but }
+import ../helpers/reading { lines, verdict }
+import ../helpers/visit { ask_for, at_order, go_on, open_stall, wait_for_button }
 
 // Taps on each of these places in the window in turn.
 fn tap_20_times(tab: BrowserTab, places: [(F64, F64)], per_second: Int, by_touch: Bool) {
@@ -45,4 +46,14 @@ test "twenty quick taps from pan to pan leave ten stars in each, and three in th
   hold(tab, 1110, 380, 2s)
   go_on(tab, "Hand over the jar")
   expect tab.texts(css(".order [data-spice=star_anise] b")) == ["260"]
+}
+
+test "thirty taps on the heap in the jar take thirty flakes out of it" with test_tabs {
+  set_time_limit(8m)
+  tab = at_order(4)
+  pour_all_but(tab, 752, 0)
+  tap(tab, 1104, 645, 30, gap: 300ms)
+  go_on(tab, "Hand over the jar")
+  expect verdict(tab) == ["True to the last grain!", "You're paid 3 coins."]
+  expect lines(tab) == ["400 chili flakes"]
 }

@@ -1,5 +1,6 @@
 // What becomes of spice that's taken back from a heap.
 import random
+import shading { vec2 }
 import ../../motion/sacks { Sack }
 import ../../motion/vessels { pan }
 import ../../play/market { Sale }
@@ -91,4 +92,34 @@ test "the scoop is emptied before the next taking just if brass left a pan while
   for _ in 0..2 { player.take_from(side, 1 + rng.below(30)) }
   kept = if lifting == :when_equal { 0 } else { trimmed - spice.carats }
   expect before > heap(player, side) and in_scoop(player) == kept + before - heap(player, side)
+}
+
+test "brass that leaves with its pan keeps the trimmings in the scoop, unlike brass that's lifted" {
+  is_pan_picked_up = each(true, false)
+  var player = serving(:of_ten(0))
+  expect player.make(:place(:medium, :left))
+  pour_up_to(edit player, :star_anise, :right, 420)
+  take_down_to(edit player, :right, 400)
+  expect player.world.stall.lack(:right) == 0 and in_scoop(player) == 20
+
+  if is_pan_picked_up {
+    player.hold(player.world.stall.balance.pan_pose(:left).to_stage(vec2(0, 22)), 6)
+  } else {
+    expect player.make(:lift(:medium))
+  }
+
+  player.wait(5 * 60)
+  expect player.world.stall.weights.spot(:medium) == :rack
+  player.take_from(:right, 1)
+  expect heap(player, :right) == 380 and in_scoop(player) == if is_pan_picked_up { 40 } else { 20 }
+}
+
+test "what's trimmed from a heap that's weighed against spice stays in the scoop" {
+  var player = serving(:of_ten(0))
+  pour_up_to(edit player, :star_anise, :left, 200)
+  pour_up_to(edit player, :star_anise, :right, 220)
+  player.take_from(:right, 1)
+  expect player.world.stall.lack(:right) == 0
+  player.take_from(:right, 1)
+  expect (heap(player, :left), heap(player, :right), in_scoop(player)) == (200, 180, 40)
 }
