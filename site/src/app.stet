@@ -2,8 +2,8 @@
 import browser
 import widgets/tooltips { Tooltips }
 import ./page/calendar { Calendar }
-import ./page/clicks
 import ./page/controls { Controls }
+import ./page/gestures
 import ./page/help { Help }
 import ./page/keys
 import ./page/labels { Labels }
@@ -14,11 +14,12 @@ import ./page/session
 view Page() {
   var shows_help = false
 
+  // The rest of a double click mustn't move the focus to whatever the first half has uncovered.
   <main
     class="light"
     on.keydown={if keys.run_shortcut(event) == :help { @shows_help = true }}
-    on.pointerdown={clicks.note_press(event)}
-    on.mousedown={if clicks.is_rest_of_shift(event) { event.prevent_default() }}
+    on.pointerdown={gestures.note_press(event)}
+    on.mousedown={if gestures.is_rest_of(:uncovering, event) { event.prevent_default() }}
   >
     <h1 class="sr-only">"Heaps on Brass Scales"</h1>
     <Picture/>
@@ -67,7 +68,8 @@ view Picture() {
     class.can-grab={session.report.can_grab}
     on.mount={session.attach(element)}
     on.pointerdown={
-      if @pressed_by is not none or event.button != 0 or clicks.is_rest_of_shift(event) { return }
+      if @pressed_by is not none or event.button != 0 { return }
+      if gestures.is_rest_of(:uncovering, event) { return }
       @pressed_by = event.id
       session.follow(event, true)
     }

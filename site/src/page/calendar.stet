@@ -1,11 +1,11 @@
 // The year's market days, with what each has paid.
 import browser
 import icons { Icon }
-import widgets/dialog { Dialog }
 import ../rules/best { first_on, is_perfect, takings_of, takings_of_year }
 import ../rules/customers { Customer }
 import ../rules/year { Day, day_count }
-import ./clicks
+import ./gestures { Button }
+import ./panel { Panel }
 import ./session
 import ./takings
 
@@ -23,8 +23,10 @@ table days_moved_by(key: Str) -> Int? {
 }
 
 fn choose(customer: Customer, event: PointerEvent) {
-  if session.report.is_walking() or clicks.is_rest_of_opening(event) { return }
-  clicks.note_opening(event)
+  if session.report.is_walking() { return }
+
+  // The question may come up next.
+  gestures.note(:opening, event)
   session.close_calendar()
   session.send(:serve(customer))
 }
@@ -33,12 +35,7 @@ fn choose(customer: Customer, event: PointerEvent) {
 pub view Calendar() {
   // Tab stops at this day alone.
   var focused: Day = takings.last_played
-  var is_press_unmeant = false
   live is_walking = session.report.is_walking()
-
-  fn close() {
-    if not @is_press_unmeant { session.close_calendar() }
-  }
 
   fn move_focus(key: KeyEvent) {
     days = days_moved_by(key.key) else return
@@ -46,25 +43,21 @@ pub view Calendar() {
     Window.focus("day-{(@focused + days).clamp(0, day_count - 1)}")
   }
 
-  // What's left of the gesture that opened it mustn't choose a day, or close it.
-  <Dialog
+  // A key that's held to open it mustn't choose a day.
+  <Panel
     aria-labelledby="calendar"
     class="calendar"
-    on.close={close()}
-    on.pointerdown={@is_press_unmeant = clicks.is_rest_of_opening(event)}
-    on.mousedown={if @is_press_unmeant { event.prevent_default() }}
-    on.click={clicks.note_shift(event)}
-    on.keydown={
-      @is_press_unmeant = false
-      if event.repeat and event.key == "Enter" { event.prevent_default() }
-    }
+    keeps_focus={true}
+    on.close={session.close_calendar()}
+    on.keydown={if event.key == "Enter" { gestures.ignore_if_held(event) }}
   >
     <h2 id="calendar">"Market days"</h2>
     <p>"The year's total: {takings_of_year(takings.best).with_commas()} coins"</p>
     <div class="days" role="group" aria-label="Days" on.keydown={move_focus(event)}>
       for day in 0..day_count {
         (coins, is_marked) = (takings_of(takings.best, day), is_perfect(takings.best, day))
-        <button
+        <Button
+          against={:opening}
           id="day-{day}"
           class="plain"
           class.begun={coins > 0}
@@ -76,19 +69,18 @@ pub view Calendar() {
           autofocus={day == @focused}
           tabindex={if day == @focused { 0 } else { -1 }}
           on.focus={@focused = day}
-          on.click={choose(first_on(takings.best, day), event)}
+          on.press={choose(first_on(takings.best, day), value)}
         >
           <b>"{day + 1}"</b>
           <small>"{coins}"</small>
           if is_marked { <Icon name={icons.star}/> }
-        </button>
+        </Button>
       }
     </div>
-    <footer>
-      <button aria-disabled={@is_walking} on.click={choose(:of_ten(0), event)}>
+    view buttons() {
+      <Button against={:opening} aria-disabled={@is_walking} on.press={choose(:of_ten(0), value)}>
         "The ten orders"
-      </button>
-      <button class="primary" on.click={close()}>"Back to the stall"</button>
-    </footer>
-  </Dialog>
+      </Button>
+    }
+  </Panel>
 }

@@ -1,25 +1,10 @@
 // How to play.
-import widgets/dialog { Dialog }
 import widgets/shortcuts
-import ./clicks
 import ./keys
+import ./panel { Panel }
 
 pub view Help(on.close) {
-  var is_press_unmeant = false
-
-  fn close() {
-    if not @is_press_unmeant { on.close() }
-  }
-
-  // What's left of the double click that opened it mustn't close it.
-  <Dialog
-    aria-label="How to play"
-    class="help"
-    on.close={close()}
-    on.pointerdown={@is_press_unmeant = clicks.is_rest_of_opening(event)}
-    on.click={clicks.note_shift(event)}
-    on.keydown={@is_press_unmeant = false}
-  >
+  <Panel aria-label="How to play" class="help" on.close={on.close()}>
     // Otherwise the button at the end would take the focus, and be scrolled to.
     <h2 tabindex="-1" autofocus>"Heaps on Brass Scales"</h2>
     <p>
@@ -40,6 +25,5 @@ pub view Help(on.close) {
     </ul>
     <p>"With the picture focused, the arrow keys move your hand, and Space presses."</p>
     <shortcuts.Sheet commands={keys.commands}/>
-    <footer><button class="primary" on.click={close()}>"Back to the stall"</button></footer>
-  </Dialog>
+  </Panel>
 }

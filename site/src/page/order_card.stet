@@ -5,7 +5,7 @@ import ../rules/best { is_perfect, takings_of }
 import ../rules/orders { Order, Want }
 import ../rules/verdict { Line, lines_for }
 import ../rules/year { Day }
-import ./clicks
+import ./gestures { Button }
 import ./session
 import ./takings
 import ./words
@@ -44,23 +44,24 @@ pub view OrderCard() {
 }
 
 // The card moves as its hint opens or closes, and a double click does that just once.
-fn press_hint(event: PointerEvent) {
-  if clicks.is_rest_of_shift(event) { event.prevent_default() } else { clicks.note_shift(event) }
+fn press_hint(click: PointerEvent) {
+  if gestures.is_rest_of(:uncovering, click) { return click.prevent_default() }
+  gestures.note(:uncovering, click)
 }
 
 view Wanted(line: Size, want: Want) {
   <li data-spice={want.spice.name}>
     // A key that's held swaps once, and not at all if it was pressed to answer the question.
-    <button
+    <Button
       class="plain"
       aria-description="Offer another spice instead"
       disabled={session.report.is_walking()}
-      on.click={if not clicks.is_rest_of_shift(event) { session.swap(line) }}
-      on.keydown.enter={if event.repeat { event.prevent_default() }}
+      on.press={session.swap(line)}
+      on.keydown.enter={gestures.ignore_if_held(event)}
     >
       <span><b>"{want.carats}"</b>" {want.spice.label}"</span>
       <Icon name={icons.arrow_right_left}/>
-    </button>
+    </Button>
   </li>
 }
 

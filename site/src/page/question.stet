@@ -1,13 +1,11 @@
 // The question that's asked before the player's work is thrown away.
 import widgets/dialog { AlertDialog }
 import ../world { Command }
-import ./clicks
+import ./gestures { Button }
 import ./session
 
-// In a small window, an answer can come up under the double click that opened the question.
 fn answer(command: Command, event: PointerEvent) {
-  if clicks.is_rest_of_opening(event) { return }
-  clicks.note_shift(event)
+  gestures.note(:uncovering, event)
   session.answer(command)
 }
 
@@ -17,15 +15,15 @@ pub view Question() {
     aria-labelledby="question"
     class="question"
     on.close={session.answer(:keep_working)}
-    on.keydown={if event.repeat { event.prevent_default() }}
+    on.keydown={gestures.ignore_if_held(event)}
     on.mousedown={event.prevent_default()}
   >
     <h2 id="question">"Empty the jar and the pans?"</h2>
     <footer>
-      <button class="primary" autofocus on.click={answer(:keep_working, event)}>
+      <Button against={:opening} class="primary" autofocus on.press={answer(:keep_working, value)}>
         "Keep working"
-      </button>
-      <button on.click={answer(:empty_them, event)}>"Empty them"</button>
+      </Button>
+      <Button against={:opening} on.press={answer(:empty_them, value)}>"Empty them"</Button>
     </footer>
   </AlertDialog>
 }

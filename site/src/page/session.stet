@@ -12,11 +12,10 @@ import ../rules/customers { Customer }
 import ../rules/orders { Order, orders }
 import ../rules/swaps { swapped }
 import ../world { Command, World, step_seconds }
+import ./gestures
 import ./sound
 import ./takings
 import ./words
-
-pub const double_click_ms = 500.0
 
 // What the page's own text needs to know of the world.
 pub data Report {
@@ -45,7 +44,6 @@ pub var shows_calendar = false
 var screen: HTMLCanvasElement? = none
 var scene: Scene? = none
 var commands: List<Command> = []
-var went_on_at: F64? = none
 
 pub fn attach(canvas: HTMLCanvasElement) { @screen = canvas }
 
@@ -67,9 +65,8 @@ pub fn close_calendar() { @shows_calendar = false }
 // a press that the world refused as too early. `now` is the event's time.
 pub fn go_on(now: F64) {
   command = @report.next_step else return
-  is_second_half = @went_on_at is some(before) and now - before < double_click_ms
-  if is_second_half and command != :hand_over { return }
-  @went_on_at = now
+  if gestures.is_rest_of_going_on(now) and command != :hand_over { return }
+  gestures.note_going_on(now)
   send(command)
 }
 

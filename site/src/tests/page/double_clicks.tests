@@ -2,7 +2,7 @@
 import random { Rng }
 import test_tabs { BrowserTab, becomes_true, css, wait }
 import ../helpers/input { click_twice, hold, hold_down, press_at }
-import ../helpers/pouring { scoop_into_jar }
+import ../helpers/pouring { count_into_jar, scoop_into_jar }
 import ../helpers/reading { lines }
 import ../helpers/visit { at_order, choose, go_on, open_stall }
 
@@ -155,4 +155,23 @@ test "a double click that moves nothing counts twice, on a spice or on Sound" {
   expect tab.attribute("Sound", "aria-pressed") == "false"
   tab.click("Sound")
   expect tab.attribute("Sound", "aria-pressed") == "true"
+}
+
+// A click outside How to play closes it, and leaves the second half to fall on the button.
+test "every button on the stage ignores the rest of a double click that uncovers it" {
+  set_time_limit(8m)
+  tab = open_stall()
+  count_into_jar(tab, 266, 1)
+  tab.resize(1440, 900)
+  before = tab.texts(css(".stage"))
+  for box in tab.bounding_boxes(css(".stage :is(button, summary)")) {
+    tab.press("?")
+    (x, y) = (box.x + box.width / 2, box.y + box.height / 2)
+    press_at(tab, x - 20, y, false)
+    wait(100ms)
+    press_at(tab, x, y, false)
+    wait(500ms)
+    expect tab.texts(css(".stage")) == before
+    expect tab.count(css("dialog, details[open], [aria-pressed=true]")) == 0
+  }
 }
