@@ -7,12 +7,7 @@ import ../motion/vessels { Vessel }
 import ../rules/weights { Brass, Side }
 import ./scoop { Flow, Scoop, is_within_reach, vessel_under }
 import ./tipping { Carry }
-
-// A pointer that has moved less than this is taken to be where it was.
-const tremor: F32 = 14
-
-// For this long, a place that was poured at is poured at again, though others were in between.
-const recent_seconds: F32 = 2
+import ./trail { Trail, is_same_place }
 
 pub data Pointer { at: Vec2, is_pressed: Bool = false }
 
@@ -20,16 +15,13 @@ pub type Act = nothing | fill(Sack) | flow(Flow) | lift_weight(Brass) | lift_pan
 
 data Press { act: Act, at: Vec2 }
 
-// `age` is how long ago it began.
-data Pour { at: Vec2, age: F32 = 0 }
-
-// `last` is the press that's being made, or else the one that the next may repeat.
+// While the pointer is down, `press` says what it's doing, and where that began.
 pub type Hand {
   pub readonly pointer: Pointer = Pointer { at: scoop_rest },
   pub readonly scoop: Scoop = Scoop.new(),
   pub readonly carry: Carry? = none,
-  last: Press = Press { act: :nothing, at: Vec2.zero() },
-  recent_pours: List<Pour> = [],
+  press: Press = Press { act: :nothing, at: Vec2.zero() },
+  trail: Trail = Trail.new(),
   still_for: F32 = 0,
 }
 
@@ -39,14 +31,10 @@ pub spec fn Hand.is_at_rest(self) -> Bool { not @pointer.is_pressed and @scoop.i
 
 // What the hand is doing if it's pressed, and otherwise what a press would do.
 pub fn Hand.act(self, stall: Stall) -> Act {
-  if @pointer.is_pressed { return @last.act }
-
-  // A heap grows and shrinks under the pointer, and that mustn't turn pouring into taking.
-  is_again = (@pointer.at - @last.at).length() < tremor
-  is_poured_at = is_again or @recent_pours.any(pour => (@pointer.at - pour.at).length() < tremor)
-  match @last.act {
-    :flow(:pour) if is_poured_at => if stall.grains.load(:scoop) > 0 { @last.act } else { :nothing }
-    :flow(:gather(vessel)) if is_again and can_take(stall, vessel, @pointer.at) => @last.act
+  if @pointer.is_pressed { return @press.act }
+  match @trail.flow_at(@pointer.at) {
+    some(:pour) => pour_if_loaded(stall)
+    some(:gather(vessel)) if can_take(stall, vessel, @pointer.at) => :flow(:gather(vessel))
     else => act_at(stall, @pointer.at)
   }
 }
@@ -66,6 +54,10 @@ fn act_at(stall: Stall, at: Vec2) -> Act {
     return :flow(:gather(vessel))
   }
 
+  pour_if_loaded(stall)
+}
+
+fn pour_if_loaded(stall: Stall) -> Act {
   if stall.grains.load(:scoop) > 0 { :flow(:pour) } else { :nothing }
 }
 
@@ -93,16 +85,16 @@ pub fn Hand.point(edit self, edit stall: Stall, pointer: Pointer) {
   stall.held_at = pointer.at
   if pointer.is_pressed and not @pointer.is_pressed {
     @scoop.catch_up(edit stall)
-    @press(edit stall, @act(stall))
+    @begin(edit stall, @act(stall))
   }
 
   if @pointer.is_pressed and not pointer.is_pressed { @release(edit stall) }
   @pointer.is_pressed = pointer.is_pressed
 }
 
-fn Hand.press(edit self, edit stall: Stall, act: Act) {
-  @last = Press { act, at: @pointer.at }
-  if act == :flow(:pour) { @recent_pours.push(Pour { at: @pointer.at }) }
+fn Hand.begin(edit self, edit stall: Stall, act: Act) {
+  @press = Press { act, at: @pointer.at }
+  @trail.note_press(@pointer.at, act == :flow(:pour))
   match act {
     :nothing => {}
     :fill(sack) => @scoop.fill(edit stall, sack)
@@ -121,7 +113,7 @@ fn Hand.press(edit self, edit stall: Stall, act: Act) {
 
 fn Hand.release(edit self, edit stall: Stall) {
   @scoop.let_go(@pointer.at)
-  match @last.act {
+  match @press.act {
     :lift_weight(brass) => stall.move_weight(
       brass,
       if stall.pan_under(@pointer.at) is some(side) { :pan(side) } else { :rack },
@@ -130,15 +122,17 @@ fn Hand.release(edit self, edit stall: Stall) {
     else => {}
   }
 
-  @last = Press { act: if @has_moved_on(stall) { :nothing } else { @last.act }, at: @pointer.at }
+  if @press.act is :flow(flow) and not @has_moved_on(stall) {
+    @trail.note_let_go(@pointer.at, flow)
+  }
 }
 
 pub fn Hand.stop_pouring(edit self) { @scoop.stop_pouring() }
 
 // Whether the press has been dragged to something else, where the next mustn't repeat it.
 fn Hand.has_moved_on(self, stall: Stall) -> Bool {
-  if (@pointer.at - @last.at).length() < tremor { return false }
-  match (@last.act, act_at(stall, @pointer.at)) {
+  if is_same_place(@pointer.at, @press.at) { return false }
+  match (@press.act, act_at(stall, @pointer.at)) {
     (:flow(:pour), :flow(_) | :nothing) => false
     (:flow(:gather(vessel)), :flow(:gather(other))) => other != vessel
     (:flow(:gather(vessel)), :flow(:pour) | :nothing) => vessel_under(stall, @pointer.at) != vessel
@@ -154,8 +148,7 @@ pub fn Hand.step(edit self, edit stall: Stall, seconds: F32) {
   }
 
   @still_for += seconds
-  for edit pour in @recent_pours { pour.age += seconds }
-  @recent_pours.retain(pour => pour.age < recent_seconds)
+  @trail.fade(seconds)
 
   @pour_after_drag(edit stall)
   @scoop.step(edit stall, @scoop_place(stall), seconds)
@@ -173,10 +166,10 @@ pub fn Hand.step(edit self, edit stall: Stall, seconds: F32) {
 // still.
 fn Hand.pour_after_drag(edit self, edit stall: Stall) {
   is_dragging =
-    @pointer.is_pressed and @last.act is :fill(_) | :flow(:gather(_)) and @scoop.is_idle()
-  has_arrived = (@pointer.at - @last.at).length() > 150 and @still_for > 0.35
+    @pointer.is_pressed and @press.act is :fill(_) | :flow(:gather(_)) and @scoop.is_idle()
+  has_arrived = (@pointer.at - @press.at).length() > 150 and @still_for > 0.35
   if is_dragging and has_arrived and sack_at(@pointer.at) is none {
-    @press(edit stall, :flow(:pour))
+    @begin(edit stall, :flow(:pour))
   }
 }
 
