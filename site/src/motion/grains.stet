@@ -54,11 +54,24 @@ pub fn Grains.new(holds: [Hold; vessel_count], seed: Int) -> Grains {
 
 pub fn Grains.heap(self, vessel: Vessel) -> read Heap { @heaps[Int(vessel)] }
 
+pub fn Grains.hold(self, vessel: Vessel) -> Hold { @holds[Int(vessel)] }
+
 pub fn Grains.pose(self, vessel: Vessel) -> Pose { @holds[Int(vessel)].pose }
 
 pub fn Grains.load(self, vessel: Vessel) -> Int { @ledger.load(vessel.place) }
 
 pub spec fn Grains.in_jar(self) -> Blend { @ledger.blend_in(:jar) }
+
+// Nothing has changed but how the scoop is held.
+pub spec fn Grains.is_undisturbed_from(self, before: Grains) -> Bool {
+  identical(@ledger, before.ledger)
+    and identical(@heaps, before.heaps)
+    and identical(@flying, before.flying)
+    and identical(@rng, before.rng)
+    and every vessel: Vessel {
+      vessel == :scoop or identical(@hold(vessel), before.hold(vessel))
+    }
+}
 
 // Moves every grain on, and returns those that have just landed.
 pub fn Grains.step(edit self, holds: [Hold; vessel_count], seconds: F32) -> List<Landing> {
@@ -211,7 +224,7 @@ fn drop_in(edit scoop: Heap, piece: Piece, edit rng: Rng) {
   scoop.add(Rolling { piece, x, base: scoop.pile.surface(x, piece.spice), speed: 0 })
 }
 
-// Puts the scoop somewhere else, without waiting for the next step.
+// The scoop is moved by the hand, between steps.
 pub fn Grains.hold_scoop(edit self, hold: Hold) { @holds[Int(Vessel.scoop)] = hold }
 
 // Lets one grain fall from the scoop's lip, and says what it was.

@@ -27,7 +27,6 @@ pub type Stall {
   pub balance: Balance = Balance.new(),
   pub grains: Grains,
   pub readonly weights: Weights,
-  pub scoop: Hold = Hold { pose: Pose.holding(scoop_lip, scoop_rest, 0), is_open: false },
   pub jar_at: Vec2 = jar_stand,
   pub is_jar_open: Bool = true,
   pub held_at: Vec2 = Vec2.zero(),
@@ -38,6 +37,7 @@ pub type Stall {
 pub fn Stall.new(provided: [Brass], seed: Int) -> Stall {
   grains = Grains.new([Hold { pose: Pose { at: Vec2.zero() } }; vessel_count], seed)
   var stall = Stall { grains, weights: Weights.new(provided) }
+  stall.grains.hold_scoop(Hold { pose: Pose.holding(scoop_lip, scoop_rest, 0), is_open: false })
   _ = stall.step(0)
   stall
 }
@@ -96,11 +96,11 @@ fn Stall.burden(self, side: Side) -> Load {
   Load { carats: @load(side), moment: @grains.heap(pan(side)).moment() + brass_moment }
 }
 
-// These are in the order of Vessel's cases.
+// These are in the order of Vessel's cases. The scoop stays wherever the hand last put it.
 fn Stall.holds(self) -> [Hold; vessel_count] {
   counter = Hold { pose: Pose { at: counter_middle } }
   jar = Hold { pose: Pose { at: @jar_at }, is_open: @is_jar_open }
-  [counter, jar, @pan_hold(:left), @pan_hold(:right), @scoop]
+  [counter, jar, @pan_hold(:left), @pan_hold(:right), @grains.hold(:scoop)]
 }
 
 fn Stall.pan_hold(self, side: Side) -> Hold {

@@ -5,7 +5,7 @@ fn run(edit stall: Stall, seconds: Int) {
 }
 
 fn let_fall(edit stall: Stall, spice: Spice, count: Size) {
-  stall.scoop.pose = Pose.holding(scoop_lip, vec2(835, 400), 0)
+  stall.grains.hold_scoop(Hold { pose: Pose.holding(scoop_lip, vec2(835, 400), 0), is_open: false })
   stall.grains.scoop_from_sack(spice, count)
   _ = stall.step(0)
   while stall.grains.pour() is not none { _ = stall.step(1.0 / 60.0) }

@@ -144,7 +144,7 @@ pub fn Hand.step(edit self, edit stall: Stall, seconds: F32) {
   claim stall.weights.is_same_set((old stall).weights)
   claim stall.is_jar_open == (old stall).is_jar_open
   claim if (old self).is_at_rest() {
-    @is_at_rest() and identical(stall.grains, (old stall).grains)
+    @is_at_rest() and stall.grains.is_undisturbed_from((old stall).grains)
   }
 
   @still_for += seconds

@@ -71,8 +71,7 @@ pub fn Scoop.catch_up(edit self, edit stall: Stall) {
   match copy @work {
     :filling(sack) => while add_from(sack, edit stall) {}
     :flowing(Flowing { flow, is_owed: true, let_go_at: some(at), .. }) => {
-      stall.scoop = @goal(stall, at)
-      stall.grains.hold_scoop(stall.scoop)
+      stall.grains.hold_scoop(@goal(stall, at))
       _ = move_grain(flow, edit stall, at)
     }
     :flowing(_) | :idle => {}
@@ -101,15 +100,18 @@ pub fn Scoop.is_pouring_into_jar(self, stall: Stall, hand_at: Vec2) -> Bool {
 // Brings the scoop's lip toward the hand, and gets on with its work.
 pub fn Scoop.step(edit self, edit stall: Stall, hand_at: Vec2, seconds: F32) {
   at = if @work is :flowing(Flowing { let_go_at: some(left_at), .. }) { left_at } else { hand_at }
-  goal = @goal(stall, at)
-  stall.scoop = Hold {
-    ..goal,
-    pose: stall.scoop.pose.toward(goal.pose, seconds * 16, about: scoop_lip),
+  (pose, goal) = (stall.grains.pose(:scoop), @goal(stall, at))
+  next_pose = pose.toward(goal.pose, seconds * 16, about: scoop_lip)
+
+  // It works before it moves, so a grain falls from where the lip was last seen.
+  if lips_apart(next_pose, goal.pose) <= near {
+    @do_work(edit stall, at, lips_apart(pose, goal.pose) < 6, seconds)
   }
 
-  if lips_apart(stall.scoop.pose, goal.pose) > near { return }
-  is_in_place = lips_apart(stall.grains.pose(:scoop), goal.pose) < 6
+  stall.grains.hold_scoop(Hold { ..goal, pose: next_pose })
+}
 
+fn Scoop.do_work(edit self, edit stall: Stall, at: Vec2, is_in_place: Bool, seconds: F32) {
   is_done = match edit @work {
     :idle => false
     :filling(sack) => not add_from(sack, edit stall)
