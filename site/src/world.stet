@@ -328,22 +328,23 @@ pub fn World.step(edit self) -> List<Landing> {
   }
 
   @stall.jar_at = jar_stand + vec2(@market.distance() * street_length, 0)
-  in_scoop = @stall.grains.load(:scoop)
-  @step_keeper()
+  @step_work()
 
   // Nothing more falls into a jar once it's in the customer's hands.
   @stall.is_jar_open = @market.phase == :waiting
-  @step_hand(in_scoop)
   landings = @stall.step(step_seconds)
   @dust.step(landings, step_seconds)
   landings
 }
 
-// `held` is what was in the scoop before the stallkeeper's pointer moved. She begins with it empty,
-// and the first grain to leave it is one that she has poured.
-fn World.step_hand(edit self, held: Int) {
+// Moves the hand on, whoever's it is. The jar becomes the stallkeeper's with the first grain that
+// she pours, and since she begins with the scoop empty, that's the first to leave it.
+fn World.step_work(edit self) {
+  in_scoop = @stall.grains.load(:scoop)
+  @step_keeper()
   @hand.step(edit @stall, step_seconds)
-  if @keeper is not none and @stall.grains.load(:scoop) < held { @is_own_work = false }
+  has_keeper_poured = @keeper is not none and @stall.grains.load(:scoop) < in_scoop
+  if has_keeper_poured { @is_own_work = false }
 }
 
 fn World.step_keeper(edit self) {
