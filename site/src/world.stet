@@ -86,7 +86,8 @@ fn World.can_hand_over(self) -> Bool {
     and not @is_jar_filling()
 }
 
-// Some spice is on its way into the jar, from the scoop, from a pan or through the air.
+// Some spice is on its way into the jar, from the scoop, from a pan or through the air. How near
+// each has to be is set out in motion/jar.stet.
 fn World.is_jar_filling(self) -> Bool {
   @hand.scoop.is_pouring_into_jar(@stall, @hand.pointer.at)
     or Side.all.any(side => may_spill_into_jar(@stall, side))

@@ -3,9 +3,10 @@ import random { Rng }
 import shading { Vec2, abs, vec2 }
 import ../layout
 import ./habits { gravity }
+import ./jar { falling_reach, inner_reach, is_near_jar, mouth_reach, rim_y }
 import ./pile { Piece }
 import ./sacks { Sack, mouth_y, sack_radius }
-import ./vessels { Vessel, jar_height, jar_stand }
+import ./vessels { jar_stand }
 
 // A grain that's `homeward` has been tossed back to its sack, and nothing catches it on the way.
 // One that's `in_jar` has gone in at the jar's mouth, and not just past the glass.
@@ -14,18 +15,18 @@ pub type Course = loose | in_jar | homeward
 pub data Flying { piece: Piece, at: Vec2, velocity: Vec2, course: Course = :loose }
 
 pub fn Flying.fall(edit self, seconds: F32, jar_has_room: Bool = true) {
-  could_enter = jar_has_room and @at.y <= jar_stand.y - jar_height
+  could_enter = jar_has_room and @at.y <= rim_y
   @at += @velocity * seconds + vec2(0, gravity * seconds * seconds / 2)
   @velocity.y += gravity * seconds
   @piece.turn += (@velocity.x * 0.02 + F32(@piece.id % 7 - 3)) * seconds
 
-  is_below_mouth = @at.y > jar_stand.y - jar_height
-  is_over_jar = abs(@at.x - jar_stand.x) < Vessel.jar.half_width + 6
+  is_below_mouth = @at.y > rim_y
+  is_over_jar = is_near_jar(@at.x, mouth_reach)
   if @course == :loose and could_enter and is_below_mouth and is_over_jar { @course = :in_jar }
   if @course == :in_jar and not is_below_mouth { @course = :loose }
 
   if @course == :in_jar {
-    @keep_within(jar_stand.x, Vessel.jar.half_width - 3)
+    @keep_within(jar_stand.x, inner_reach)
   } else {
     @keep_within(layout.stage.x / 2, layout.stage.x / 2 - 3)
   }
@@ -40,13 +41,12 @@ fn Flying.keep_within(edit self, middle: F32, half_width: F32) {
 // Whether it's in the jar or over its mouth, or will be by the time that it comes down that far.
 pub fn Flying.is_bound_for_jar(self) -> Bool {
   if @course != :loose { return @course == :in_jar }
-  height = jar_stand.y - jar_height - @at.y
+  height = rim_y - @at.y
   speed_squared = @velocity.y * @velocity.y + 2 * gravity * height
   if height < 0 and (@velocity.y >= 0 or speed_squared < 0) { return false }
 
-  // The slack is for the step in which it passes the mouth.
   down_at = @at.x + @velocity.x * (speed_squared.sqrt() - @velocity.y) / gravity
-  min(abs(@at.x - jar_stand.x), abs(down_at - jar_stand.x)) < Vessel.jar.half_width + 12
+  is_near_jar(@at.x, falling_reach) or is_near_jar(down_at, falling_reach)
 }
 
 pub fn Flying.is_down_among_sacks(self) -> Bool { @at.y >= mouth_y and @velocity.y > 0 }

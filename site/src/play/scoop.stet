@@ -2,10 +2,11 @@
 import shading { Vec2, abs, sin, smoothstep, vec2 }
 import ../layout { counter_y }
 import ../motion/grains { Hold }
+import ../motion/jar { drift, is_near_jar, pouring_reach, scoop_spout }
 import ../motion/pose { Pose }
 import ../motion/sacks { Sack }
 import ../motion/stall { Stall }
-import ../motion/vessels { Vessel, jar_height, jar_stand, pan, scoop_lip }
+import ../motion/vessels { Vessel, pan, scoop_lip }
 import ../rules/spices { Spice }
 
 // What the scoop holds, in carats. No order is near enough to this for a scoopful to pass.
@@ -15,9 +16,6 @@ const fill_per_step = 20
 
 // The scoop gets to work once its lip is this near to where it's wanted.
 const near: F32 = 45
-
-// A grain that's poured from high up may come down this much further to the left.
-const drift: F32 = 50
 
 // How far to either side it gathers from the counter, which is half of its own length.
 const reach_columns = 20
@@ -142,20 +140,14 @@ fn Scoop.goal(self, stall: Stall, at: Vec2) -> Hold {
 // The vessel that a pour from here is meant for. There's none in front of the counter.
 pub fn vessel_under(stall: Stall, at: Vec2) -> Vessel? {
   if at.y > counter_y + 20 { return none }
-  if abs(at.x - jar_stand.x) < Vessel.jar.half_width + 20 { return :jar }
+  if is_near_jar(at.x, pouring_reach) { return :jar }
   if stall.pan_under(at) is some(side) { pan(side) } else { Vessel.counter }
 }
 
 // Raises a point so that there's room to pour from it.
 fn clear_of_heaps(stall: Stall, at: Vec2) -> Vec2 {
   vessel = vessel_under(stall, at) else return at
-  if vessel == :jar {
-    return vec2(
-      at.x.clamp(jar_stand.x - 30, jar_stand.x + 55),
-      min(at.y, jar_stand.y - jar_height - 24),
-    )
-  }
-
+  if vessel == :jar { return scoop_spout(at) }
   vec2(at.x, min(at.y, stall.surface_at(vessel, at.x).y - 36))
 }
 

@@ -2,17 +2,17 @@
 import shading { Vec2, smoothstep, vec2 }
 import ../layout { counter_y }
 import ../motion/balance { pan_depth, pan_radius }
+import ../motion/jar { pan_spout, tipping_reach }
 import ../motion/pose { Pose }
 import ../motion/sacks { sack_at }
 import ../motion/stall { Stall }
-import ../motion/vessels { jar_height, jar_stand, pan }
+import ../motion/vessels { jar_stand, pan }
 import ../rules/weights { Brass, Side }
 
 const lip: Vec2 = vec2(pan_radius, -pan_depth)
-const jar_spout: Vec2 = jar_stand - vec2(42, jar_height + 16)
 
 // Anything to the right of this is at the jar.
-const jar_side: F32 = jar_stand.x - 105
+const jar_side: F32 = jar_stand.x - tipping_reach
 
 // `grip` is the point of the pan that's held, and `from` is where that was picked up. `spout` is
 // where its lip goes to pour. A pan that's let go at a spout is tipped until it's empty.
@@ -53,7 +53,7 @@ pub fn may_spill_into_jar(stall: Stall, side: Side) -> Bool {
 // A pan can swing so near the jar that it has to be dragged some way, or a click would tip it.
 fn Carry.spout_for(self, at: Vec2) -> Vec2? {
   if sack_at(at) is some(sack) { return vec2(sack.mouth().x - 20, counter_y + 50) }
-  if at.x > max(jar_side, @from.x + 30) and at.y < counter_y { jar_spout } else { none }
+  if at.x > max(jar_side, @from.x + 30) and at.y < counter_y { pan_spout } else { none }
 }
 
 // Returns false once the pan is ready to go back in its chains.
