@@ -24,7 +24,6 @@ canvas.can-grab:active { cursor: grabbing; }
   margin: auto;
   width: calc(1440 * var(--unit));
   height: calc(900 * var(--unit));
-  font-size: max(11px, 18 * var(--unit));
   line-height: 1.2;
   color: var(--ink);
   pointer-events: none;
@@ -32,16 +31,12 @@ canvas.can-grab:active { cursor: grabbing; }
 }
 .stage small { display: block; font-size: 0.78em; color: var(--faded-ink); }
 
+/* The sign. Its place and size are under "Layouts", as the card's are. */
 .caption {
   position: absolute;
-  top: 1.4%;
-  left: 41%;
   translate: -50%;
   width: max-content;
-  max-width: min(78%, 116% - 28em); /* It stops short of the order. */
   margin: 0;
-  padding: 0.4em 1.1em;
-  font-size: 1.12em;
   text-align: center;
   color: var(--paper);
   background: #2a150cf2;
@@ -81,15 +76,12 @@ canvas.can-grab:active { cursor: grabbing; }
   border-radius: 1em;
 }
 
-/* The order is a speech bubble over the customer's head. It grows upward while there's room. */
-.speech { position: absolute; inset: 1% 0.8% 59%; display: flex; flex-direction: column; align-items: end; }
+/* The card is a speech bubble over the customer's head, and .speech is the room that it has. */
+.speech { position: absolute; display: flex; flex-direction: column; align-items: end; }
 .order {
   position: relative;
   flex: none;
-  margin-top: auto;
   box-sizing: border-box;
-  width: 15.6em;
-  padding: 0.65em 0.9em 0.7em;
   background: var(--paper);
   border-radius: 0.7em;
   box-shadow: 0 0.25em 0.8em #0008;
@@ -100,7 +92,6 @@ canvas.can-grab:active { cursor: grabbing; }
   content: "";
   position: absolute;
   top: calc(100% - 1px);
-  right: calc(150 * var(--unit));
   border: 0.55em solid transparent;
   border-color: var(--paper) var(--paper) transparent transparent;
 }
@@ -152,6 +143,16 @@ canvas.can-grab:active { cursor: grabbing; }
 .order ol { margin: 0; padding: 0; list-style: none; }
 .order ol li { margin: 0.2em 0 0; padding-left: 1em; text-indent: -1em; }
 .order ol b { color: var(--ink); }
+
+/* A hint scrolls if there's no room for it. A shadow shows that there's more to scroll to, and the
+   paper covers it at the hint's end. */
+.order [open] {
+  overflow-y: auto;
+  background:
+    linear-gradient(var(--paper), var(--paper)) bottom / 100% 1em no-repeat local,
+    linear-gradient(#6d523400, #6d523480) bottom / 100% 0.9em no-repeat;
+}
+
 [data-spice=peppercorn] { --spice: #3a2e29; }
 [data-spice=turmeric] { --spice: #f2a20d; }
 [data-spice=star_anise] { --spice: #8a4722; }
@@ -182,68 +183,6 @@ canvas.can-grab:active { cursor: grabbing; }
 .books { display: flex; gap: 0.3em; align-items: center; font-size: 0.84em; }
 .books button { flex: none; height: 1.9em; }
 .takings { flex: auto; margin: 0; text-align: center; color: var(--paper); }
-
-/* In a short window, a long order has to grow downward. */
-@media (max-height: 430px) {
-  .order { margin-top: 0; }
-}
-
-/* An open hint hangs from the top, so that the lines above it stay put when its length changes. */
-.order:has([open]) { display: flex; flex-direction: column; max-height: 100%; margin-top: 0; }
-
-/* A shadow shows that there's more to scroll to, and the paper covers it at the hint's end. */
-.order [open] {
-  overflow-y: auto;
-  background:
-    linear-gradient(var(--paper), var(--paper)) bottom / 100% 1em no-repeat local,
-    linear-gradient(#6d523400, #6d523480) bottom / 100% 0.9em no-repeat;
-}
-
-/* Over the stage, it keeps to the right of the jar and above the buttons. */
-@media not (max-aspect-ratio: 4 / 5) {
-  .speech:has([open]) {
-    --room: calc(50vw - 470 * var(--unit) - 3px);
-    inset: max(50% - 50dvh + 3px, -10em) auto 20% calc(1190 * var(--unit));
-  }
-  .order:has([open]) { width: min(var(--room), 21em); padding: 0.5em 0.6em; }
-  .order:has([open]) :is(h2, ul) { font-size: clamp(9px, var(--room) / 12.5, 1em); }
-  .order:has([open])::after { content: none; }
-}
-
-/* An upright window has room above and below the stage, and too little on it. */
-@media (max-aspect-ratio: 4 / 5) {
-  .stage { font-size: max(15px, 18 * var(--unit)); }
-  .caption { top: min(100% + 2.2em, 50% + 50dvh - 15.3em); left: 50%; max-width: 86%; font-size: 0.9em; }
-  .speech { inset: calc(50% - 50dvh + 3px) 3% 96%; }
-  .order { width: 17em; font-size: min(1em, (50dvh - 414 * var(--unit)) / 14); } /* Six spices fit above the sign. */
-
-  /* A long hint needs the whole width, and on the smallest phones it has to scroll. */
-  .order:has([open]) { width: 100%; padding: 0.4em 0.6em; font-size: min(0.92em, 3.83vw); }
-  .order:has([open]) h2 { margin-block: 0 0.15em; }
-  .order:has([open]) ul { display: grid; grid-template-columns: 1fr 1fr; gap: 0.15em 0.8em; }
-  .order:has([open]) ul li { margin: 0; font-size: 1em; }
-  .order [open] { margin-top: 0.15em; }
-  .order ol li { margin: 0; }
-  .order::after { right: calc(110 * var(--unit)); }
-  .controls { position: fixed; inset: auto 1em 0.4em; gap: 0.35em; width: auto; font-size: 1em; }
-  .sack-label { padding-inline: 0; font-size: calc(28 * var(--unit)); line-height: 1; white-space: normal; }
-  .sack-label small { font-size: calc(36 * var(--unit)); color: var(--ink); }
-  .sack-label b { font-size: 1.25em; font-weight: 700; }
-  .placed:has(.sack-label) { width: 10.9%; translate: -50% calc(-42 * var(--unit)); }
-  .stamp { font-size: calc(27 * var(--unit)); }
-}
-
-/* A short phone has no room for the sign between the stage and the buttons. */
-@media (max-aspect-ratio: 4 / 5) and (max-height: 664px),
-  (max-aspect-ratio: 4 / 5) and (max-height: 710px) and (min-width: 400px) {
-  .caption { top: 5%; max-width: 94%; padding: 0.2em 0.6em; font-size: 0.8em; }
-}
-
-/* Where the sign can squeeze in above the buttons, a hint's steps may reach down to the needle. */
-@media (max-aspect-ratio: 4 / 7) and (min-height: 568px) and (max-height: 710px) {
-  .order:has([open] ol) { max-height: calc(100% + 162 * var(--unit)); }
-  .stage:has([open] ol) .caption { top: auto; bottom: calc(50% - 50dvh + 11.5em); max-width: 98%; padding: 0.1em 0.3em; font-size: 0.8em; }
-}
 
 .help, .question, .calendar { color: var(--ink); background: var(--paper); }
 .help h2 { outline: none; }
@@ -284,3 +223,117 @@ canvas.can-grab:active { cursor: grabbing; }
 .days svg { position: absolute; top: 1px; right: 1px; width: 0.7em; height: 0.7em; color: #9c2f1c; fill: currentColor; }
 .days [aria-current=true] { box-shadow: inset 0 0 0 2px #9c2f1c; }
 .days [aria-disabled=true] { opacity: 0.55; }
+
+/* Layouts
+
+   A window is upright if it's no wider than 4 to 5, and otherwise it's wide. Each kind has one
+   block below, with its exceptions inside it.
+
+              wide                           upright
+   card       over the customer              above the stage
+   open hint  right of the jar               above the stage, at its whole width
+   sign       on the awning, left of middle  below the stage, or on the awning if it's short,
+                                             or by the buttons while a hint's steps are open */
+
+.stage {
+  /* From the top of the stage, or from its bottom, to the window's edge. It's 0 or less. */
+  --window-edge: calc(50% - 50dvh);
+  --window-top: calc(var(--window-edge) + 3px);
+
+  /* Places on the stage, from its left or its top. */
+  --middle-x: calc(720 * var(--unit));
+  --middle-y: calc(450 * var(--unit));
+  --right-of-jar: calc(1190 * var(--unit));
+  --awning-y: calc(36 * var(--unit));
+  --needle-top: calc(198 * var(--unit));
+}
+
+/* In any window, a closed card stands on the bottom of its room, and grows upward. */
+.order:not(:has([open])) { margin-top: auto; padding: 0.65em 0.9em 0.7em; }
+
+/* A phone that's held sideways is too low for that, so there it grows downward. */
+@media (max-height: 430px) {
+  .order:not(:has([open])) { margin-top: 0; }
+}
+
+/* With its hint open it hangs from the top, so that its lines stay put when the hint changes. */
+.order:has([open]) { display: flex; flex-direction: column; max-height: 100%; }
+
+/* Wide: everything is laid over the stage. */
+@media not (max-aspect-ratio: 4 / 5) {
+  .stage { font-size: max(11px, 18 * var(--unit)); }
+
+  /* The sign stops short of the card. */
+  .caption { top: 1.4%; left: 41%; max-width: min(78%, 116% - 28em); padding: 0.4em 1.1em; font-size: 1.12em; }
+
+  .speech:not(:has([open])) { inset: 1% 0.8% 59%; }
+  .order:not(:has([open])) { width: 15.6em; }
+  .order::after { right: calc(150 * var(--unit)); }
+
+  /* An open hint has the room from the jar to the window's side, above the buttons. */
+  .speech:has([open]) {
+    --room: calc(50vw + var(--middle-x) - var(--right-of-jar) - 3px);
+    inset: max(var(--window-top), -10em) auto 20% var(--right-of-jar);
+  }
+  .order:has([open]) { width: min(var(--room), 21em); padding: 0.5em 0.6em; }
+  .order:has([open]) :is(h2, ul) { font-size: clamp(9px, var(--room) / 12.5, 1em); }
+  .order:has([open])::after { content: none; }
+}
+
+/* Upright: there's room above and below the stage, and too little on it. */
+@media (max-aspect-ratio: 4 / 5) {
+  .stage { font-size: max(15px, 18 * var(--unit)); }
+  .controls { position: fixed; inset: auto 1em 0.4em; gap: 0.35em; width: auto; font-size: 1em; }
+
+  .sack-label { padding-inline: 0; font-size: calc(28 * var(--unit)); line-height: 1; white-space: normal; }
+  .sack-label small { font-size: calc(36 * var(--unit)); color: var(--ink); }
+  .sack-label b { font-size: 1.25em; font-weight: 700; }
+  .placed:has(.sack-label) { width: 10.9%; translate: -50% calc(-42 * var(--unit)); }
+  .stamp { font-size: calc(27 * var(--unit)); }
+
+  /* The card has the room from the window's top to the awning. Six spices take 14 lines of it. */
+  .speech {
+    --room: calc(50dvh - var(--middle-y) + var(--awning-y));
+    inset: var(--window-top) 3% 96%;
+  }
+  .order:not(:has([open])) { width: 17em; font-size: min(1em, var(--room) / 14); }
+  .order::after { right: calc(110 * var(--unit)); }
+
+  /* A long hint needs the whole width, and on the smallest phones it has to scroll. */
+  .order:has([open]) { width: 100%; padding: 0.4em 0.6em; font-size: min(0.92em, 3.83vw); }
+  .order:has([open]) h2 { margin-block: 0 0.15em; }
+  .order:has([open]) ul { display: grid; grid-template-columns: 1fr 1fr; gap: 0.15em 0.8em; }
+  .order:has([open]) ul li { margin: 0; font-size: 1em; }
+  .order [open] { margin-top: 0.15em; }
+  .order ol li { margin: 0; }
+
+  /* The sign hangs below the stage, but always leaves room for itself and the buttons. */
+  .caption {
+    --with-buttons: 15.3em;
+    top: min(100% + 2.2em, 100% - var(--window-edge) - var(--with-buttons));
+    left: 50%;
+    max-width: 86%;
+    padding: 0.4em 1.1em;
+    font-size: 0.9em;
+  }
+
+  /* Short: the sign would reach up onto the sacks, so it goes on the awning. The stage grows with
+     the window's width, so a phone 400 wide needs to be over 664 high, and one 475 wide over 710. */
+  @media (max-height: 664px), (max-height: 710px) and (min-width: 400px) {
+    .caption { top: 5%; max-width: 94%; padding: 0.2em 0.6em; font-size: 0.8em; }
+  }
+
+  /* Narrow, with a market hint's steps open: the sign squeezes in by the buttons, so that the steps
+     may reach down to the needle. Under 568 high there's no such gap, and over 710 the steps fit. */
+  @media (max-aspect-ratio: 4 / 7) and (min-height: 568px) and (max-height: 710px) {
+    .order:has([open] ol) { max-height: calc(100% + var(--needle-top) - var(--awning-y)); }
+    .stage:has([open] ol) .caption {
+      --buttons: 11.5em;
+      top: auto;
+      bottom: calc(var(--window-edge) + var(--buttons));
+      max-width: 98%;
+      padding: 0.1em 0.3em;
+      font-size: 0.8em;
+    }
+  }
+}
