@@ -177,7 +177,7 @@ test "each quick tap on a heap takes one grain from that heap" {
   expect session.stall.load(:left) == 450 and session.stall.load(:right) == 450
 }
 
-test "no order can be filled by counting scoopfuls" {
+test "no order can be filled by counting scoopfuls of one spice" {
   for order in orders + market_orders() {
     expect not order.wants.any(want => any n in 1..4 {
       is_near_enough(want.carats, n * scoop.capacity)

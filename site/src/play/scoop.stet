@@ -9,7 +9,8 @@ import ../motion/stall { Stall }
 import ../motion/vessels { Vessel, pan, scoop_lip }
 import ../rules/spices { Spice }
 
-// What the scoop holds, in carats. No order is near enough to this for a scoopful to pass.
+// What the scoop holds, in carats. No amount that's asked for is near enough to this for a scoopful
+// of one spice to pass.
 pub const capacity = 460
 
 const fill_per_step = 20

@@ -10,7 +10,7 @@ pub const customers_a_day = 5
 // A customer's place in their day, from 0.
 pub type Turn = Int where 0 <= it < customers_a_day
 
-// A full scoop would pass for one of these, with no weighing.
+// A scoopful of one spice would pass for one of these, with no weighing.
 const near_a_scoopful: List<Int> = [450, 475]
 
 pub fn suits(order: Order, turn: Turn) -> Bool {

@@ -1,4 +1,4 @@
-// The day's orders, from easy to hard. Each comes with a method, which is both the proof that it
+// The ten orders, from easy to hard. Each comes with a method, which is both the proof that it
 // can be measured out and the script that the stallkeeper follows to show how.
 import ./method { Move, rehearse }
 import ./spices { Blend, Spice }

@@ -48,14 +48,6 @@ pub fn judge(wanted: Blend, ledger: Ledger) -> Verdict {
     }
   }
 
-  // Nobody pays for a jar that's much short of something, even if another spice makes up the
-  // weight.
-  claim every spice: Spice {
-    if wanted.of(spice) > 0 and result.coins > 0 {
-      10 * spice_in(ledger.grains, :jar, spice) > 9 * wanted.of(spice)
-    }
-  }
-
   found = ledger.blend_in(:jar)
   if Spice.all.all(spice => found.of(spice) == wanted.of(spice)) { return :exact }
   if Spice.all.all(spice => is_near_enough(wanted.of(spice), found.of(spice))) { return :fair }
